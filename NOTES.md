@@ -1,0 +1,17 @@
+# Notes
+
+## Open questions about the spec
+- **Where is a page's claim kept?** A page of random bytes has to hold as much as plain storage, so it has no room for a header, not even one bit. The caller keeps `consumed` in its page map, and passes it to `decode`. "Decodes alone" is taken to mean from the page and that one number, with no other page and no other state.
+- **What about input that ends partway through a sector?** The spec says that consumption always ends on a boundary, so a partial sector is never consumed. The caller pads it, or waits for more.
+
+## Rules that must always hold
+1. My output never spills over the page.
+2. Each page gives me back exactly the input that it said it took, with no help from any other page.
+3. A page never ends in the middle of one of my sectors.
+4. A page never holds less than it would have held uncompressed.
+5. A page is full: it stops only where the input ends, or where the next sector doesn't fit.
+6. A damaged page can't crash or hang my program.
+
+## Other rules
+- A sector can't be larger than a page, since a sector that didn't compress would fit nowhere.
+- Input with no whole sector is refused, so a loop that fills pages can't spin without moving.

@@ -1,0 +1,3 @@
+# fillpage
+
+A compressor with a fixed output size, which takes as much input as will fit in each storage page.
