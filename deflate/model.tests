@@ -72,3 +72,47 @@ pub fn Bits.code_table(edit self) -> (List<Int>, List<Int>) {
   if lengths.size > literals + distances { fail Invalid {} }
   (copy lengths[..literals], copy lengths[literals..])
 }
+
+pub data Block { output: List<u8>, bits: Int }
+
+// Reads a stream that consists of one block, with fixed or dynamic codes.
+pub fn inflate(bytes: [u8]) -> Block {
+  var bits = Bits { bytes }, output = List<u8>()
+  if bits.number(1) != 1 { fail Invalid {} }
+  (literal_lengths, distance_lengths) = match bits.number(2) {
+    1 => (List.filled_by(288, fixed_length), List.filled(32, 5))
+    2 => bits.code_table()
+    else => fail Invalid {}
+  }
+
+  literals = Code.of(literal_lengths)
+  distances = Code.of(distance_lengths)
+  loop {
+    symbol = bits.symbol(literals)
+    if symbol == 256 { return Block { output, bits: bits.at } }
+    if symbol < 256 {
+      output.push(u8(symbol))
+      continue
+    }
+
+    if symbol > 285 { fail Invalid {} }
+    size = if symbol == 285 { 258 } else { 3 + bits.ranged(symbol - 257, 4) }
+    distance_symbol = bits.symbol(distances)
+    if distance_symbol > 29 { fail Invalid {} }
+    distance = 1 + bits.ranged(distance_symbol, 2)
+    if distance > output.size { fail Invalid {} }
+    for _ in 0..size { output.push(output[output.size - distance]) }
+  }
+}
+
+fn fixed_length(symbol: Int) -> Int {
+  if symbol < 144 { 8 } else if symbol < 256 { 9 } else if symbol < 280 { 7 } else { 8 }
+}
+
+// Symbols stand for consecutive ranges. The first two groups of them have no extra bits, and each
+// group after that has one more.
+fn Bits.ranged(edit self, index: Int, group: Int) -> Int {
+  var base = 0
+  for earlier in 0..index { base += 1 << max(earlier / group - 1, 0) }
+  base + @number(max(index / group - 1, 0))
+}
