@@ -1,0 +1,75 @@
+import ./model
+import ./samples { Sample, Step, block_of }
+import ./token { Token }
+
+fn inflated(page: [u8], size: Size) -> List<u8> {
+  var output = List.filled(size, u8(0xee))
+  inflate(page, edit output)
+  output
+}
+
+test "a block reads back" (steps: List<Step>, padding: u8) {
+  sample = Sample.of(steps)
+  expect inflated(block_of(sample.tokens, padding % 12), sample.bytes.size) == sample.bytes
+}
+
+test "a block with every symbol" {
+  sample = samples.every_symbol()
+  expect inflated(block_of(sample.tokens), sample.bytes.size) == sample.bytes
+}
+
+test "copies that overlap themselves, near the end of the output and far from it" {
+  for distance in 1..=34 {
+    for size in [3, 15, 16, 17, 33, 258] {
+      var steps = List.filled_by(distance, i => Step.literal(u8(i)))
+      steps.push(:repeat(size, distance))
+      for after in [0, 15, 16] {
+        sample = Sample.of(steps + [Step.literals('x', u8(after))])
+        expect inflated(block_of(sample.tokens), sample.bytes.size) == sample.bytes
+      }
+    }
+  }
+}
+
+test "each kind of damage is named" {
+  page = block_of([Token.literal('a'), Token.repeat(9, 1)])
+  expect inflated(page, 10) == "aaaaaaaaaa".bytes
+  expect inflated(page, each(0, 9, 11)) fails :wrong_size
+  expect inflated(page[..page.size - 1], 10) fails :truncated
+  expect inflated(block_of([Token.literal('a'), Token.repeat(9, 2)]), 10) fails :bad_distance
+  expect inflated(List.filled(8, each(u8(0), 0xff)), 10) fails :bad_header
+  expect inflated([], 10) fails :bad_header
+  expect inflated([0xfd, 0xff, 0xff], 10) fails :bad_table
+  expect inflated([0x1b, 0x03], 10) fails :bad_code  // The fixed code for symbol 286.
+}
+
+// The page has to be accepted just when the model accepts it, and with the same bytes.
+fn check_against_model(page: [u8], claimed: Size) {
+  block = model.inflate(page) catch _ {
+    expect inflated(page, claimed) fails _
+    return
+  }
+
+  expect inflated(page, block.output.size) == block.output
+  if claimed != block.output.size { expect inflated(page, claimed) fails :wrong_size }
+}
+
+test "a block with any one bit flipped, or cut short anywhere, is read as the model reads it" {
+  text = "a page that is full is a page that holds all that fits"
+  var steps = text.bytes.map(byte => Step.literal(byte))
+  steps.extend([:repeat(20, 7), :literals('z', each(u8(1), 90)), :repeat(4, 50)])
+  sample = Sample.of(steps)
+  var page = block_of(sample.tokens)
+  for size in 0..page.size { expect inflated(page[..size], sample.bytes.size) fails _ }
+  for bit in 0..8 * page.size {
+    page[bit / 8] ^= u8(1) << (bit % 8)
+    check_against_model(page, sample.bytes.size)
+    page[bit / 8] ^= u8(1) << (bit % 8)
+  }
+}
+
+test "any bytes are read as the model reads them" (first: u8, rest: List<u8>, claimed: u8) {
+  for header in [u8(0b011), 0b101] {
+    check_against_model([(first & ~7) | header].list() + rest, claimed)
+  }
+}
