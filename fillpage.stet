@@ -2,12 +2,20 @@
 // page.
 //
 // A page has no header. The number of bytes that it consumed says how to read it: if that's no more
-// than the page's size, the page starts with those bytes as they are. The rest of a page is zeros.
+// than the page's size, the page starts with those bytes as they are. Otherwise it starts with a
+// raw DEFLATE stream (RFC 1951) of one block. The rest of a page is zeros.
 
 pub module
 
-// Fills pages of one size.
-pub type Compressor { pub readonly page_size: Size, pub readonly sector_size: Size }
+import ./deflate/draft { Draft }
+import ./deflate/fit
+import ./deflate/inflate
+
+// No page holds more than this many times its size, since a copy of 258 bytes takes two bits.
+pub const max_ratio = 1032
+
+// Fills pages of one size. It reuses its memory, but no page depends on an earlier one.
+pub type Compressor { pub readonly page_size: Size, pub readonly sector_size: Size, draft: Draft }
   where 1 <= sector_size <= page_size
 
 // How much went into a page.
@@ -24,8 +32,8 @@ pub data BadSizes { page_size: Int, sector_size: Int }
 // The input is shorter than a sector, so a page could take none of it.
 pub data NoWholeSector { input_size: Size, sector_size: Size }
 
-// The page doesn't hold the number of bytes that was claimed for it.
-pub type Damaged = wrong_size
+// Why a page can't be decoded. There's no checksum, so some damage just gives the wrong bytes.
+pub type Damaged = inflate.Damaged
 
 BadSizes is Shown {
   fn text(self) -> Text {
@@ -39,12 +47,6 @@ NoWholeSector is Shown {
   }
 }
 
-Damaged is Shown {
-  fn text(self) -> Text {
-    "the page doesn't hold the number of bytes that was claimed for it"
-  }
-}
-
 // A sector size of 1 lets a page end at any byte.
 pub fn Compressor.new(page_size: Size, sector_size: Size) -> Compressor fails BadSizes {
   claim succeeds == (1 <= sector_size <= page_size)
@@ -53,7 +55,7 @@ pub fn Compressor.new(page_size: Size, sector_size: Size) -> Compressor fails Ba
   }
 
   if not (1 <= sector_size <= page_size) { fail BadSizes { page_size, sector_size } }
-  Compressor { page_size, sector_size }
+  Compressor { page_size, sector_size, draft: Draft.new(page_size) }
 }
 
 // Fills a new page with as many whole sectors from the start of the input as will fit.
@@ -71,7 +73,14 @@ pub fn Compressor.fill_into(edit self, input: [u8], edit page: [u8]) -> Fill fai
     fail NoWholeSector { input_size: input.size, sector_size: @sector_size }
   }
 
-  plain_size = min(input.size, @page_size) / @sector_size * @sector_size
+  // A page is compressed only if it then holds more, which is how `decode` tells the two apart.
+  plain_sectors = min(input.size, @page_size) / @sector_size
+  if fit.fit(edit @draft, input, @sector_size, @page_size, plain_sectors) is some(found) {
+    consumed = found.sectors * @sector_size
+    return Fill { consumed, used: @draft.write(input, consumed, found.plan, edit page) }
+  }
+
+  plain_size = plain_sectors * @sector_size
   page[..plain_size].copy_from(input[..plain_size])
   page[plain_size..].fill(0)
   Fill { consumed: plain_size, used: plain_size }
@@ -79,14 +88,19 @@ pub fn Compressor.fill_into(edit self, input: [u8], edit page: [u8]) -> Fill fai
 
 // Returns the input that a page holds, given the `consumed` that came with it.
 pub fn decode(page: [u8], consumed: Size) -> List<u8> fails Damaged {
-  if consumed > page.size { fail :wrong_size }
+  // A wrong number mustn't make this allocate more than any page could hold.
+  if consumed.ceil_div(max_ratio) > page.size { fail :wrong_size }
   var output = List.filled(consumed, u8(0))
   decode_into(page, edit output)
   output
 }
 
-// Does the same as `decode`, into a buffer whose size is the page's `consumed`.
+// Does the same as `decode`, into a buffer whose size is the page's `consumed`. If it fails, the
+// buffer may have been partly overwritten.
 pub fn decode_into(page: [u8], edit output: [u8]) fails Damaged {
-  if output.size > page.size { fail :wrong_size }
-  output.copy_from(page[..output.size])
+  if output.size <= page.size {
+    output.copy_from(page[..output.size])
+  } else {
+    inflate.inflate(page, edit output)
+  }
 }

@@ -1,9 +1,5 @@
-import random
-
-fn noise(size: Size, seed: Int = 1) -> List<u8> {
-  var rng = random.new(seed)
-  rng.bytes(size)
-}
+import ./deflate/model
+import ./inputs { Piece, noise, prose }
 
 test "a sector has to fit in a page" {
   expect Compressor.new(4096, 0) fails BadSizes { page_size: 4096, sector_size: 0 }
@@ -32,4 +28,77 @@ test "part of a sector is never consumed" {
   expect compressor.fill("abcdefghij").consumed == 8
   expect compressor.fill("ij") fails NoWholeSector { input_size: 2, sector_size: 4 }
   expect compressor.fill("") fails NoWholeSector { input_size: 0, sector_size: 4 }
+}
+
+type PageSize = Int where 1 <= it <= 300
+
+// Fills pages until no whole sector is left, and checks each of them against the spec.
+fn check_pages(input: [u8], page_size: Size, sector_size: Size) -> List<Page> {
+  var compressor = Compressor.new(page_size, sector_size), pages = List<Page>(), at = 0
+  while input.size - at >= sector_size {
+    page = compressor.fill(input[at..])
+    expect page.bytes.size == page_size and page.bytes[page.used..].all(byte => byte == 0)
+    expect page.consumed % sector_size == 0
+    expect page.consumed + sector_size > min(page_size, input.size - at)
+
+    held = input[at..at + page.consumed]
+    expect decode(page.bytes, page.consumed) == held
+    if page.consumed > page_size {
+      block = model.inflate(page.bytes)
+      expect block.output == held and block.bits.ceil_div(8) == page.used
+    }
+
+    at += page.consumed
+    pages.push(page)
+  }
+
+  pages
+}
+
+test "every page keeps the rules" (pieces: List<Piece>, page_size: PageSize, sector: u8) {
+  _ = check_pages(inputs.joined(pieces), page_size, 1 + Int(sector) % page_size)
+}
+
+test "every page keeps the rules when it may end at any byte" (
+  pieces: List<Piece>,
+  page_size: PageSize,
+) {
+  _ = check_pages(inputs.joined(pieces), page_size, 1)
+}
+
+test "the smallest pages" {
+  input = List.filled(600, u8(0)) + prose(200)
+  for page_size in 1..=12 {
+    for sector_size in [1, page_size] { _ = check_pages(input, page_size, sector_size) }
+  }
+}
+
+test "a drive's pages, with data of every kind" {
+  input = prose(30_000) + noise(9000) + List.filled(90_000, u8(0)) + prose(9000, 2)
+  _ = check_pages(input, each(512, 4096, 16_384), each(1, 500, 512))
+}
+
+test "text leaves at most two bytes of padding, and a page holds more than twice its size" {
+  pages = check_pages(prose(100_000), 4096, 1)
+  for page in pages[..pages.size - 1] { expect page.used >= 4094 and page.consumed > 8192 }
+}
+
+test "zeros come close to the format's limit, with the last copy trimmed to a sector" {
+  pages = check_pages(List.filled(600_000, u8(0)), 512, 512)
+  expect pages[0].consumed > 495 * max_ratio
+}
+
+test "a page doesn't depend on what the compressor did before" {
+  var compressor = Compressor.new(4096, 512)
+  input = prose(20_000)
+  first = compressor.fill(input)
+  _ = compressor.fill(each(prose(20_000, 2), noise(5000), List.filled(90_000, u8(1))))
+  expect compressor.fill(input) == first
+}
+
+test "a compressed page refuses the wrong size" {
+  var compressor = Compressor.new(512, 1)
+  page = compressor.fill(prose(5000))
+  wrong = each(513, page.consumed - 1, page.consumed + 1, 512 * max_ratio + 1, 1 << 55)
+  expect decode(page.bytes, wrong) fails :wrong_size
 }
