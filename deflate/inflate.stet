@@ -129,12 +129,12 @@ fn read_code_table(page: [u8], edit reader: BitReader) -> Lengths fails Damaged 
 // Each pass writes at least a byte, so the output's size limits the work.
 simd fn read_tokens(
   page: [u8],
-  take reader: BitReader,
+  start: BitReader,
   symbols: Lookup<symbol_lookup_size>,
   distances: Lookup<distance_lookup_size>,
   edit output: [u8],
 ) fails Damaged {
-  var at: Size = 0
+  var reader = copy start, at: Size = 0
   loop {
     reader.refill(page)
     entry = symbols.find(reader.peek())
