@@ -5,7 +5,7 @@
 // bits of a position are stored, so an old entry may point at the wrong place. That costs at most a
 // comparison, since no copy is made without comparing its bytes.
 
-import ./format { max_copy, max_distance }
+import ./format { max_copy, max_distance, min_copy }
 import ./token { Token }
 
 // How many earlier positions a search tries.
@@ -17,6 +17,10 @@ const good_size = 32
 // Of the positions inside a copy, only this many at its end are added to the chains.
 const max_added = 32
 
+// A copy of three bytes from further back than this seldom costs less than three literals.
+const max_short_distance = 1024
+const short_hash_bits = 12
+
 const hashed_bytes = 4
 const max_hash_bits = 16
 
@@ -26,13 +30,14 @@ const no_position: u16 = 0x8000
 type HashBits = Int where 1 <= it <= max_hash_bits
 
 pub type Matcher {
-  heads: Box<[u16; 1 << max_hash_bits]>,  // For each hash, the last position that had it.
-  links: Box<[u16; max_distance]>,        // For each position, the one before it in its chain.
+  heads: Box<[u16; 1 << max_hash_bits]>,     // For each hash, the last position that had it.
+  links: Box<[u16; max_distance]>,           // For each position, the one before it in its chain.
+  short_heads: [u16; 1 << short_hash_bits],  // The same for three bytes, with no chains.
   hash_bits: HashBits,
   at: Size,  // Where the next token starts.
 }
 
-// A size below `hashed_bytes` means that nothing was found.
+// A distance of 0 means that nothing was found.
 data Match { size: Int, distance: Int }
 
 // The chains are cleared for each page, so a small page gets fewer of them.
@@ -40,6 +45,7 @@ pub fn Matcher.new(page_size: Size) -> Matcher {
   var matcher = Matcher {
     heads: Box.of([u16(0); 1 << max_hash_bits]),
     links: Box.of([no_position; max_distance]),
+    short_heads: [0; 1 << short_hash_bits],
     hash_bits: min(u64(page_size).bit_width() + 2, max_hash_bits),
     at: 0,
   }
@@ -52,6 +58,7 @@ pub fn Matcher.new(page_size: Size) -> Matcher {
 pub fn Matcher.restart(edit self) {
   @heads.value[..1 << @hash_bits].fill(no_position)
   @links.value[..min(@at, max_distance)].fill(no_position)
+  @short_heads.fill(no_position)
   @at = 0
 }
 
@@ -67,11 +74,16 @@ pub simd fn Matcher.extend(edit self, input: [u8], count: Size, edit tokens: Lis
       continue
     }
 
-    var best = @search(input, at, hashed_bytes - 1, max_tries)
-    if best.size < hashed_bytes {
-      tokens.push(Token.literal(input[at]))
-      at += 1
-      continue
+    short = Int(u16.wrap(at) -% @short_heads[short_hash(input, at)])
+    var best = @search(input, at, min_copy, max_tries)
+    if best.distance == 0 {
+      if not is_short_copy(input, at, short) {
+        tokens.push(Token.literal(input[at]))
+        at += 1
+        continue
+      }
+
+      best = Match { size: min_copy, distance: short }
     }
 
     // Put the copy off for as long as the next byte starts a better one.
@@ -98,10 +110,20 @@ pub simd fn Matcher.extend(edit self, input: [u8], count: Size, edit tokens: Lis
 // Puts a position at the front of its chain, and returns the one that was there.
 inline fn Matcher.add(edit self, input: [u8], at: Size) -> u16 {
   hash = u16.wrap((input.load_le32(at) *% 0x9e37_79b1) >> (32 - @hash_bits))
+  @short_heads[short_hash(input, at)] = u16.wrap(at)
   previous = @heads.value[hash]
   @heads.value[hash] = u16.wrap(at)
   @links.value[at & (max_distance - 1)] = previous
   previous
+}
+
+inline fn short_hash(input: [u8], at: Size) -> u32 {
+  ((input.load_le32(at) <<% 8) *% 0x9e37_79b1) >> (32 - short_hash_bits)
+}
+
+inline fn is_short_copy(input: [u8], at: Size, distance: Int) -> Bool {
+  1 <= distance <= min(at, max_short_distance)
+    and (input.load_le32(at - distance) ^ input.load_le32(at)) <<% 8 == 0
 }
 
 // Adds a position to its chain, and looks along that for a copy of more than `to_beat` bytes.

@@ -48,3 +48,9 @@ test "positions may wrap around, and earlier input leaves no trace" {
   expect tokens == tokens_of(input)
   expect model.inflate(block_of(tokens)).output == input
 }
+
+test "three bytes are copied only from nearby" {
+  distance = each(4, 1024, 1025)
+  tokens = tokens_of(concat(["abc", List.filled(distance - 3, u8(0)), "abc!"]))
+  expect tokens.has(Token.repeat(3, distance)) == (distance <= 1024)
+}
