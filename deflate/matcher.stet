@@ -1,9 +1,11 @@
 // Turns input into literals and copies, a few at a time, so that it only has to read a little more
 // than a page will take.
 //
-// Positions that start with the same four bytes are kept in a chain, newest first. Only the low 16
-// bits of a position are stored, so an old entry may point at the wrong place. That costs at most a
-// comparison, since no copy is made without comparing its bytes.
+// Positions that start with the same four bytes are linked in a chain, newest first. The links are
+// made a chunk ahead of the search, in a loop that has no branches to mispredict.
+//
+// Only the low 16 bits of a position are stored, so an old entry may point at the wrong place. That
+// costs at most a comparison, since no copy is made without comparing its bytes.
 
 import ./format { max_copy, max_distance, min_copy }
 import ./token { Token }
@@ -14,27 +16,46 @@ const max_tries = 8
 // A copy this long is taken at once, without asking whether the next byte starts a better one.
 const good_size = 32
 
-// Of the positions inside a copy, only this many at its end are added to the chains.
-const max_added = 32
-
 // A copy of three bytes from further back than this seldom costs less than three literals.
 const max_short_distance = 1024
-const short_hash_bits = 12
+
+// Input that has stopped repeating is searched less and less often: the step grows by a byte for
+// each 32 searches that find nothing.
+const misses_per_step_bits = 5
+const max_step = 16
+
+// How many positions are linked at a time.
+const chunk_size = 64
+
+// Where a long copy has run past the linked positions, only this many of its last ones are linked.
+const max_catch_up = 16
 
 const hashed_bytes = 4
 const max_hash_bits = 16
+const short_hash_bits = 12
 
 // Within the first window, this is further back than the start of the input.
 const no_position: u16 = 0x8000
 
 type HashBits = Int where 1 <= it <= max_hash_bits
 
+type Tables {
+  // For each hash of four bytes, and each of three, the last position that had it.
+  heads: [u16; 1 << max_hash_bits],
+  short_heads: [u16; 1 << short_hash_bits],
+
+  // For each position, what those were before it. Short links aren't followed any further, so only
+  // the latest are kept.
+  links: [u16; 1 << 16],
+  short_links: [u16; 1 << 8],
+}
+
 pub type Matcher {
-  heads: Box<[u16; 1 << max_hash_bits]>,     // For each hash, the last position that had it.
-  links: Box<[u16; max_distance]>,           // For each position, the one before it in its chain.
-  short_heads: [u16; 1 << short_hash_bits],  // The same for three bytes, with no chains.
+  tables: Box<Tables>,
   hash_bits: HashBits,
-  at: Size,  // Where the next token starts.
+  at: Size,      // Where the next token starts.
+  linked: Size,  // The first position that hasn't been linked or skipped.
+  misses: Size,  // How many searches have found nothing since the last copy.
 }
 
 // A distance of 0 means that nothing was found.
@@ -42,56 +63,56 @@ data Match { size: Int, distance: Int }
 
 // The chains are cleared for each page, so a small page gets fewer of them.
 pub fn Matcher.new(page_size: Size) -> Matcher {
-  var matcher = Matcher {
-    heads: Box.of([u16(0); 1 << max_hash_bits]),
-    links: Box.of([no_position; max_distance]),
-    short_heads: [0; 1 << short_hash_bits],
-    hash_bits: min(u64(page_size).bit_width() + 2, max_hash_bits),
-    at: 0,
-  }
+  tables = Box.of(Tables {
+    heads: [no_position; 1 << max_hash_bits],
+    short_heads: [no_position; 1 << short_hash_bits],
+    links: [no_position; 1 << 16],
+    short_links: [no_position; 1 << 8],
+  })
 
-  matcher.restart()
-  matcher
+  hash_bits = min(u64(page_size).bit_width() + 2, max_hash_bits)
+  Matcher { tables, hash_bits, at: 0, linked: 0, misses: 0 }
 }
 
 // Forgets everything, so that what comes next depends on no earlier input.
 pub fn Matcher.restart(edit self) {
-  @heads.value[..1 << @hash_bits].fill(no_position)
-  @links.value[..min(@at, max_distance)].fill(no_position)
-  @short_heads.fill(no_position)
+  @tables.heads[..1 << @hash_bits].fill(no_position)
+  @tables.short_heads.fill(no_position)
+  @tables.links.first_items(@linked).fill(no_position)
   @at = 0
+  @linked = 0
+  @misses = 0
 }
 
 // Adds at least `count` more tokens, unless the input ends first. Each call until the next restart
 // has to be given the same input.
 pub simd fn Matcher.extend(edit self, input: [u8], count: Size, edit tokens: List<Token>) {
+  edit tables = @tables.value
   goal = tokens.size + count
-  var at = @at
-  while tokens.size < goal and at < input.size {
-    if at + hashed_bytes > input.size {
-      tokens.push(Token.literal(input[at]))
-      at += 1
+  hashable = input.size - hashed_bytes + 1
+  var at = @at, linked = @linked, misses = @misses
+  while tokens.size < goal and at < hashable {
+    // A copy is put off at most once for each size below good_size.
+    if linked <= at + good_size {
+      start = max(linked, at - max_catch_up)
+      linked = at + good_size + chunk_size
+      tables.link(input, start, min(linked, hashable), @hash_bits)
+    }
+
+    var best = tables.search(input, at, min_copy, max_tries)
+    if best.distance == 0 { best = tables.short_match(input, at) }
+    if best.distance == 0 {
+      step = min(1 + (misses >> misses_per_step_bits), max_step)
+      for byte in input[at..].first_items(step) { tokens.push(Token.literal(byte)) }
+      at = min(at + step, input.size)
+      misses += 1
       continue
     }
 
-    short = Int(u16.wrap(at) -% @short_heads[short_hash(input, at)])
-    var best = @search(input, at, min_copy, max_tries)
-    if best.distance == 0 {
-      if not is_short_copy(input, at, short) {
-        tokens.push(Token.literal(input[at]))
-        at += 1
-        continue
-      }
-
-      best = Match { size: min_copy, distance: short }
-    }
-
-    // Put the copy off for as long as the next byte starts a better one.
-    var unseen = at + 1
+    // Put the copy off for as long as the next byte starts a longer one.
     while best.size < good_size and at + best.size + 2 <= input.size {
-      next = @search(input, at + 1, best.size, max_tries / 2)
-      unseen += 1
-      if next.size <= best.size { break }
+      next = tables.search(input, at + 1, best.size, max_tries / 2)
+      if next.distance == 0 { break }
       tokens.push(Token.literal(input[at]))
       at += 1
       best = next
@@ -99,45 +120,44 @@ pub simd fn Matcher.extend(edit self, input: [u8], count: Size, edit tokens: Lis
 
     tokens.push(Token.repeat(best.size, best.distance))
     at += best.size
-    for inside in max(unseen, at - max_added)..min(at, input.size - hashed_bytes + 1) {
-      _ = @add(input, inside)
-    }
+    misses = 0
   }
 
-  @at = at
+  while hashable <= at < input.size {
+    tokens.push(Token.literal(input[at]))
+    at += 1
+  }
+
+  (@at, @linked, @misses) = (at, linked, misses)
 }
 
-// Puts a position at the front of its chain, and returns the one that was there.
-inline fn Matcher.add(edit self, input: [u8], at: Size) -> u16 {
-  hash = u16.wrap((input.load_le32(at) *% 0x9e37_79b1) >> (32 - @hash_bits))
-  @short_heads[short_hash(input, at)] = u16.wrap(at)
-  previous = @heads.value[hash]
-  @heads.value[hash] = u16.wrap(at)
-  @links.value[at & (max_distance - 1)] = previous
-  previous
+// Puts each of these positions at the front of its chain.
+simd fn Tables.link(edit self, input: [u8], start: Size, end: Size, hash_bits: HashBits) {
+  require end + hashed_bytes - 1 <= input.size
+
+  for at in start..end {
+    word = input.load_le32(at)
+    hash = u16.wrap(scramble(word) >> (32 - hash_bits))
+    short_hash = scramble(word <<% 8) >> (32 - short_hash_bits)
+    position = u16.wrap(at)
+    @links[position] = replace(edit @heads[hash], position)
+    @short_links[u8.wrap(at)] = replace(edit @short_heads[short_hash], position)
+  }
 }
 
-inline fn short_hash(input: [u8], at: Size) -> u32 {
-  ((input.load_le32(at) <<% 8) *% 0x9e37_79b1) >> (32 - short_hash_bits)
-}
+inline fn scramble(word: u32) -> u32 { word *% 0x9e37_79b1 }
 
-inline fn is_short_copy(input: [u8], at: Size, distance: Int) -> Bool {
-  1 <= distance <= min(at, max_short_distance)
-    and (input.load_le32(at - distance) ^ input.load_le32(at)) <<% 8 == 0
-}
-
-// Adds a position to its chain, and looks along that for a copy of more than `to_beat` bytes.
-inline fn Matcher.search(edit self, input: [u8], at: Size, to_beat: Int, tries: Int) -> Match {
+// Looks along a position's chain for a copy of more than `to_beat` bytes.
+inline fn Tables.search(self, input: [u8], at: Size, to_beat: Int, tries: Int) -> Match {
   require hashed_bytes - 1 <= to_beat < min(max_copy, input.size - at)
 
   limit = min(max_copy, input.size - at)
   reach = min(at, max_distance)
-  var candidate = @add(input, at), best = Match { size: to_beat, distance: 0 }, last_distance = 0
+  var candidate = u16.wrap(at), best = Match { size: to_beat, distance: 0 }
   for _ in 0..tries {
-    // A chain only goes back, so an entry that doesn't is left over from an earlier window.
+    candidate = @links[candidate]
     distance = Int(u16.wrap(at) -% candidate)
-    if distance <= last_distance or distance > reach { break }
-    last_distance = distance
+    if distance == 0 or distance > reach { break }
     from = at - distance
 
     // Most candidates differ in the last bytes that they'd need in order to be better.
@@ -148,11 +168,20 @@ inline fn Matcher.search(edit self, input: [u8], at: Size, to_beat: Int, tries: 
         if size == limit { break }
       }
     }
-
-    candidate = @links.value[Int(candidate) & (max_distance - 1)]
   }
 
   best
+}
+
+// Looks for a copy of just three bytes.
+inline fn Tables.short_match(self, input: [u8], at: Size) -> Match {
+  require at + hashed_bytes <= input.size
+
+  // Whether a candidate is near enough is hard to predict, so one that isn't is compared anyway, at
+  // the edge of what's in reach.
+  distance = min(Int(u16.wrap(at) -% @short_links[u8.wrap(at)]), min(at, max_short_distance))
+  is_same = (input.load_le32(at - distance) ^ input.load_le32(at)) <<% 8 == 0
+  Match { size: min_copy, distance: if is_same { distance } else { 0 } }
 }
 
 // How many bytes are the same at the two positions, up to the limit.

@@ -54,3 +54,9 @@ test "three bytes are copied only from nearby" {
   tokens = tokens_of(concat(["abc", List.filled(distance - 3, u8(0)), "abc!"]))
   expect tokens.has(Token.repeat(3, distance)) == (distance <= 1024)
 }
+
+test "a repeat is still found after a long stretch with none" {
+  start = noise(3000)
+  tokens = tokens_of(start + start)
+  expect tokens.size <= 3000 + max_step + 3000.ceil_div(max_copy)
+}
