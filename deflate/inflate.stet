@@ -135,14 +135,18 @@ simd fn read_tokens(
   edit output: [u8],
 ) fails Damaged {
   var reader = copy start, at: Size = 0
+  reader.refill(page)
+  var entry = symbols.find(reader.peek())
   loop {
-    reader.refill(page)
-    entry = symbols.find(reader.peek())
     reader.skip(entry.length)
     if entry.kind == lookup.literal {
       if at >= output.size { fail :wrong_size }
       output[at] = u8.wrap(entry.value)
       at += 1
+
+      // Enough bits are left for a code, so the lookup needn't wait for the refill.
+      entry = symbols.find(reader.peek())
+      reader.refill(page)
       continue
     }
 
@@ -155,6 +159,10 @@ simd fn read_tokens(
     distance = Int(source.value) + Int(reader.number(source.kind))
     if distance > at { fail :bad_distance }
     if size > output.size - at { fail :wrong_size }
+
+    // The next lookup is started first, to overlap with the copy's unpredictable branches.
+    reader.refill(page)
+    entry = symbols.find(reader.peek())
     copy_back(edit output, at, distance, size)
     at += size
   }
