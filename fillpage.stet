@@ -60,6 +60,17 @@ pub fn Compressor.new(page_size: Size, sector_size: Size) -> Compressor fails Ba
 
 // Fills a new page with as many whole sectors from the start of the input as will fit.
 pub fn Compressor.fill(edit self, input: [u8]) -> Page fails NoWholeSector {
+  claim fails == (input.size < @sector_size)
+  claim @page_size == old @page_size and @sector_size == old @sector_size
+  claim if succeeds {
+    result.bytes.size == @page_size
+      and is_well_filled(result.bytes, result.consumed, result.used, input, @sector_size)
+  }
+
+  tested claim if succeeds {
+    decode(result.bytes, result.consumed) == input[..result.consumed]
+  }
+
   var bytes = List.filled(@page_size, u8(0))
   fill = @fill_into(input, edit bytes)
   Page { bytes, consumed: fill.consumed, used: fill.used }
@@ -68,6 +79,14 @@ pub fn Compressor.fill(edit self, input: [u8]) -> Page fails NoWholeSector {
 // Does the same as `fill`, but overwrites a page of the caller's.
 pub fn Compressor.fill_into(edit self, input: [u8], edit page: [u8]) -> Fill fails NoWholeSector {
   require page.size == @page_size
+
+  claim fails == (input.size < @sector_size)
+  claim @page_size == old @page_size and @sector_size == old @sector_size
+  claim if succeeds {
+    is_well_filled(page, result.consumed, result.used, input, @sector_size)
+  } else {
+    page == old page
+  }
 
   if input.size < @sector_size {
     fail NoWholeSector { input_size: input.size, sector_size: @sector_size }
@@ -86,8 +105,27 @@ pub fn Compressor.fill_into(edit self, input: [u8], edit page: [u8]) -> Fill fai
   Fill { consumed: plain_size, used: plain_size }
 }
 
+// What's proved of every page.
+pub spec fn is_well_filled(page: [u8], consumed: Int, used: Int, input: [u8], sector: Int) -> Bool {
+  // It takes whole sectors, and at least one.
+  0 < sector <= consumed <= input.size
+    and consumed % sector == 0
+    // Plain storage would have had no room for the next sector, or there isn't one.
+    and consumed + sector > min(page.size, input.size)
+    // Its data ends within the page, and zeros follow.
+    and 0 <= used <= page.size
+    and (every i in used..page.size { page[i] == 0 })
+    // If it holds no more than its own size, it has the input as it is.
+    and (consumed > page.size or (used == consumed and page[..consumed] == input[..consumed]))
+}
+
 // Returns the input that a page holds, given the `consumed` that came with it.
 pub fn decode(page: [u8], consumed: Size) -> List<u8> fails Damaged {
+  claim never panics
+  claim terminates
+  claim if succeeds { result.size == consumed }
+  claim if consumed <= page.size { succeeds and result == page[..consumed] }
+
   // A wrong number mustn't make this allocate more than any page could hold.
   if consumed.ceil_div(max_ratio) > page.size { fail :wrong_size }
   var output = List.filled(consumed, u8(0))
@@ -98,6 +136,11 @@ pub fn decode(page: [u8], consumed: Size) -> List<u8> fails Damaged {
 // Does the same as `decode`, into a buffer whose size is the page's `consumed`. If it fails, the
 // buffer may have been partly overwritten.
 pub fn decode_into(page: [u8], edit output: [u8]) fails Damaged {
+  claim never panics
+  claim never allocates
+  claim terminates
+  claim if output.size <= page.size { succeeds and output == page[..output.size] }
+
   if output.size <= page.size {
     output.copy_from(page[..output.size])
   } else {

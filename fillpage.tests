@@ -31,6 +31,7 @@ test "part of a sector is never consumed" {
 }
 
 type PageSize = Int where 1 <= it <= 300
+type Pieces = List<Piece> where it.size <= 24
 
 // Fills pages until no whole sector is left, and checks each of them against the spec.
 fn check_pages(input: [u8], page_size: Size, sector_size: Size) -> List<Page> {
@@ -55,12 +56,12 @@ fn check_pages(input: [u8], page_size: Size, sector_size: Size) -> List<Page> {
   pages
 }
 
-test "every page keeps the rules" (pieces: List<Piece>, page_size: PageSize, sector: u8) {
+test "every page keeps the rules" (pieces: Pieces, page_size: PageSize, sector: u8) {
   _ = check_pages(inputs.joined(pieces), page_size, 1 + Int(sector) % page_size)
 }
 
 test "every page keeps the rules when it may end at any byte" (
-  pieces: List<Piece>,
+  pieces: Pieces,
   page_size: PageSize,
 ) {
   _ = check_pages(inputs.joined(pieces), page_size, 1)

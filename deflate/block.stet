@@ -31,7 +31,7 @@ pub inline fn Counts.remove(edit self, token: Token) {
 
 // The codes that a block will use, and its exact size with them.
 pub type Plan {
-  pub readonly bits: Int,
+  pub readonly bits: Size,
   pub readonly lengths: Lengths,
   code_table: CodeTable?,  // A block that uses the fixed codes has no table.
 }
@@ -39,10 +39,10 @@ pub type Plan {
 // Chooses the fixed codes, or codes made for these counts if they save more than their table costs.
 pub fn Plan.of(counts: Counts) -> Plan {
   var lengths = Lengths { symbols: [0; symbol_slots], distances: [0; distance_slots] }
-  huffman.choose_lengths(counts.symbols, huffman.max_length, edit lengths.symbols)
+  huffman.choose_lengths(counts.symbols, format.max_length, edit lengths.symbols)
   huffman.choose_lengths(
     counts.distances[..distance_symbol_count],
-    huffman.max_length,
+    format.max_length,
     edit lengths.distances[..distance_symbol_count],
   )
 
@@ -70,13 +70,13 @@ fn Counts.bits_with(self, lengths: Lengths) -> Int {
 }
 
 // A symbol's code, and how many bits it takes without its extra bits and with them.
-data Spelling { code: u16 = 0, length: huffman.Length = 0, total_length: u8 = 0 }
+data Spelling { code: u16 = 0, length: format.Length = 0, total_length: u8 = 0 }
 
 // Writes the tokens that the plan's counts came from, and pads the page with zeros. Returns the
 // number of bytes before the padding.
 pub fn Plan.write(self, tokens: [Token], edit page: [u8]) -> Size {
-  require 0 <= @bits <= 8 * page.size
-  claim result <= page.size
+  require @bits <= 8 * page.size
+  claim result <= page.size and every i in result..page.size { page[i] == 0 }
 
   var writer = BitWriter.new()
   if @code_table is some(code_table) {
@@ -99,7 +99,7 @@ pub fn Plan.write(self, tokens: [Token], edit page: [u8]) -> Size {
   used
 }
 
-fn spellings<n>(lengths: [huffman.Length; n], extra_bits: [u8; n]) -> [Spelling; n] {
+fn spellings<n>(lengths: [format.Length; n], extra_bits: [u8; n]) -> [Spelling; n] {
   var codes = [u16(0); n], spelled = [Spelling {}; n]
   huffman.assign_codes(lengths, edit codes)
   for i, length in lengths {

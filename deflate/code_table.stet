@@ -2,8 +2,8 @@
 // 1951, section 3.2.7).
 
 import ./bit_writer { BitWriter }
-import ./format { Lengths, table_extra_bits, table_order, table_symbol_count }
-import ./huffman { Length }
+import ./format { Length, Lengths, table_extra_bits, table_order, table_symbol_count }
+import ./huffman
 
 // How a table will be written, and exactly how many bits that takes.
 pub type CodeTable {

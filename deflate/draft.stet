@@ -5,7 +5,6 @@
 
 import ./block { Counts, Plan }
 import ./format { Lengths, distance_slots, min_copy, symbol_slots }
-import ./huffman
 import ./matcher { Matcher }
 import ./token { Token }
 
@@ -55,8 +54,8 @@ pub fn Draft.plan(edit self, input: [u8], size: Size) -> Plan {
 // Writes the block that `plan` priced for this size, and returns the bytes that it takes. The draft
 // has to be restarted afterward.
 pub fn Draft.write(edit self, input: [u8], size: Size, plan: Plan, edit page: [u8]) -> Size {
-  require size <= input.size, 0 <= plan.bits <= 8 * page.size
-  claim result <= page.size
+  require size <= input.size, plan.bits <= 8 * page.size
+  claim result <= page.size and every i in result..page.size { page[i] == 0 }
 
   @move_to(input, size)
   (tail, tail_size) = @tail(input, size)
@@ -141,10 +140,10 @@ fn Prices.of(lengths: Lengths) -> Prices {
 }
 
 // A symbol that has no code yet would get a long one, and a place in the table.
-fn prices_for<n>(lengths: [huffman.Length; n], extra_bits: [u8; n]) -> [u8; n] {
+fn prices_for<n>(lengths: [format.Length; n], extra_bits: [u8; n]) -> [u8; n] {
   var prices = [u8(0); n]
   for i, length in lengths {
-    prices[i] = extra_bits[i] + if length == 0 { huffman.max_length } else { length }
+    prices[i] = extra_bits[i] + if length == 0 { format.max_length } else { length }
   }
 
   prices

@@ -28,7 +28,7 @@ pub fn fit(
   claim if result is some(found) {
     found.sectors > to_beat
       and found.sectors * sector_size <= input.size
-      and 0 <= found.plan.bits <= 8 * page_size
+      and found.plan.bits <= 8 * page_size
   }
 
   draft.restart()

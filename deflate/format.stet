@@ -1,7 +1,5 @@
 // The constants of DEFLATE (RFC 1951), which the writer and the reader share.
 
-import ./huffman { Length }
-
 pub const min_copy = 3
 pub const max_copy = 258
 pub const max_distance = 32_768
@@ -58,6 +56,11 @@ pub const table_extra_bits: [u8; table_symbol_count] = [
 pub const table_order: [u8; table_symbol_count] = [
   16, 17, 18, 0, 8, 7, 9, 6, 10, 5, 11, 4, 12, 3, 13, 2, 14, 1, 15,
 ]
+
+pub const max_length = 15
+
+// The number of bits in a symbol's code, or 0 if it has none.
+pub type Length = u8 where it <= max_length
 
 // The lengths of the codes for the first two alphabets.
 pub data Lengths { symbols: [Length; symbol_slots], distances: [Length; distance_slots] }

@@ -1,12 +1,7 @@
 // Builds the prefix codes that DEFLATE uses (RFC 1951, section 3.2.2).
 
 import sorted/numbers
-
-pub const max_length = 15
-pub const max_symbols = 288
-
-// The number of bits in a symbol's code, or 0 if it has none.
-pub type Length = u8 where it <= max_length
+import ./format { Length, max_length, symbol_slots }
 
 // A sort key has a symbol's count above the symbol itself.
 const symbol_bits = 9
@@ -15,11 +10,11 @@ const symbol_bits = 9
 // possible, unless that needs a code longer than the limit. The code has no gaps, since other
 // decoders refuse those, so if fewer than two symbols were counted, others get codes as well.
 pub fn choose_lengths(counts: [Int], limit: Int, edit lengths: [Length]) {
-  require 1 <= limit <= max_length, 2 <= counts.size <= min(max_symbols, 1 << limit)
+  require 1 <= limit <= max_length, 2 <= counts.size <= min(symbol_slots, 1 << limit)
   require lengths.size == counts.size
 
   lengths.fill(0)
-  var keys = [u64(0); max_symbols], used = 0
+  var keys = [u64(0); symbol_slots], used = 0
   for symbol, count in counts {
     keys[used] = (u64(count) << symbol_bits) | u64(symbol)
     used += Int(count != 0)
@@ -48,15 +43,15 @@ fn symbol_of(key: u64) -> Int { Int(key & ((1 << symbol_bits) - 1)) }
 // Builds a Huffman tree on the sorted keys, and counts its leaves at each depth. Those that are
 // deeper than the limit are counted at the limit.
 fn leaves_by_depth(keys: [u64], limit: Int) -> [Int; max_length + 1] {
-  require 2 <= keys.size <= max_symbols, 1 <= limit <= max_length
+  require 2 <= keys.size <= symbol_slots, 1 <= limit <= max_length
 
   // Branches are made in order of weight, so the lightest node is always at the front of either the
   // leaves or the branches. Each list ends with a weight too large to be chosen.
-  var leaf_weights = [u64.max_value(); max_symbols + 1]
-  var branch_weights = [u64.max_value(); max_symbols]
+  var leaf_weights = [u64.max_value(); symbol_slots + 1]
+  var branch_weights = [u64.max_value(); symbol_slots]
   for leaf, key in keys { leaf_weights[leaf] = key >> symbol_bits }
 
-  var parents = [u16(0); max_symbols], next_leaf = 0, next_branch = 0
+  var parents = [u16(0); symbol_slots], next_leaf = 0, next_branch = 0
   root = keys.size - 2
   for branch in 0..=root {
     var weight = u64(0)
@@ -74,7 +69,7 @@ fn leaves_by_depth(keys: [u64], limit: Int) -> [Int; max_length + 1] {
   }
 
   // Each branch below the root takes the place of a leaf, and adds two leaves one level down.
-  var depths = [u16(0); max_symbols], leaves = [0; max_length + 1]
+  var depths = [u16(0); symbol_slots], leaves = [0; max_length + 1]
   leaves[1] = 2
   for branch in reverse 0..root {
     depths[branch] = depths[parents[branch]] + 1

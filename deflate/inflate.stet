@@ -3,8 +3,7 @@
 must not panic
 
 import ./bit_reader { BitReader }
-import ./format { Lengths, distance_slots, symbol_slots, table_symbol_count }
-import ./huffman { Length }
+import ./format { Length, Lengths, distance_slots, symbol_slots, table_symbol_count }
 import ./lookup { Entry, Lookup }
 
 // Why a page can't be decoded.
@@ -100,7 +99,7 @@ fn read_code_table(page: [u8], edit reader: BitReader) -> Lengths fails Damaged 
     entry = own_code.find(reader.peek())
     if entry.kind != lookup.literal { fail :bad_table }
     reader.skip(entry.length)
-    if entry.value <= huffman.max_length {
+    if entry.value <= format.max_length {
       listed[at] = u8(entry.value)
       at += 1
       continue
@@ -138,6 +137,8 @@ simd fn read_tokens(
   reader.refill(page)
   var entry = symbols.find(reader.peek())
   loop {
+    decreases output.size - at
+
     reader.skip(entry.length)
     if entry.kind == lookup.literal {
       if at >= output.size { fail :wrong_size }
