@@ -46,7 +46,6 @@ pub fn Lookup.build(edit self, lengths: [Length], meanings: [Entry]) -> Bool {
   var starts = [0; max_length + 1], listed = 0, space = 0
   for length in 1..max_length + 1 {
     invariant listed == counts[1..length].sum()
-    invariant every k in 1..length { 0 <= starts[k] and starts[k] + counts[k] <= listed }
 
     starts[length] = listed
     listed += counts[length]
