@@ -5,8 +5,6 @@
 
 must not panic
 
-import hint
-
 // A refill leaves at least this many bits to take, which is enough for any one token.
 pub const refill_bits = 56
 
@@ -25,7 +23,6 @@ pub inline fn BitReader.refill(edit self, page: [u8]) {
     @buffer |= page.load_le64(@at) <<% @count
     @at += (63 - @count) >> 3
   } else {
-    hint.cold_path()
     if @at < page.size { @buffer |= page[@at..].load_le64_padded() <<% @count }
 
     // From here on the position is past the end whatever the count is, so it needn't grow.

@@ -2,7 +2,6 @@
 
 must not panic
 
-import hint
 import ./format { Length, max_length, symbol_slots }
 
 // A kind of up to 13 is a number of extra bits, which are added to the value. These are the others.
@@ -85,7 +84,6 @@ pub fn Lookup.build(edit self, lengths: [Length], meanings: [Entry]) -> Bool {
 pub inline fn Lookup.find(self, bits: u64) -> Entry {
   entry = @short[Int(bits & u64(n - 1))]
   if entry.kind != not_listed { return entry }
-  hint.cold_path()
   search(@sorted, @ends, bits)
 }
 
