@@ -1,3 +1,4 @@
+import ./bit_writer { BitWriter }
 import ./model
 import ./samples { Sample, Step, block_of }
 import ./token { Token }
@@ -72,4 +73,30 @@ test "any bytes are read as the model reads them" (first: u8, rest: List<u8>, cl
   for header in [u8(0b011), 0b101] {
     check_against_model([(first & ~7) | header].list() + rest, claimed)
   }
+}
+
+test "the widest token, of 48 bits, reads back" {
+  // Each kind of copy is twice as common as the next, which leaves the longest codes for the last.
+  var steps = List<Step>()
+  for i in 0..15 {
+    steps.grow_by(1 << (15 - i), :repeat(format.copy_bases[i], format.distance_bases[i]))
+  }
+
+  sample = Sample.of(steps + [Step.repeat(257, 32_768), :literal(1)])
+  lengths = samples.plan_for(sample.tokens).lengths
+  expect lengths.symbols[284] == 15 and lengths.distances[29] == 15
+  expect inflated(block_of(sample.tokens), sample.bytes.size) == sample.bytes
+}
+
+test "a table can't start by repeating a length, or run past its last symbol" {
+  // The header lists 258 lengths, with the codes 0 for a repeat and 1 for many zeros.
+  header = [(0b101, 3), (0, 5), (0, 5), (0, 4), (1, 3), (0, 3), (1, 3), (0, 3)].list()
+  repeat_first = [(0, 1), (0, 2)].list()
+  too_many_zeros = [(1, 1), (127, 7), (1, 1), (110, 7)].list()
+  var page = List.filled(16, u8(0)), writer = BitWriter.new()
+  for (value, bits) in header + each(repeat_first, too_many_zeros) {
+    writer.put(edit page, u64(value), bits)
+  }
+
+  expect inflated(page, 20) fails :bad_table
 }
