@@ -15,3 +15,6 @@
 ## Other rules
 - A sector can't be larger than a page, since a sector that didn't compress would fit nowhere.
 - Input with no whole sector is refused, so a loop that fills pages can't spin without moving.
+- Input whose whole sectors all fit in one page as they are is stored uncompressed, even if it would compress.
+- The decoder ignores what follows the block, so padding needn't read back as zeros.
+- The decoder reads only what a page can have, which is one block with fixed or dynamic codes. It refuses other DEFLATE streams.
