@@ -1,5 +1,6 @@
 import ./deflate/model
-import ./inputs { Piece, noise, prose }
+import ./deflate/plain
+import ./inputs { Piece, echoes, noise, prose, rows }
 
 test "a sector has to fit in a page" {
   expect Compressor.new(4096, 0) fails BadSizes { page_size: 4096, sector_size: 0 }
@@ -102,4 +103,37 @@ test "a compressed page refuses the wrong size" {
   page = compressor.fill(prose(5000))
   wrong = each(513, page.consumed - 1, page.consumed + 1, 512 * max_ratio + 1, 1 << 55)
   expect decode(page.bytes, wrong) fails :wrong_size
+}
+
+fn check_against_plain(input: [u8], page_size: Size, sector_size: Size) {
+  var compressor = Compressor.new(page_size, sector_size), at = 0
+  while input.size - at >= sector_size {
+    page = compressor.fill(input[at..])
+    expected = plain.fill(input[at..], page_size, sector_size)
+    expect page == Page { bytes: expected.bytes, consumed: expected.consumed, used: expected.used }
+    at += page.consumed
+  }
+}
+
+test "generated input gives the plain compressor's pages" (
+  pieces: Pieces,
+  page_size: PageSize,
+  sector: u8,
+) {
+  input = inputs.joined(pieces).first_items(20 * page_size + 3000).list()
+  check_against_plain(input, 20 + page_size, 1 + Int(sector) % page_size)
+}
+
+const real_text: [u8] = embed "deflate/plain.tests"
+
+test "a drive's data gives the plain compressor's pages" {
+  input = each(
+    real_text.list() + rows(40_000),
+    noise(21_000) + prose(30_000),
+    noise(3600) + prose(900) + noise(14_000, 2) + rows(9000),
+    echoes(300_000),
+  )
+
+  (page_size, sector_size) = each((4096, 512), (16_384, 4096), (3000, 1))
+  check_against_plain(input, page_size, sector_size)
 }

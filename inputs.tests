@@ -39,3 +39,31 @@ pub fn joined(pieces: [Piece]) -> List<u8> {
 
   input
 }
+
+// Rows of a table, in which most columns change slowly.
+pub fn rows(size: Size, seed: Int = 1) -> List<u8> {
+  var rng = random.new(seed), table = List<u8>()
+  while table.size < size {
+    table.put_le32(u32(1000 + table.size / 5))
+    table.append(rng.bytes(rng.below(4)))
+    table.extend([u8(rng.below(5)), 0, 0, u8(rng.below(2))])
+  }
+
+  table.truncate(size)
+  table
+}
+
+// Long copies with a few bytes between them. Many of them are from about as far back as a copy of
+// three bytes can be, or as any copy can be, or as a position takes to wrap around.
+pub fn echoes(size: Size, seed: Int = 1) -> List<u8> {
+  var rng = random.new(seed), input = noise(40, seed)
+  while input.size < size {
+    far = [1, 40, 1024, 1024, 32_768, 65_536, input.size - 32_768, rng.below(input.size)]
+    distance = (far[rng.below(far.size)] + rng.below(3) - 1).clamp(1, input.size)
+    for _ in 0..3 + rng.below(1 << rng.below(11)) { input.push(input[input.size - distance]) }
+    input.append(rng.bytes(rng.below(1 << rng.below(4))))
+  }
+
+  input.truncate(size)
+  input
+}
