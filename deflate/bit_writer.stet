@@ -1,11 +1,15 @@
 // Writes bits into a page, lowest first. The caller has already worked out that they fit.
 
 // With up to seven bits pending, this many more still fit in a word.
-const max_bits = 56
+pub const max_bits = 56
 
-pub type BitWriter { at: Size = 0, pending: u64 = 0, pending_bits: Size = 0 }
+type PendingBits = Int where 0 <= it <= 7
+
+pub type BitWriter { at: Size = 0, pending: u64 = 0, pending_bits: PendingBits = 0 }
 
 pub fn BitWriter.new() -> BitWriter { BitWriter {} }
+
+pub inline fn BitWriter.has_room_for_word(self, page: [u8]) -> Bool { @at <= page.size - 8 }
 
 // Writes a number that has no more than `count` bits. It may zero some of the bytes that follow.
 pub inline fn BitWriter.put(edit self, edit page: [u8], bits: u64, count: Int) {
@@ -13,7 +17,7 @@ pub inline fn BitWriter.put(edit self, edit page: [u8], bits: u64, count: Int) {
 
   word = @pending | (bits <<% @pending_bits)
   total = @pending_bits + count
-  if @at + 8 <= page.size {
+  if @has_room_for_word(page) {
     page.store_le64(@at, word)
   } else {
     for i in 0..total.ceil_div(8) { page[@at + i] = u8.wrap(word >> (8 * i)) }

@@ -5,29 +5,23 @@
 
 import ./bit_writer { BitWriter }
 import ./code_table { CodeTable }
-import ./format { Lengths, distance_slots, distance_symbol_count, symbol_count, symbol_slots }
+import ./format { Length, Lengths, distance_slots, symbol_slots }
 import ./huffman
-import ./token { Token, distance_extra_bits, symbol_extra_bits }
+import ./token { Token, first_distance_slot, slot_count }
 
-// How many times each symbol comes up in a block.
-pub type Counts { symbols: [Int; symbol_slots], distances: [Int; distance_slots] }
+// How many times each slot comes up in a block.
+pub type Counts { slots: [Int; slot_count] }
 
 // The counts of a block with no tokens, which still has to end.
 pub fn Counts.new() -> Counts {
-  var counts = Counts { symbols: [0; symbol_slots], distances: [0; distance_slots] }
-  counts.symbols[format.end_of_block] = 1
+  var counts = Counts { slots: [0; slot_count] }
+  counts.slots[format.end_of_block] = 1
   counts
 }
 
-pub inline fn Counts.add(edit self, token: Token) {
-  @symbols[token.symbol] += 1
-  @distances[token.distance_symbol] += 1
-}
+pub inline fn Counts.add(edit self, token: Token) { @slots[token.slot] += 1 }
 
-pub inline fn Counts.remove(edit self, token: Token) {
-  @symbols[token.symbol] -= 1
-  @distances[token.distance_symbol] -= 1
-}
+pub inline fn Counts.remove(edit self, token: Token) { @slots[token.slot] -= 1 }
 
 // The codes that a block will use, and its exact size with them.
 pub type Plan {
@@ -39,12 +33,8 @@ pub type Plan {
 // Chooses the fixed codes, or codes made for these counts if they save more than their table costs.
 pub fn Plan.of(counts: Counts) -> Plan {
   var lengths = Lengths { symbols: [0; symbol_slots], distances: [0; distance_slots] }
-  huffman.choose_lengths(counts.symbols, format.max_length, edit lengths.symbols)
-  huffman.choose_lengths(
-    counts.distances[..distance_symbol_count],
-    format.max_length,
-    edit lengths.distances[..distance_symbol_count],
-  )
+  huffman.choose_lengths(counts.slots[..symbol_slots], format.max_length, edit lengths.symbols)
+  huffman.choose_lengths(counts.slots[symbol_slots..], format.max_length, edit lengths.distances)
 
   code_table = CodeTable.of(lengths)
   dynamic_bits = format.header_bits + code_table.bits + counts.bits_with(lengths)
@@ -58,23 +48,23 @@ pub fn Plan.of(counts: Counts) -> Plan {
 
 fn Counts.bits_with(self, lengths: Lengths) -> Int {
   var bits = 0
-  for symbol in 0..symbol_count {
-    bits += @symbols[symbol] * Int(lengths.symbols[symbol] + symbol_extra_bits[symbol])
-  }
-
-  for symbol in 0..distance_symbol_count {
-    bits += @distances[symbol] * Int(lengths.distances[symbol] + distance_extra_bits[symbol])
+  for slot, length in by_slot(lengths) {
+    bits += @slots[slot] * Int(length + token.extra_bits[slot])
   }
 
   bits
 }
 
-// A symbol's code, and how many bits it takes without its extra bits and with them.
-data Spelling { code: u16 = 0, length: format.Length = 0, total_length: u8 = 0 }
+pub fn by_slot(lengths: Lengths) -> [Length; slot_count] {
+  var slots: [Length; slot_count] = [0; slot_count]
+  slots[..first_distance_slot].copy_from(lengths.symbols)
+  slots[first_distance_slot..].copy_from(lengths.distances)
+  slots
+}
 
-// Writes the tokens that the plan's counts came from, and pads the page with zeros. Returns the
-// number of bytes before the padding.
-pub fn Plan.write(self, tokens: [Token], edit page: [u8]) -> Size {
+// Writes the tokens that the plan's counts came from, in two parts, and pads the page with zeros.
+// Returns the number of bytes before the padding.
+pub fn Plan.write(self, tokens: [Token], tail: [Token], edit page: [u8]) -> Size {
   require @bits <= 8 * page.size
   claim result <= page.size and every i in result..page.size { page[i] == 0 }
 
@@ -86,12 +76,10 @@ pub fn Plan.write(self, tokens: [Token], edit page: [u8]) -> Size {
     writer.put(edit page, format.last_fixed_block, format.header_bits)
   }
 
-  symbols = spellings(@lengths.symbols, symbol_extra_bits)
-  var distances = spellings(@lengths.distances, distance_extra_bits)
-  distances[token.no_distance] = Spelling {}
-  writer = write_tokens(tokens, symbols, distances, writer, edit page)
-  end = symbols[format.end_of_block]
-  writer.put(edit page, end.code, end.length)
+  spellings = Spellings.of(@lengths)
+  writer = write_tokens(tokens, spellings, writer, edit page)
+  writer = write_tokens(tail, spellings, writer, edit page)
+  writer = write_tokens([Token.end_of_block()], spellings, writer, edit page)
   if writer.bits_written() != @bits { panic("a block's size wasn't what it was priced at") }
 
   used = @bits.ceil_div(8)
@@ -99,31 +87,69 @@ pub fn Plan.write(self, tokens: [Token], edit page: [u8]) -> Size {
   used
 }
 
-fn spellings<n>(lengths: [format.Length; n], extra_bits: [u8; n]) -> [Spelling; n] {
-  var codes = [u16(0); n], spelled = [Spelling {}; n]
-  huffman.assign_codes(lengths, edit codes)
-  for i, length in lengths {
-    spelled[i] = Spelling { code: codes[i], length, total_length: length + extra_bits[i] }
+type Width = Int where 0 <= it <= 2 * format.max_length
+
+// A token is written as `value * scale + offset`, in `width` bits. That's its code and then its
+// extra bits, since the offset has the code less the scaled base, which may wrap below zero.
+type Spellings {
+  scales: [u64; slot_count],
+  offsets: [u64; slot_count],
+  widths: [Width; slot_count],
+}
+
+simd fn Spellings.of(lengths: Lengths) -> Spellings {
+  var codes = [u16(0); slot_count]
+  huffman.assign_codes(lengths.symbols, edit codes[..first_distance_slot])
+  huffman.assign_codes(lengths.distances, edit codes[first_distance_slot..])
+
+  var spellings = Spellings {
+    scales: [0; slot_count],
+    offsets: [0; slot_count],
+    widths: [0; slot_count],
   }
 
-  spelled
+  for slot, length in by_slot(lengths) {
+    spellings.scales[slot] = u64(1) << Int(length)
+    spellings.offsets[slot] = u64(codes[slot]) -% (u64(token.bases[slot]) << Int(length))
+    spellings.widths[slot] = Int(length) + Int(token.extra_bits[slot])
+  }
+
+  spellings
 }
+
+inline fn Spellings.bits(self, each: Token) -> u64 {
+  u64(each.value) *% @scales[each.slot] +% @offsets[each.slot]
+}
+
+// This many tokens nearly always fit in one write.
+const group_size = 4
 
 // The writer is passed by value so that it stays in registers.
 simd fn write_tokens(
   tokens: [Token],
-  symbols: [Spelling; symbol_slots],
-  distances: [Spelling; distance_slots],
+  spellings: Spellings,
   take writer: BitWriter,
   edit page: [u8],
 ) -> BitWriter {
-  for each in tokens {
-    first = symbols[each.symbol]
-    second = distances[each.distance_symbol]
-    first_bits = u64(first.code) | (u64(each.size_extra) << Int(first.length))
-    second_bits = u64(second.code) | (u64(each.distance_extra) << Int(second.length))
-    bits = first_bits | (second_bits <<% Int(first.total_length))
-    writer.put(edit page, bits, Int(first.total_length) + Int(second.total_length))
+  var next = 0
+  while next < tokens.size {
+    while next + group_size <= tokens.size and writer.has_room_for_word(page) {
+      var bits = u64(0), width = 0
+      for k in reverse 0..group_size {
+        each = tokens[next + k]
+        bits = (bits <<% spellings.widths[each.slot]) | spellings.bits(each)
+        width += spellings.widths[each.slot]
+      }
+
+      if width > bit_writer.max_bits { break }
+      writer.put(edit page, bits, width)
+      next += group_size
+    }
+
+    if next < tokens.size {
+      writer.put(edit page, spellings.bits(tokens[next]), spellings.widths[tokens[next].slot])
+      next += 1
+    }
   }
 
   writer

@@ -1,39 +1,31 @@
 // A block that's still being fitted to its page. It can grow, back up and be cut at any byte.
 //
 // The input is only matched once. Tokens that the draft backs out of are kept, in case it comes
-// forward again, and moving over one only changes two counts.
+// forward again, and moving over one only changes a count.
 
 import ./block { Counts, Plan }
-import ./format { Lengths, distance_slots, min_copy, symbol_slots }
+import ./format { Lengths, min_copy }
 import ./matcher { Matcher }
-import ./token { Token }
+import ./token { Token, slot_count }
 
-// Up to about this many tokens are matched in vain for each page.
-const batch_size = 64
+// Input is matched in batches of these sizes. A page matches up to one of the smallest in vain, and
+// the tokens of the largest are still in the cache when they're counted.
+const min_batch = 128
+const max_batch = 2048
+
+// How many tokens are counted between two looks at whether they've gone far enough.
+const group_size = 8
 
 // The first `counted` tokens are in the counts, and stand for the input before `position`.
-pub type Draft {
-  matcher: Matcher,
-  tokens: List<Token>,
-  counts: Counts,
-  counted: Size,
-  position: Size,
-}
+pub type Draft { matcher: Matcher, counts: Counts, counted: Size, position: Size }
 
 pub fn Draft.new(page_size: Size) -> Draft {
-  Draft {
-    matcher: Matcher.new(page_size),
-    tokens: [],
-    counts: Counts.new(),
-    counted: 0,
-    position: 0,
-  }
+  Draft { matcher: Matcher.new(page_size), counts: Counts.new(), counted: 0, position: 0 }
 }
 
 // Starts a new block. Each call until the next restart has to be given the same input.
 pub fn Draft.restart(edit self) {
   @matcher.restart()
-  @tokens.clear()
   @counts = Counts.new()
   @counted = 0
   @position = 0
@@ -59,96 +51,92 @@ pub fn Draft.write(edit self, input: [u8], size: Size, plan: Plan, edit page: [u
 
   @move_to(input, size)
   (tail, tail_size) = @tail(input, size)
-  @tokens.truncate(@counted)
-  @tokens.extend(tail[..tail_size])
-  plan.write(@tokens, edit page)
+  plan.write(@matcher.tokens()[..@counted], tail[..tail_size], edit page)
 }
 
-// Counts just those tokens that end within the first `size` bytes.
-fn Draft.move_to(edit self, input: [u8], size: Size) {
-  @back_up_while((_, end) => end > size)
-  @advance_while(input, (_, end) => end <= size)
+// Counts just those literals and copies that end within the first `size` bytes.
+simd fn Draft.move_to(edit self, input: [u8], size: Size) {
+  @position = size - @spend(input, size - @position, 1, each => each.size())
 }
 
 // What it takes to get from the counted tokens to `size`, which is partway through the next copy.
 // That's trimmed to fit, or spelled out if too little of it is left to be a copy.
-fn Draft.tail(self, input: [u8], size: Size) -> ([Token; min_copy - 1], Size) {
-  var tail = [Token.literal(0); min_copy - 1]
+fn Draft.tail(self, input: [u8], size: Size) -> ([Token; 2], Size) {
   left = size - @position
   if left >= min_copy {
-    tail[0] = @tokens[@counted].trimmed(left)
-    return (tail, 1)
+    return ([Token.copy_size(left), @matcher.tokens()[@counted + 1]], 2)
   }
 
+  var tail = [Token.literal(0); 2]
   for i, byte in input[@position..size] { tail[i] = Token.literal(byte) }
   (tail, left)
 }
 
 // Guesses where the block would end if it were `spare_bits` longer than it is now, or shorter if
 // that's negative, supposing that it kept these codes.
-pub fn Draft.guess_end(edit self, input: [u8], lengths: Lengths, spare_bits: Int) -> Size {
-  prices = Prices.of(lengths)
-  var spare = spare_bits
-  @back_up_while((each, _) => {
-    if spare >= 0 { return false }
-    spare += prices.of_token(each)
-    true
-  })
+pub simd fn Draft.guess_end(edit self, input: [u8], lengths: Lengths, spare_bits: Int) -> Size {
+  // A symbol that has no code yet would get a long one, and a place in the table.
+  var prices = [u8(0); slot_count]
+  for slot, length in block.by_slot(lengths) {
+    prices[slot] = token.extra_bits[slot] + if length == 0 { format.max_length } else { length }
+  }
 
-  @advance_while(input, (each, _) => {
-    spare -= prices.of_token(each)
-    spare >= 0
-  })
-
+  before = @counted
+  _ = @spend(input, spare_bits, 8, each => prices[each.slot])
+  moved = size_of(@matcher.tokens()[min(before, @counted)..max(before, @counted)])
+  @position += if @counted < before { -moved } else { moved }
   @position
 }
 
-// In both of these, the test is given a token and the position where it ends.
-inline fn Draft.advance_while(edit self, input: [u8], is_wanted: fn(Token, Int) -> Bool) {
-  var counted = @counted, position = @position
-  while position < input.size {
-    if counted == @tokens.size { @matcher.extend(input, batch_size, edit @tokens) }
-    next = @tokens[counted]
-    if not is_wanted(next, position + next.size) { break }
-    @counts.add(next)
-    counted += 1
-    position += next.size
-  }
-
-  (@counted, @position) = (counted, position)
+simd fn size_of(tokens: [Token]) -> Int {
+  var size = 0
+  for each in tokens { size += each.size() }
+  size
 }
 
-inline fn Draft.back_up_while(edit self, is_unwanted: fn(Token, Int) -> Bool) {
-  while @counted > 0 and is_unwanted(@tokens[@counted - 1], @position) {
-    @counted -= 1
-    @counts.remove(@tokens[@counted])
-    @position -= @tokens[@counted].size
+// Counts as many more literals and copies as the budget pays for, or takes some back if it's
+// negative, and returns what's left of it. A byte of input seldom costs more than `byte_cost`.
+inline fn Draft.spend(
+  edit self,
+  input: [u8],
+  budget: Int,
+  byte_cost: Int,
+  cost: fn(Token) -> u16,
+) -> Int {
+  var counted = @counted, left = budget
+  while left >= 0 {
+    if counted + group_size > @matcher.tokens().size {
+      @matcher.extend(input, (left / byte_cost).clamp(min_batch, max_batch))
+    }
+
+    tokens = @matcher.tokens()
+    if counted == tokens.size { break }
+    if counted + group_size > tokens.size {
+      @counts.add(tokens[counted])
+      left -= cost(tokens[counted])
+      counted += 1
+    }
+
+    while left >= 0 and counted + group_size <= tokens.size {
+      var total = 0
+      for k in 0..group_size {
+        @counts.add(tokens[counted + k])
+        total += cost(tokens[counted + k])
+      }
+
+      left -= total
+      counted += group_size
+    }
   }
-}
 
-// About how many bits each symbol adds to a block, with its extra bits.
-type Prices { symbols: [u8; symbol_slots], distances: [u8; distance_slots] }
-
-fn Prices.of(lengths: Lengths) -> Prices {
-  var prices = Prices {
-    symbols: prices_for(lengths.symbols, token.symbol_extra_bits),
-    distances: prices_for(lengths.distances, token.distance_extra_bits),
+  // The two tokens of a copy stay together.
+  tokens = @matcher.tokens()
+  while counted > 0 and (left < 0 or (counted < tokens.size and tokens[counted].is_distance())) {
+    counted -= 1
+    @counts.remove(tokens[counted])
+    left += cost(tokens[counted])
   }
 
-  prices.distances[token.no_distance] = 0
-  prices
-}
-
-// A symbol that has no code yet would get a long one, and a place in the table.
-fn prices_for<n>(lengths: [format.Length; n], extra_bits: [u8; n]) -> [u8; n] {
-  var prices = [u8(0); n]
-  for i, length in lengths {
-    prices[i] = extra_bits[i] + if length == 0 { format.max_length } else { length }
-  }
-
-  prices
-}
-
-inline fn Prices.of_token(self, each: Token) -> Int {
-  Int(@symbols[each.symbol]) + Int(@distances[each.distance_symbol])
+  @counted = counted
+  left
 }

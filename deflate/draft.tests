@@ -46,5 +46,5 @@ test "a guess lands near the size that was asked for, going forward or back" {
 test "only a little more input is matched than the block takes" {
   var draft = Draft.new(4096)
   _ = draft.plan(prose(100_000), 5000)
-  expect draft.tokens.size - draft.counted <= 2 * batch_size
+  expect draft.matcher.tokens().size - draft.counted <= 128
 }

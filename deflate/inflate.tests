@@ -1,7 +1,6 @@
 import ./bit_writer { BitWriter }
 import ./model
-import ./samples { Sample, Step, block_of }
-import ./token { Token }
+import ./samples { Sample, Step, block_of, copy_of, literal_of }
 
 fn inflated(page: [u8], size: Size) -> List<u8> {
   var output = List.filled(size, u8(0xee))
@@ -33,11 +32,11 @@ test "copies that overlap themselves, near the end of the output and far from it
 }
 
 test "each kind of damage is named" {
-  page = block_of([Token.literal('a'), Token.repeat(9, 1)])
+  page = block_of(literal_of('a') + copy_of(9, 1))
   expect inflated(page, 10) == "aaaaaaaaaa".bytes
   expect inflated(page, each(0, 9, 11)) fails :wrong_size
   expect inflated(page[..page.size - 1], 10) fails :truncated
-  expect inflated(block_of([Token.literal('a'), Token.repeat(9, 2)]), 10) fails :bad_distance
+  expect inflated(block_of(literal_of('a') + copy_of(9, 2)), 10) fails :bad_distance
   expect inflated(List.filled(8, each(u8(0), 0xff)), 10) fails :bad_header
   expect inflated([], 10) fails :bad_header
   expect inflated([0xfd, 0xff, 0xff], 10) fails :bad_table

@@ -53,6 +53,7 @@ type Tables {
 pub type Matcher {
   tables: Box<Tables>,
   hash_bits: HashBits,
+  found: List<Token>,
   at: Size,      // Where the next token starts.
   linked: Size,  // The first position that hasn't been linked or skipped.
   misses: Size,  // How many searches have found nothing since the last copy.
@@ -71,7 +72,7 @@ pub fn Matcher.new(page_size: Size) -> Matcher {
   })
 
   hash_bits = min(u64(page_size).bit_width() + 2, max_hash_bits)
-  Matcher { tables, hash_bits, at: 0, linked: 0, misses: 0 }
+  Matcher { tables, hash_bits, found: [], at: 0, linked: 0, misses: 0 }
 }
 
 // Forgets everything, so that what comes next depends on no earlier input.
@@ -79,19 +80,23 @@ pub fn Matcher.restart(edit self) {
   @tables.heads[..1 << @hash_bits].fill(no_position)
   @tables.short_heads.fill(no_position)
   @tables.links.first_items(@linked).fill(no_position)
+  @found.clear()
   @at = 0
   @linked = 0
   @misses = 0
 }
 
-// Adds at least `count` more tokens, unless the input ends first. Each call until the next restart
+pub inline fn Matcher.tokens(self) -> [Token] { @found }
+
+// Matches at least `size` more bytes, unless the input ends first. Each call until the next restart
 // has to be given the same input.
-pub simd fn Matcher.extend(edit self, input: [u8], count: Size, edit tokens: List<Token>) {
+pub simd fn Matcher.extend(edit self, input: [u8], size: Size) {
   edit tables = @tables.value
-  goal = tokens.size + count
+  edit tokens = @found
+  goal = @at + size
   hashable = input.size - hashed_bytes + 1
   var at = @at, linked = @linked, misses = @misses
-  while tokens.size < goal and at < hashable {
+  while at < goal and at < hashable {
     // A copy is put off at most once for each size below good_size.
     if linked <= at + good_size {
       start = max(linked, at - max_catch_up)
@@ -118,7 +123,8 @@ pub simd fn Matcher.extend(edit self, input: [u8], count: Size, edit tokens: Lis
       best = next
     }
 
-    tokens.push(Token.repeat(best.size, best.distance))
+    tokens.push(Token.copy_size(best.size))
+    tokens.push(Token.distance(best.distance))
     at += best.size
     misses = 0
   }

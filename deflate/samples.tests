@@ -7,6 +7,12 @@ pub type Step = literal(u8) | literals(u8, u8) | repeat(CopySize, Distance)
 
 pub data Sample { tokens: List<Token> = [], bytes: List<u8> = [] }
 
+pub fn copy_of(size: CopySize, distance: Distance) -> List<Token> {
+  [Token.copy_size(size), Token.distance(distance)]
+}
+
+pub fn literal_of(byte: u8) -> List<Token> { [Token.literal(byte)] }
+
 pub fn Sample.of(steps: [Step]) -> Sample {
   var sample = Sample {}
   for step in steps {
@@ -16,7 +22,7 @@ pub fn Sample.of(steps: [Step]) -> Sample {
       :repeat(size, distance) => {
         if sample.bytes.is_empty() { sample.add_literal(0) }
         reach = min(distance, sample.bytes.size)
-        sample.tokens.push(Token.repeat(size, reach))
+        sample.tokens.append(copy_of(size, reach))
         for _ in 0..size { sample.bytes.push(sample.bytes[sample.bytes.size - reach]) }
       }
     }
@@ -52,6 +58,6 @@ pub fn plan_for(tokens: [Token]) -> Plan {
 pub fn block_of(tokens: [Token], padding: Size = 0) -> List<u8> {
   plan = plan_for(tokens)
   var page = List.filled(plan.bits.ceil_div(8) + padding, u8(0xff))
-  _ = plan.write(tokens, edit page)
+  _ = plan.write(tokens, [], edit page)
   page
 }

@@ -1,68 +1,61 @@
 // The literals and copies that a block is made of.
 
-import ./format { distance_symbol_count, first_copy_symbol, max_copy, max_distance, min_copy }
+import ./format { first_copy_symbol, max_copy, max_distance, min_copy }
 
 pub type CopySize = Int where min_copy <= it <= max_copy
 pub type Distance = Int where 1 <= it <= max_distance
 
-type Symbol = u16 where it < format.symbol_count
-type DistanceSymbol = u8 where it <= no_distance
+// The two alphabets are numbered as one, so that tokens can be counted, priced and written without
+// asking which kind each one is.
+pub const first_distance_slot = format.symbol_slots
+pub const slot_count = first_distance_slot + format.distance_slots
 
-// A literal has this in place of a distance symbol. It takes no bits, so tokens can be counted,
-// priced and written without asking which kind each one is.
-pub const no_distance = distance_symbol_count
+type Slot = u16 where it < slot_count
 
-// A token is kept as the symbols and extra bits that will be written for it.
-pub data Token {
-  size: u16,  // The bytes of input that it stands for.
-  symbol: Symbol,
-  distance_extra: u16,
-  distance_symbol: DistanceSymbol,
-  size_extra: u8,
+// A literal is one token, and a copy is two: its size, and then its distance. The value is that
+// size or distance, or 1 for a literal.
+pub data Token { slot: Slot, value: u16 }
+
+// The slot for each size of copy.
+const size_slots: [Slot; max_copy + 1] = make_size_slots()
+
+fn make_size_slots() -> [Slot; max_copy + 1] {
+  var slots: [Slot; max_copy + 1] = [0; max_copy + 1]
+  for index, base in format.copy_bases { slots[base..].fill(u16(first_copy_symbol + index)) }
+  slots
 }
 
-// The position in `copy_bases` for each size of copy.
-const copy_indexes: [u8; max_copy + 1] = make_copy_indexes()
+pub inline fn Token.literal(byte: u8) -> Token { Token { slot: byte, value: 1 } }
 
-fn make_copy_indexes() -> [u8; max_copy + 1] {
-  var indexes = [u8(0); max_copy + 1]
-  for index, base in format.copy_bases { indexes[base..].fill(u8(index)) }
-  indexes
+pub fn Token.end_of_block() -> Token { Token { slot: format.end_of_block, value: 1 } }
+
+pub inline fn Token.copy_size(size: CopySize) -> Token {
+  Token { slot: size_slots[size], value: u16(size) }
 }
 
-pub inline fn Token.literal(byte: u8) -> Token {
-  Token { size: 1, symbol: byte, distance_extra: 0, distance_symbol: no_distance, size_extra: 0 }
-}
-
-pub inline fn Token.repeat(size: CopySize, distance: Distance) -> Token {
+pub inline fn Token.distance(distance: Distance) -> Token {
   // Each power of two has two distance symbols, and the bit below the top one chooses between them.
-  offset = u32(distance - 1)
-  extra_bits = u64(offset | 2).bit_width() - 2
-  index = copy_indexes[size]
-  Token {
-    size: u16(size),
-    symbol: first_copy_symbol + u16(index),
-    distance_extra: u16(offset & ((u32(1) << extra_bits) - 1)),
-    distance_symbol: u8(2 * extra_bits + Int(offset >> extra_bits)),
-    size_extra: u8(size - Int(format.copy_bases[index])),
-  }
+  offset = u64(distance - 1)
+  extra = (offset | 2).bit_width() - 2
+  Token { slot: u16(first_distance_slot + 2 * extra + Int(offset >> extra)), value: u16(distance) }
 }
 
-// Returns a copy from the same distance, of fewer bytes.
-pub fn Token.trimmed(self, size: CopySize) -> Token {
-  require size < @size
+pub inline fn Token.is_distance(self) -> Bool { @slot >= first_distance_slot }
 
-  Token.repeat(size, Int(format.distance_bases[@distance_symbol]) + Int(@distance_extra))
+// The bytes of input that it stands for.
+pub inline fn Token.size(self) -> u16 {
+  if @is_distance() { 0 } else { @value }
 }
 
-// The number of extra bits that follow each symbol.
-pub const symbol_extra_bits: [u8; format.symbol_slots] =
-  spread(format.copy_extra_bits, first_copy_symbol)
+// A token is written as its slot's code, and then what its value has above the slot's base.
+pub const bases: [u16; slot_count] = by_slot(1, format.copy_bases, format.distance_bases)
 
-pub const distance_extra_bits: [u8; format.distance_slots] = spread(format.distance_extra_bits, 0)
+pub const extra_bits: [u8; slot_count] =
+  by_slot(0, format.copy_extra_bits, format.distance_extra_bits)
 
-fn spread<n>(values: [u8], start: Size) -> [u8; n] {
-  var slots = [u8(0); n]
-  slots[start..start + values.size].copy_from(values)
+fn by_slot<T: Plain>(other: T, sizes: [T], distances: [T]) -> [T; slot_count] {
+  var slots = [other; slot_count]
+  slots[first_copy_symbol..][..sizes.size].copy_from(sizes)
+  slots[first_distance_slot..][..distances.size].copy_from(distances)
   slots
 }
