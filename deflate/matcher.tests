@@ -1,10 +1,12 @@
-import ../inputs { Piece, noise, prose }
+import ../inputs { Piece, echoes, noise, prose, rows }
+import ./format { max_copy }
 import ./model
+import ./plain
 import ./samples { block_of, copy_of, literal_of }
 
 fn Matcher.all_tokens(edit self, input: [u8], batch: Size = 100) -> List<Token> {
   @restart()
-  while @at < input.size { @extend(input, batch) }
+  while @cursor.at < input.size { @extend(input, batch) }
   copy @tokens()
 }
 
@@ -58,4 +60,48 @@ test "a repeat is still found after a long stretch with none" {
   start = noise(3000)
   tokens = tokens_of(start + start)
   expect tokens.count(each => not each.is_distance()) <= 3000 + max_step + 3000.ceil_div(max_copy)
+}
+
+fn check_against_plain(input: [u8]) {
+  var matcher = plain.Matcher.new(input, 4096), expected = List<Token>(), number = 0
+  while matcher.token(number) is some(each) {
+    expected.append(
+      if each.distance == 0 { literal_of(each.byte) } else { copy_of(each.size, each.distance) }
+    )
+    number += 1
+  }
+
+  expect tokens_of(input) == expected
+}
+
+test "generated input gives the plain matcher's tokens" (pieces: List<Piece>) {
+  check_against_plain(inputs.joined(pieces))
+}
+
+test "long input gives the plain matcher's tokens" {
+  seed = each(1..=4)
+  check_against_plain(echoes(200_000, seed) + noise(5000, seed) + rows(9000, seed))
+}
+
+test "input that ends anywhere gives the plain matcher's tokens" {
+  input = each(prose(400), rows(400), List.filled(400, u8(0)), noise(400))
+  for size in 0..input.size { check_against_plain(input[..size]) }
+}
+
+test "a copy can be put off past the positions that are linked" {
+  // Each byte of the last line starts a copy that's one longer than the one before.
+  line = noise(70)
+  var input = List<u8>()
+  for start in 0..30 { input.extend(line[start..2 * start + 4]) }
+  for gap in 0..100 {
+    check_against_plain(input + noise(gap % 31, 2) + input[..gap] + line + noise(80, 3))
+  }
+}
+
+test "three bytes are copied from a skipped position, through a link that has wrapped around" {
+  start = noise(250)
+  window = start + List.filled(32_768 - 250, u8(0))
+  input = concat([window, window, start, "?", start[160..163], "!", noise(99, 2)])
+  expect tokens_of(input).has(Token.distance(91))
+  check_against_plain(input)
 }
