@@ -3,6 +3,7 @@
 import ./block { Plan }
 import ./draft { Draft }
 import ./format
+import ./hopeless { is_hopeless }
 
 // Guesses are trusted for this many trials. After that, each trial has to move twice as far as the
 // last one did, so the search takes a logarithmic number of them even where the guesses are poor.
@@ -30,6 +31,10 @@ pub fn fit(
       and found.sectors * sector_size <= input.size
       and found.plan.bits <= 8 * page_size
   }
+
+  // The first guess would fall short of this size, so it would be the first trial, and the last.
+  least_size = (to_beat + 1) * sector_size
+  if least_size > input.size or is_hopeless(input[..least_size], 8 * page_size) { return none }
 
   draft.restart()
   var best: Fit? = none, trials = 0, stride = 1
