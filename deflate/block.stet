@@ -46,7 +46,7 @@ pub fn Plan.of(counts: Counts) -> Plan {
   }
 }
 
-fn Counts.bits_with(self, lengths: Lengths) -> Int {
+simd fn Counts.bits_with(self, lengths: Lengths) -> Int {
   var bits = 0
   for slot, length in by_slot(lengths) {
     bits += @slots[slot] * Int(length + token.extra_bits[slot])

@@ -6,6 +6,10 @@ import ./format { Length, max_length, symbol_slots }
 // A sort key has a symbol's count above the symbol itself.
 const symbol_bits = 9
 
+const no_weight = 1 << 60
+
+type Weight = Int where 0 <= it <= no_weight
+
 // Gives each symbol a length, so that the symbols that were counted take few bits: the fewest
 // possible, unless that needs a code longer than the limit. The code has no gaps, since other
 // decoders refuse those, so if fewer than two symbols were counted, others get codes as well.
@@ -45,36 +49,31 @@ fn symbol_of(key: u64) -> Int { Int(key & ((1 << symbol_bits) - 1)) }
 fn leaves_by_depth(keys: [u64], limit: Int) -> [Int; max_length + 1] {
   require 2 <= keys.size <= symbol_slots, 1 <= limit <= max_length
 
-  // Branches are made in order of weight, so the lightest node is always at the front of either the
-  // leaves or the branches. Each list ends with a weight too large to be chosen.
-  var leaf_weights = [u64.max_value(); symbol_slots + 1]
-  var branch_weights = [u64.max_value(); symbol_slots]
-  for leaf, key in keys { leaf_weights[leaf] = key >> symbol_bits }
+  // Branches are made in order of weight, so the two lightest nodes are always among the first two
+  // leaves and the first two branches. Each list ends with weights too large to be chosen.
+  var leaf_weights: [Weight; symbol_slots + 2] = [no_weight; symbol_slots + 2]
+  var branch_weights: [Weight; symbol_slots + 2] = [no_weight; symbol_slots + 2]
+  for leaf, key in keys { leaf_weights[leaf] = Int(key >> symbol_bits) }
 
-  var parents = [u16(0); symbol_slots], next_leaf = 0, next_branch = 0
+  // Which list wins is hard to predict, so this has no jumps. A leaf wins a tie.
+  var first_children = [u16(0); symbol_slots], next_branch = 0
   root = keys.size - 2
   for branch in 0..=root {
-    var weight = u64(0)
-    for _ in 0..2 {
-      // Which list wins is hard to predict, so this has no jumps. If the branch isn't taken now,
-      // its parent is written again when it is.
-      is_branch = branch_weights[next_branch] < leaf_weights[next_leaf]
-      weight += min(branch_weights[next_branch], leaf_weights[next_leaf])
-      parents[next_branch] = u16(branch)
-      next_branch += Int(is_branch)
-      next_leaf += Int(not is_branch)
-    }
-
-    branch_weights[branch] = weight
+    first_children[branch] = u16(next_branch)
+    next_leaf = 2 * branch - next_branch
+    (leaf_0, leaf_1) = (leaf_weights[next_leaf], leaf_weights[next_leaf + 1])
+    (branch_0, branch_1) = (branch_weights[next_branch], branch_weights[next_branch + 1])
+    branch_weights[branch] = min(leaf_0 + min(leaf_1, branch_0), branch_0 + branch_1)
+    next_branch += Int(branch_0 < leaf_1) + Int(branch_1 < leaf_0)
   }
 
-  // Each branch below the root takes the place of a leaf, and adds two leaves one level down.
-  var depths = [u16(0); symbol_slots], leaves = [0; max_length + 1]
-  leaves[1] = 2
-  for branch in reverse 0..root {
-    depths[branch] = depths[parents[branch]] + 1
-    leaves[min(Int(depths[branch]), limit)] -= 1
-    leaves[min(Int(depths[branch]) + 1, limit)] += 2
+  // The branches at each depth are side by side, just before those that are one level up. Each of
+  // those has two children, and the ones that aren't branches are leaves.
+  var leaves = [0; max_length + 1], start = root, end = root + 1, depth = 1
+  while start < end {
+    first_child = Int(first_children[start])
+    leaves[min(depth, limit)] += 2 * (end - start) - (start - first_child)
+    (start, end, depth) = (first_child, start, depth + 1)
   }
 
   leaves
