@@ -134,8 +134,15 @@ inline fn Chains.link_block(edit self, input: [u8], start: Size) {
   for k in 0..block_size { @links[first_mark + k] = links[k] }
   for k in 0..block_size { @short_links[first + k] = short_links[k] }
   var flags = masks.bitmask_x16(k => mark(start - 1) +% u16(k) -% links[k] < max_distance)
-    | masks.bitmask_x16(k => @stamps[first + k] -% short_links[k] <= max_short_distance)
+  if max_distance <= start < 2 * max_distance {
+    // An empty link looks like the first position of this window. It can only lead to a copy if it
+    // really is that position, since bytes that have come up before always leave a link.
+    hash = scramble(input.load_le32(max_distance)) >> (32 - @hash_bits)
+    flags &= masks.bitmask_x16(k => links[k] != 0)
+      | masks.bitmask_x16(k => @hashes[first + k] == hash)
+  }
 
+  flags |= masks.bitmask_x16(k => @stamps[first + k] -% short_links[k] <= max_short_distance)
   if start < @clear_of_skips { flags |= flags_near_skips(input, start, short_links) }
   @set_flags(start, flags)
 }
@@ -174,6 +181,38 @@ pub fn Chains.link_singly(edit self, input: [u8], end: Size) {
     if @linked % block_size == 0 or @linked + 1 == end { @set_flags(@linked, 0xffff) }
     @linked += 1
   }
+}
+
+// Does the same as `link_singly` if all of those positions start the same four bytes, and otherwise
+// does nothing. The first of them mustn't be searched afterward.
+pub simd fn Chains.link_if_run(edit self, input: [u8], end: Size) {
+  require @linked + row_size <= end, end + hashed_bytes - 1 <= input.size
+
+  first = @linked
+  byte = input[first]
+  bytes = input[first..end + hashed_bytes - 1]
+  if masks.bitmask_x32(k => bytes[k] != byte) != 0 or bytes.count(each => each != byte) > 0 {
+    return
+  }
+
+  @link_singly(input, first + 1)
+  while @linked < end {
+    edit links = @links[mark(@linked)..].first_items(end - @linked)
+    for i, edit link in links { link = mark(@linked - 1) +% u16.wrap(i) }
+    @linked += links.size
+  }
+
+  scrambled = scramble(input.load_le32(first))
+  for start in (first & ~(block_size - 1))..end by block_size {
+    recent = start & (recent_size - block_size)
+    for k in 0..block_size {
+      @short_links[recent + k] = stamp(scrambled, start - 1) +% u32(k)
+    }
+  }
+
+  @heads[scrambled >> (32 - @hash_bits)] = mark(end - 1)
+  @short_heads[short_hash(scrambled)] = stamp(scrambled, end - 1)
+  @flags.fill(u32.max_value())
 }
 
 // Leaves the positions before `end` out of the chains.

@@ -86,7 +86,7 @@ inline fn Cursor.pass(edit self, edit chains: Chains, input: [u8], edit tokens: 
   if @at >= hashable { return @add_literals(input, 1, edit tokens) }
 
   if chains.linked < @at + block_size + 2 { @catch_up(edit chains, input) }
-  @promised = if @promised <= @at + good_size { @at + good_size + chunk_size } else { @promised }
+  @renew_promise()
 
   // While the step is one byte, go straight to the next position that may start a copy.
   var flags = chains.flags_from(@at)
@@ -109,15 +109,22 @@ inline fn Cursor.pass(edit self, edit chains: Chains, input: [u8], edit tokens: 
   @misses += 1
 }
 
+inline fn Cursor.renew_promise(edit self) {
+  @promised = if @promised <= @at + good_size { @at + good_size + chunk_size } else { @promised }
+}
+
 // Links what has been promised, after skipping most of a long copy.
 inline fn Cursor.catch_up(edit self, edit chains: Chains, input: [u8]) {
-  if @at - max_catch_up > @promised {
+  hashable = input.size - hashed_bytes + 1
+  skipped_to = @at - max_catch_up
+  is_skipping = skipped_to > @promised
+  if is_skipping {
     chains.link_singly(input, @promised)
-    chains.skip_to(@at - max_catch_up)
+    chains.skip_to(skipped_to)
   }
 
-  @promised = if @promised <= @at + good_size { @at + good_size + chunk_size } else { @promised }
-  hashable = input.size - hashed_bytes + 1
+  @renew_promise()
+  if is_skipping and @promised <= hashable { chains.link_if_run(input, @promised) }
   chains.link_blocks(input, min(@promised, hashable))
   if @promised > hashable { chains.link_singly(input, hashable) }
 }
