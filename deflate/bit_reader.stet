@@ -16,6 +16,13 @@ pub type BitReader { at: Size, buffer: u64, pub readonly count: BitCount }
 
 pub fn BitReader.new() -> BitReader { BitReader { at: 0, buffer: 0, count: 0 } }
 
+pub inline fn BitReader.starting_at(page: [u8], bit: Size) -> BitReader {
+  var reader = BitReader { at: bit >> 3, buffer: 0, count: 0 }
+  reader.refill(page)
+  reader.skip(bit & 7)
+  reader
+}
+
 pub inline fn BitReader.refill(edit self, page: [u8]) {
   claim @count >= refill_bits
 
@@ -49,4 +56,6 @@ pub inline fn BitReader.number(edit self, bits: Int) -> u16 {
   number
 }
 
-pub fn BitReader.is_past_end(self, page: [u8]) -> Bool { 8 * @at - @count > 8 * page.size }
+pub fn BitReader.bits_read(self) -> Int { 8 * @at - @count }
+
+pub fn BitReader.is_past_end(self, page: [u8]) -> Bool { @bits_read() > 8 * page.size }

@@ -3,8 +3,10 @@
 must not panic
 
 import ./bit_reader { BitReader }
-import ./format { Length, Lengths, distance_slots, symbol_slots, table_symbol_count }
+import ./format { Length, Lengths, distance_slots, symbol_slots }
+import ./lanes { Place }
 import ./lookup { Entry, Lookup }
+import ./step { Codes }
 
 // Why a page can't be decoded.
 pub type Damaged =
@@ -27,9 +29,6 @@ pub Damaged is Shown {
     }
   }
 }
-
-const symbol_lookup_size = 1 << 10
-const distance_lookup_size = 1 << 8
 
 const symbol_meanings: [Entry; symbol_slots] = make_symbol_meanings()
 const distance_meanings: [Entry; distance_slots] = make_distance_meanings()
@@ -59,6 +58,17 @@ fn make_distance_meanings() -> [Entry; distance_slots] {
 
 // Fills the output from the page, whose block has to hold exactly that many bytes.
 pub fn inflate(page: [u8], edit output: [u8]) fails Damaged {
+  lanes.prefetch(page, 0)
+  var codes = Codes.new()
+  start = read_header(page, edit codes)
+
+  // This leaves the end of the block, and anything that's wrong with it, to the careful reader.
+  place = lanes.read_ahead(codes, page, start, edit output)
+  read_tokens(page, place, codes, edit output)
+}
+
+// Reads which codes the block uses, and returns the bit where its tokens start.
+fn read_header(page: [u8], edit codes: Codes) -> Size fails Damaged {
   var reader = BitReader.new()
   reader.refill(page)
   header = reader.number(format.header_bits)
@@ -70,33 +80,36 @@ pub fn inflate(page: [u8], edit output: [u8]) fails Damaged {
     fail :bad_header
   }
 
-  var symbols = Lookup<symbol_lookup_size>.new(), distances = Lookup<distance_lookup_size>.new()
-  if not symbols.build(lengths.symbols, symbol_meanings) { fail :bad_table }
-  if not distances.build(lengths.distances, distance_meanings) { fail :bad_table }
-  read_tokens(page, reader, symbols, distances, edit output)
+  if not codes.symbols.build(lengths.symbols, symbol_meanings) { fail :bad_table }
+  if not codes.distances.build(lengths.distances, distance_meanings) { fail :bad_table }
+  reader.bits_read()
 }
 
-fn read_code_table(page: [u8], edit reader: BitReader) -> Lengths fails Damaged {
+simd fn read_code_table(page: [u8], edit reader: BitReader) -> Lengths fails Damaged {
   reader.refill(page)
   symbols = format.first_copy_symbol + Int(reader.number(5))
   distances = 1 + Int(reader.number(5))
   own_count = 4 + Int(reader.number(4))
   if symbols > format.symbol_count or distances > format.distance_symbol_count { fail :bad_table }
 
-  var own_lengths: [Length; table_symbol_count] = [0; table_symbol_count]
+  var own_lengths: [Length; 32] = [0; 32]
   for symbol in format.table_order[..own_count] {
     reader.refill(page)
     own_lengths[symbol] = u8(reader.number(3))
   }
 
   // The table's symbols stand for their own numbers, as literals do.
-  var own_code = Lookup<1 << format.max_table_length>.new()
+  var own_code = Lookup.new(), entries = [Entry {}; 1 << format.max_table_length]
   if not own_code.build(own_lengths, symbol_meanings) { fail :bad_table }
+  for length in 1..=format.max_table_length {
+    lookup.double(edit entries, length)
+    own_code.each_code(length, (index, entry) => entries[index] = entry)
+  }
 
   var listed: [Length; symbol_slots + distance_slots] = [0; symbol_slots + distance_slots], at = 0
   while at < symbols + distances {
     reader.refill(page)
-    entry = own_code.find(reader.peek())
+    entry = entries[reader.peek() % (1 << format.max_table_length)]
     if entry.kind != lookup.literal { fail :bad_table }
     reader.skip(entry.length)
     if entry.value <= format.max_length {
@@ -126,14 +139,10 @@ fn read_code_table(page: [u8], edit reader: BitReader) -> Lengths fails Damaged 
 }
 
 // Each pass writes at least a byte, so the output's size limits the work.
-simd fn read_tokens(
-  page: [u8],
-  start: BitReader,
-  symbols: Lookup<symbol_lookup_size>,
-  distances: Lookup<distance_lookup_size>,
-  edit output: [u8],
-) fails Damaged {
-  var reader = copy start, at: Size = 0
+simd fn read_tokens(page: [u8], start: Place, codes: Codes, edit output: [u8]) fails Damaged {
+  symbols = codes.symbols
+  distances = codes.distances
+  var reader = BitReader.starting_at(page, start.bit), at: Size = start.at
   reader.refill(page)
   var entry = symbols.find(reader.peek())
   loop {

@@ -1,3 +1,4 @@
+import random
 import ./bit_writer { BitWriter }
 import ./model
 import ./samples { Sample, Step, block_of, copy_of, literal_of }
@@ -98,4 +99,77 @@ test "a table can't start by repeating a length, or run past its last symbol" {
   }
 
   expect inflated(page, 20) fails :bad_table
+}
+
+// The plain way to decode, in which the careful reader does everything. It returns why it failed.
+fn read_carefully(page: [u8], edit output: [u8]) -> Damaged? {
+  var codes = Codes.new()
+  start = read_header(page, edit codes) catch e { return e }
+  read_tokens(page, Place { bit: start, at: 0 }, codes, edit output) catch e { return e }
+  none
+}
+
+fn check_against_careful(page: [u8], claimed: Size) {
+  var expected = List.filled(claimed, u8(0)), output = List.filled(claimed, u8(0xee))
+  damage = read_carefully(page, edit expected)
+  inflate(page, edit output) catch e {
+    expect damage == e
+    return
+  }
+
+  expect damage is none and output == expected
+}
+
+// Some symbols are so rare that their codes are too long for the tables.
+fn long_sample(count: Size, copies_in_8: Int, seed: Int) -> Sample {
+  var rng = random.new(seed)
+  Sample.of(List.filled_by(count, _ => {
+    if rng.below(8) >= copies_in_8 { return Step.literal(u8(rng.below(1 << rng.below(9)))) }
+    size = if rng.below(30) == 0 { 258 - rng.below(5) } else { 3 + rng.below(1 << rng.below(9)) }
+    Step.repeat(size, 1 + rng.below(1 << rng.below(16)))
+  }))
+}
+
+test "long blocks read back, whatever their share of copies" {
+  sample = long_sample(each(100, 1000, 20_000), each(0, 1, 4, 8), 1)
+  expect inflated(block_of(sample.tokens, each(0, 9000)), sample.bytes.size) == sample.bytes
+}
+
+test "all but the end of a sound block is read ahead" {
+  sample = long_sample(each(200, 20_000), each(0, 3), 1)
+  page = block_of(sample.tokens)
+  var codes = Codes.new(), output = List.filled(sample.bytes.size, u8(0))
+  start = read_header(page, edit codes)
+  expect lanes.read_ahead(codes, page, start, edit output).bit > 8 * page.size - 300
+}
+
+test "blocks whose lanes never fall into step, or run out of room, read back" {
+  // Fifteen literals and the end take four bits each, and the longest copies take two.
+  sample = Sample.of(
+    each(
+      List.filled_by(9000, i => Step.literal(u8(i % 15))),
+      List.filled(5000, Step.repeat(258, 1)),
+      List.filled_by(20_000, i => if i < 15_000 {
+        Step.literal(0)
+      } else {
+        Step.literal(u8.wrap(i))
+      }),
+    )
+  )
+
+  expect inflated(block_of(sample.tokens, each(0..4)), sample.bytes.size) == sample.bytes
+}
+
+test "a long block that's damaged is read as the careful reader and the model read it" (
+  seed: u8,
+  flips: List<u16>,
+  cut: u8,
+  extra: i8,
+) {
+  sample = long_sample(200 + 10 * Int(seed), seed % 5, seed)
+  var page = block_of(sample.tokens)
+  for flip in flips.first_items(2) { page[flip / 8 % page.size] ^= u8(1) << (flip % 8) }
+  if cut >= 200 { page.truncate(page.size - Int(cut) + 199) }
+  check_against_careful(page, sample.bytes.size + extra)
+  check_against_model(page, sample.bytes.size)
 }

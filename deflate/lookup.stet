@@ -2,6 +2,7 @@
 
 must not panic
 
+import masks
 import ./format { Length, max_length, symbol_slots }
 
 // A kind of up to 13 is a number of extra bits, which are added to the value. These are the others.
@@ -9,7 +10,6 @@ pub const max_extra_bits = 13
 pub const literal = 16
 pub const end = 17
 pub const invalid = 18
-const not_listed = 19
 
 // What a symbol means, and the length of its code.
 pub data Entry { value: u16 = 0, kind: u8 = invalid, length: Length = 0 }
@@ -17,64 +17,59 @@ pub data Entry { value: u16 = 0, kind: u8 = invalid, length: Length = 0 }
 
 type SymbolCount = Int where 0 <= it <= symbol_slots
 
-// A code that fits in an index of `short` is found there in one step. Longer ones are rare, and are
-// searched for by length. A table for them would cost more to build than it saves in one page.
-pub type Lookup<n> {
-  short: [Entry; n],
-  sorted: [Entry; symbol_slots],        // In the order of their codes.
+// Read with its first bit highest, and padded to the longest length, each code is above the last.
+pub type Lookup {
+  // In the order of their codes. The last takes those with none.
+  sorted: [Entry; symbol_slots + 1],
   ends: [SymbolCount; max_length + 1],  // Where each length's entries end in `sorted`.
+  limits: [u16; max_length + 1],        // The first padded code that's longer than each length.
 }
 
-pub fn Lookup.new() -> Lookup<n> {
-  Lookup { short: [Entry {}; n], sorted: [Entry {}; symbol_slots], ends: [0; max_length + 1] }
+pub fn Lookup.new() -> Lookup {
+  Lookup {
+    sorted: [Entry {}; symbol_slots + 1],
+    ends: [0; max_length + 1],
+    limits: [0; max_length + 1],
+  }
+}
+
+const reversed_bytes: [u8; 256] = make_reversed_bytes()
+
+fn make_reversed_bytes() -> [u8; 256] {
+  var bytes = [u8(0); 256]
+  for byte in 0..256 { bytes[byte] = u8(byte).reverse_bits() }
+  bytes
+}
+
+inline fn reversed(bits: u16) -> u16 {
+  (u16(reversed_bytes[bits & 0xff]) << 8) | u16(reversed_bytes[bits >> 8])
 }
 
 // Returns false if the lengths don't make a code. As in zlib, a code may have a gap only if it has
 // one symbol of one bit, or no symbols.
-pub fn Lookup.build(edit self, lengths: [Length], meanings: [Entry]) -> Bool {
-  require lengths.size <= meanings.size <= symbol_slots
+pub simd fn Lookup.build<n>(edit self, lengths: [Length; n], meanings: [Entry]) -> Bool {
+  require n % 32 == 0, n <= meanings.size <= symbol_slots
 
-  var counts = [0; max_length + 1]
-  for symbol, length in lengths {
-    invariant counts.sum() == symbol
-    invariant every k in 0..=max_length { counts[k] == lengths[..symbol].count_of(u8(k)) }
-
-    counts[length] += 1
-  }
-
-  var starts = [0; max_length + 1], listed = 0, space = 0
-  for length in 1..max_length + 1 {
-    invariant listed == counts[1..length].sum()
+  var starts = [symbol_slots; max_length + 1], listed = 0, space = 0
+  for length in 1..=max_length {
+    var count = 0
+    for row in 0..n by 32 {
+      count += masks.bitmask_x32(k => lengths[row + k] == u8(length)).count_ones()
+    }
 
     starts[length] = listed
-    listed += counts[length]
+    listed += count
+    space += count << (max_length - length)
+    if space > 1 << max_length { return false }
     @ends[length] = listed
-    space += counts[length] << (max_length - length)
+    @limits[length] = u16(space)
   }
 
-  if space != 1 << max_length and not (listed <= 1 and listed == counts[1]) { return false }
+  if space != 1 << max_length and not (listed <= 1 and listed == @ends[1]) { return false }
 
   for symbol, length in lengths {
-    invariant every k in 1..=max_length {
-      0 <= starts[k] and starts[k] + lengths[symbol..].count_of(u8(k)) <= symbol_slots
-    }
-
-    if length == 0 { continue }
     @sorted[starts[length]] = Entry { ..meanings[symbol], length }
-    starts[length] += 1
-  }
-
-  // The table doubles for each length, which repeats the shorter codes wherever they belong.
-  @short[0] = Entry { kind: not_listed }
-  var size = 1, code = u16(0)
-  for length in 1..=max_length {
-    if 2 * size > n { break }
-    @short.copy_items(0, size, size)
-    size *= 2
-    for next in @ends[length - 1]..@ends[length] {
-      @short[Int(code.reverse_bits()) & (n - 1)] = @sorted[next]
-      code +%= u16(0x1_0000 >> length)
-    }
+    starts[length] += Int(length != 0)
   }
 
   true
@@ -82,22 +77,30 @@ pub fn Lookup.build(edit self, lengths: [Length], meanings: [Entry]) -> Bool {
 
 // The bits have to go on for as long as the longest code.
 pub inline fn Lookup.find(self, bits: u64) -> Entry {
-  entry = @short[Int(bits & u64(n - 1))]
-  if entry.kind != not_listed { return entry }
-  search(@sorted, @ends, bits)
+  code = reversed(u16.wrap(bits)) >> 1
+  length = masks.bitmask_x16(k => code >= @limits[k]).count_ones()
+  if length > max_length { return Entry { kind: invalid } }
+  @sorted[@ends[length - 1] + Int((code - @limits[length - 1]) >> (max_length - length))]
 }
 
-fn search(sorted: [Entry; symbol_slots], ends: [SymbolCount; max_length + 1], bits: u64) -> Entry {
-  code = Int(u16.wrap(bits).reverse_bits())
+// Visits each code of this length, with its first bit lowest, and its entry.
+//
+// To fill a table that's indexed by the next few bits, start with one item, and double it before
+// each length's codes go in. That repeats the shorter ones wherever they belong.
+pub inline fn Lookup.each_code(self, length: Int, visit: fn(Int, Entry)) {
+  require 1 <= length <= max_length
 
-  // How far the bits so far are past the last code that's shorter.
-  var rank = 0
-  for length in 1..=max_length {
-    rank = 2 * rank + ((code >> (16 - length)) & 1)
-    index = ends[length - 1] + rank
-    if index < ends[length] { return sorted[index] }
-    rank = index - ends[length]
+  var code = @limits[length - 1] <<% 1
+  for next in @ends[length - 1]..@ends[length] {
+    visit(Int(reversed(code)) & ((1 << length) - 1), @sorted[next])
+    code +%= u16(0x1_0000 >> length)
   }
+}
 
-  Entry { kind: invalid }
+// Repeats the items that a table has before the codes of this length go in.
+pub inline fn double<T: Plain>(edit table: [T], length: Int) {
+  require 1 <= length <= max_length, 1 << length <= table.size
+
+  half = 1 << (length - 1)
+  table.copy_items(0, half, half)
 }

@@ -1,0 +1,246 @@
+// Reads a block in steps that need no branches. A step is up to two literals, and then a copy or a
+// third literal.
+
+must not panic
+
+import ./lookup { Entry, Lookup }
+
+// A step reads no further than this past the byte that it starts in.
+pub const read_margin = 11
+
+// A step is the sum of its parts' entries, each of which fills some of these bytes:
+//
+//   0     how many bits it takes
+//   1     how many literals it has
+//   2-4   the literals. In a copy of 255 bytes or more, byte 4 has the rest of its size
+//   5     the size of its copy, or 0
+//   6-7   the distance of its copy
+pub const step_size = 8
+
+const one_literal: u64 = 1 << 8
+const literals_shift = 16
+const size_shift = 40
+const distance_shift = 48
+const max_short_size = 255
+
+// An entry for a code that's too long for its table, or isn't a literal or a copy. Two can be
+// added.
+const unlisted: u64 = 64
+const unlisted_bits: u64 = 0xc0
+
+// A step of literals copies no bytes from here, which is far enough back not to wait for a write.
+const no_copy: u64 = 128 << distance_shift
+
+// The end of the block, or bits that stand for nothing. No copy has a distance of 0.
+const stop: u64 = (max_short_size << size_shift) + 1
+
+pub data Codes { symbols: Lookup, distances: Lookup }
+
+pub inline fn Codes.new() -> Codes { Codes { symbols: Lookup.new(), distances: Lookup.new() } }
+
+// The entries for a step's parts, by the bits that come next. Both sizes are powers of two, of up
+// to 2^10 and 2^8, so that a step's bits can all be loaded at once.
+pub data Tables<n, m> {
+  // These two are 0 where there's no literal.
+  first: [u32; n] = [0; n],
+  second: [u32; n] = [0; n],
+  third: [u64; n] = [0; n],
+
+  // A distance's base, and where its extra bits have to go. The last of each follows a literal.
+  distances: [u64; m + 1] = [0; m + 1],
+  extra_scales: [u64; m + 1] = [0; m + 1],
+  extra_masks: [u64; m + 1] = [0; m + 1],
+}
+
+pub simd fn Tables.build(edit self, codes: Codes) {
+  index_bits = u64(n).trailing_zeros()
+
+  // The extra bits of a size are looked up along with its code, so those symbols go in last.
+  var sizes = [(0, Entry {}); 32], size_count = 0
+  @third[0] = unlisted
+  for length in 1..=index_bits {
+    lookup.double(edit @first, length)
+    lookup.double(edit @second, length)
+    lookup.double(edit @third, length)
+    codes.symbols.each_code(length, (index, entry) => {
+      if entry.kind == lookup.literal {
+        counted = u32(entry.length) | u32(one_literal)
+        byte = u32(entry.value) & 0xff
+        @first[index] = counted | (byte << literals_shift)
+        @second[index] = counted | (byte << (literals_shift + 8))
+        @third[index] = u64(counted) | (u64(byte) << (literals_shift + 16))
+      } else if Int(entry.length) + Int(entry.kind) <= index_bits and size_count < sizes.size {
+        sizes[size_count] = (index, entry)
+        size_count += 1
+      }
+    })
+  }
+
+  for (first_index, entry) in sizes[..size_count] {
+    width = u64(entry.length) + u64(entry.kind)
+    for index in first_index..n by 1 << Int(entry.length) {
+      @third[index] = width | size_part(value_of(entry, u64(index)))
+    }
+  }
+
+  @distances[0] = unlisted
+  for length in 1..=u64(m).trailing_zeros() {
+    lookup.double(edit @distances, length)
+    lookup.double(edit @extra_scales, length)
+    lookup.double(edit @extra_masks, length)
+    codes.distances.each_code(length, (index, entry) => if entry.kind <= lookup.max_extra_bits {
+      @distances[index] =
+        (u64(entry.length) + u64(entry.kind)) | (u64(entry.value) << distance_shift)
+      @extra_scales[index] = u64(1) << (distance_shift - Int(entry.length))
+      @extra_masks[index] = ((u64(1) << Int(entry.kind)) - 1) << distance_shift
+    })
+  }
+
+  @distances[m] = no_copy
+}
+
+inline fn size_part(size: u64) -> u64 {
+  short_size = min(size, max_short_size)
+  ((size - short_size) << 32) | (short_size << size_shift)
+}
+
+// Reads the step that starts at this bit.
+pub inline fn Tables.read_step(self, codes: Codes, page: [u8], edit bit: Int) -> u64 {
+  require 0 <= bit, (bit >> 3) + read_margin <= page.size
+
+  var bits = page.load_le64(bit >> 3) >> (bit & 7)
+  first = u64(@first[bits % u64(n)])
+  bits >>= Int(first & 63)
+  second = u64(@second[bits % u64(n)])
+  bits >>= Int(second & 63)
+  third = @third[bits % u64(n)]
+  bits >>= Int(third & 63)
+
+  index = if third & one_literal != 0 { m } else { Int(bits % u64(m)) }
+  literals = first + second
+  step = literals +% third +% @distances[index]
+  if step & unlisted_bits != 0 {
+    finished = codes.finish_step(page, bit, literals)
+    bit += width_of(finished)
+    return finished
+  }
+
+  bit += width_of(step)
+  step +% ((bits *% @extra_scales[index]) & @extra_masks[index])
+}
+
+// Reads a shorter step, if there's one or two literals that take exactly this many bits.
+pub inline fn Tables.read_literals(self, page: [u8], bit: Int, width: Int) -> u64? {
+  require 0 <= bit, (bit >> 3) + read_margin <= page.size
+
+  bits = page.load_le64(bit >> 3) >> (bit & 7)
+  one = u64(@first[bits % u64(n)])
+  two = one + u64(@second[(bits >> Int(one & 63)) % u64(n)])
+  if width_of(one) == width { return one | no_copy }
+  if width_of(two) == width { two | no_copy } else { none }
+}
+
+// Adds a step's last part to its literals, without the tables.
+simd fn Codes.finish_step(self, page: [u8], start: Int, literals: u64) -> u64 {
+  require 0 <= start, (start >> 3) + read_margin <= page.size
+
+  bit = start + Int(literals & 31)
+  if (bit >> 3) + 8 > page.size { return stop }
+  var bits = page.load_le64(bit >> 3) >> (bit & 7)
+  entry = @symbols.find(bits)
+  if entry.kind == lookup.literal {
+    place = literals_shift + 8 * Int((literals >> 8) & 3)
+    return literals
+      +% (u64(entry.length) | one_literal | (u64(entry.value & 0xff) << place) | no_copy)
+  }
+
+  if entry.kind > lookup.max_extra_bits { return stop }
+  size = value_of(entry, bits)
+  width = Int(entry.length) + Int(entry.kind)
+  source = @distances.find(bits >> width)
+  if source.kind > lookup.max_extra_bits { return stop }
+
+  literals
+    +% u64(width + Int(source.length) + Int(source.kind))
+    +% size_part(size)
+    +% (value_of(source, bits >> width) <<% distance_shift)
+}
+
+// The size or distance that these bits start with, given the entry for their code.
+inline fn value_of(entry: Entry, bits: u64) -> u64 {
+  require entry.kind <= lookup.max_extra_bits
+
+  u64(entry.value) + ((bits >> Int(entry.length)) & ((u64(1) << Int(entry.kind)) - 1))
+}
+
+pub inline fn width_of(step: u64) -> Int { Int(step & 0xff) }
+
+// How many bytes are copied at once.
+const row_size = 32
+
+// Carries out steps from `first` on, until one needs care. Returns its place, and the output's.
+pub simd fn carry_out(steps: [u8], first: Size, edit output: [u8], start: Size) -> (Size, Size) {
+  var next = first, at = start
+  last = steps.size - step_size
+  while next <= last {
+    at = carry_out_at(steps, next, edit output, at) else break
+    next += step_size
+  }
+
+  (next, at)
+}
+
+pub inline fn carry_out_one(step: u64, edit output: [u8], at: Size) -> Size? {
+  carry_out_at(step.le_bytes(), 0, edit output, at)
+}
+
+// Returns where the output has got to, or none if the step needs care: it's a stop, it copies from
+// before the start, or it comes near the end of the output.
+inline fn carry_out_at(steps: [u8], next: Size, edit output: [u8], at: Size) -> Size? {
+  require next + step_size <= steps.size
+
+  if at > output.size - 4 - row_size { return none }
+  output.store_le32(at, steps.load_le32(next + 2))
+  to = at + Int(steps[next + 1] & 3)
+  size = Int(steps[next + 5])
+  distance = Int(steps.load_le16(next + 6))
+  if size <= row_size and size <= distance and distance <= to {
+    output.copy32(to - distance, to)
+    return to + size
+  }
+
+  if size == 0 { return to }
+  end = to + size + Int(steps[next + 4])
+  if distance == 0 or distance > to or end + row_size > output.size { return none }
+  copy_long(edit output, to, distance, end)
+  end
+}
+
+// Writes the bytes from `start` to `end`, each the same as the one `distance` before it. It may
+// write a row past the end, which later steps overwrite.
+inline fn copy_long(edit output: [u8], start: Size, distance: Size, end: Size) {
+  require 1 <= distance <= start < end, end + row_size <= output.size
+
+  var from = start - distance, to = start
+  if distance == 1 {
+    byte = output[from]
+    while to < end {
+      for k in 0..row_size { output[to + k] = byte }
+      to += row_size
+    }
+
+    return
+  }
+
+  // A short pattern doubles with each step, until it's long enough to copy whole.
+  while to < end and to - from < row_size {
+    output.copy32(from, to)
+    to += to - from
+  }
+
+  while to < end {
+    output.copy32(from, to)
+    from += row_size
+    to += row_size
+  }
+}
