@@ -173,14 +173,22 @@ inline fn flags_near_skips(input: [u8], start: Size, short_links: [u32; block_si
 pub fn Chains.link_singly(edit self, input: [u8], end: Size) {
   require end + hashed_bytes - 1 <= input.size
 
-  while @linked < end {
-    scrambled = scramble(input.load_le32(@linked))
-    own = stamp(scrambled, @linked)
-    @links[mark(@linked)] = replace(edit @heads[scrambled >> (32 - @hash_bits)], u16.wrap(own))
-    @short_links[@linked % recent_size] = replace(edit @short_heads[short_hash(scrambled)], own)
-    if @linked % block_size == 0 or @linked + 1 == end { @set_flags(@linked, 0xffff) }
-    @linked += 1
+  start = @linked
+  if start >= end { return }
+
+  shift = 32 - @hash_bits
+  for at in start..end {
+    scrambled = scramble(input.load_le32(at))
+    own = stamp(scrambled, at)
+    @links[mark(at)] = replace(edit @heads[scrambled >> shift], u16.wrap(own))
+    @short_links[at % recent_size] = replace(edit @short_heads[short_hash(scrambled)], own)
   }
+
+  for block in start / block_size..=(end - 1) / block_size {
+    @set_flags(block * block_size, 0xffff)
+  }
+
+  @linked = end
 }
 
 // Does the same as `link_singly` if all of those positions start the same four bytes, and otherwise
@@ -189,11 +197,8 @@ pub simd fn Chains.link_if_run(edit self, input: [u8], end: Size) {
   require @linked + row_size <= end, end + hashed_bytes - 1 <= input.size
 
   first = @linked
-  byte = input[first]
-  bytes = input[first..end + hashed_bytes - 1]
-  if masks.bitmask_x32(k => bytes[k] != byte) != 0 or bytes.count(each => each != byte) > 0 {
-    return
-  }
+  size = end + hashed_bytes - 2 - first
+  if common_size(input, first, first + 1, size) < size { return }
 
   @link_singly(input, first + 1)
   while @linked < end {
@@ -256,10 +261,10 @@ pub inline fn Chains.search(self, input: [u8], at: Size, tries: Int) -> Match {
     gap = Int(mark(at - 1) -% candidate)
     if gap >= reach { break }
     size = masks.bitmask_x32(k => input[at - 1 - gap + k] != row[k]).trailing_zeros()
+    if size == row_size { return @search_fully(input, at, tries) }
     (best_size, best_gap) = if size > best_size { (size, gap) } else { (best_size, best_gap) }
   }
 
-  if best_size == row_size { return @search_fully(input, at, tries) }
   Match { size: best_size, distance: best_gap + 1 }
 }
 
@@ -304,6 +309,13 @@ inline fn common_size(input: [u8], from: Size, at: Size, limit: Size) -> Size {
     different = masks.bitmask_x32(k => input[from + size + k] != input[at + size + k])
     if different != 0 { return size + different.trailing_zeros() }
     size += row_size
+  }
+
+  // The last row overlaps the one before it.
+  if limit >= row_size {
+    last = limit - row_size
+    return last
+      + masks.bitmask_x32(k => input[from + last + k] != input[at + last + k]).trailing_zeros()
   }
 
   while size < limit and input[from + size] == input[at + size] { size += 1 }

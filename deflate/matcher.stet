@@ -2,6 +2,7 @@
 // than a page will take.
 
 import ./chains { Chains, Match, block_size, hashed_bytes }
+import ./format { max_copy }
 import ./token { Token }
 
 // How many earlier positions a search tries.
@@ -121,6 +122,9 @@ inline fn Cursor.catch_up(edit self, edit chains: Chains, input: [u8]) {
   if is_skipping {
     chains.link_singly(input, @promised)
     chains.skip_to(skipped_to)
+
+    // One long copy is often followed by more, which outrun the processor's own prefetching.
+    for ahead in 0..max_copy by 64 { input.prefetch(@at + 8 * max_copy + ahead) }
   }
 
   @renew_promise()

@@ -1,5 +1,4 @@
 import ../inputs { Piece, echoes, noise, prose, rows }
-import ./format { max_copy }
 import ./model
 import ./plain
 import ./samples { block_of, copy_of, literal_of }
