@@ -12,7 +12,7 @@ pub type BitCount = Int where 0 <= it <= 63
 
 // The buffer's low `count` bits come just before the byte `at`. Above them it may have some of the
 // bits that follow, which the next refill writes again.
-pub type BitReader { at: Size, buffer: u64, pub readonly count: BitCount }
+pub type BitReader { at: Size, buffer: u64, pub readonly count: BitCount } where count <= 8 * at
 
 pub fn BitReader.new() -> BitReader { BitReader { at: 0, buffer: 0, count: 0 } }
 

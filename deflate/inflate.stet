@@ -3,7 +3,7 @@
 must not panic
 
 import ./bit_reader { BitReader }
-import ./format { Length, Lengths, distance_slots, symbol_slots }
+import ./format { Length, Lengths, distance_slots, symbol_slots, table_symbol_count }
 import ./lanes { Place }
 import ./lookup { Entry, Lookup }
 import ./step { Codes }
@@ -92,7 +92,7 @@ simd fn read_code_table(page: [u8], edit reader: BitReader) -> Lengths fails Dam
   own_count = 4 + Int(reader.number(4))
   if symbols > format.symbol_count or distances > format.distance_symbol_count { fail :bad_table }
 
-  var own_lengths: [Length; 32] = [0; 32]
+  var own_lengths: [Length; table_symbol_count] = [0; table_symbol_count]
   for symbol in format.table_order[..own_count] {
     reader.refill(page)
     own_lengths[symbol] = u8(reader.number(3))
@@ -138,13 +138,14 @@ simd fn read_code_table(page: [u8], edit reader: BitReader) -> Lengths fails Dam
   lengths
 }
 
-// Each pass writes at least a byte, so the output's size limits the work.
+// The careful reader, which takes a token at a time. Each pass writes at least a byte, so the
+// output's size limits the work.
 simd fn read_tokens(page: [u8], start: Place, codes: Codes, edit output: [u8]) fails Damaged {
-  symbols = codes.symbols
-  distances = codes.distances
+  require start.at <= output.size
+
   var reader = BitReader.starting_at(page, start.bit), at: Size = start.at
   reader.refill(page)
-  var entry = symbols.find(reader.peek())
+  var entry = codes.symbols.find(reader.peek())
   loop {
     decreases output.size - at
 
@@ -155,7 +156,7 @@ simd fn read_tokens(page: [u8], start: Place, codes: Codes, edit output: [u8]) f
       at += 1
 
       // Enough bits are left for a code, so the lookup needn't wait for the refill.
-      entry = symbols.find(reader.peek())
+      entry = codes.symbols.find(reader.peek())
       reader.refill(page)
       continue
     }
@@ -163,48 +164,19 @@ simd fn read_tokens(page: [u8], start: Place, codes: Codes, edit output: [u8]) f
     if entry.kind == lookup.end { break }
     if entry.kind > lookup.max_extra_bits { fail :bad_code }
     size = Int(entry.value) + Int(reader.number(entry.kind))
-    source = distances.find(reader.peek())
+    source = codes.distances.find(reader.peek())
     if source.kind > lookup.max_extra_bits { fail :bad_code }
     reader.skip(source.length)
     distance = Int(source.value) + Int(reader.number(source.kind))
     if distance > at { fail :bad_distance }
     if size > output.size - at { fail :wrong_size }
 
-    // The next lookup is started first, to overlap with the copy's unpredictable branches.
     reader.refill(page)
-    entry = symbols.find(reader.peek())
-    copy_back(edit output, at, distance, size)
+    entry = codes.symbols.find(reader.peek())
+    for i in at..at + size { output[i] = output[i - distance] }
     at += size
   }
 
   if reader.is_past_end(page) { fail :truncated }
   if at != output.size { fail :wrong_size }
-}
-
-// Writes `size` bytes at `at`, each the same as the one `distance` before it. Where there's room,
-// it goes 16 bytes at a time, and may write past the copy's end. Later tokens overwrite that.
-inline fn copy_back(edit output: [u8], at: Size, distance: Size, size: Size) {
-  require 1 <= distance <= at, at + size <= output.size
-
-  end = at + size
-  if end + 16 > output.size {
-    for i in at..end { output[i] = output[i - distance] }
-    return
-  }
-
-  var from = at - distance, to = at
-  output.copy16(from, to)
-  if size <= min(distance, 16) { return }
-
-  // A short pattern doubles with each step, until it's long enough to copy whole.
-  while to < end and to - from < 16 {
-    output.copy16(from, to)
-    to += to - from
-  }
-
-  while to < end {
-    output.copy16(from, to)
-    from += 16
-    to += 16
-  }
 }

@@ -13,6 +13,8 @@ const lane_count = 5
 const max_span = 6600
 const max_steps = 400
 
+type StepCount = Int where 0 <= it <= max_steps
+
 const lane_size = max_steps * step_size
 
 // How far reading has got, in the page and in the output.
@@ -25,10 +27,12 @@ const min_size_for_tables = 48
 type LaneTables = Tables<1024, 256>
 
 // The steps that a lane took, from one bit to another.
-data Lane { steps: [u8], start: Int, end: Int }
+data Lane { steps: [u8], start: Size, end: Size }
 
 // Reads from this bit for as long as nothing needs care, which is nearly all of a sound block.
 pub fn read_ahead(codes: Codes, page: [u8], start: Size, edit output: [u8]) -> Place {
+  claim result.at <= output.size
+
   var place = Place { bit: start, at: 0 }
   if page.size >= min_size_for_lanes {
     read_in_lanes(codes, page, edit output, edit place)
@@ -48,7 +52,11 @@ simd fn read_singly<n, m>(
   edit output: [u8],
   edit place: Place,
 ) {
+  claim place.at <= max(old place.at, output.size)
+
   while (place.bit >> 3) + read_margin <= page.size {
+    decreases max(output.size - place.at, 0)
+
     var after: Int = place.bit
     single = tables.read_step(codes, page, edit after)
     at = step.carry_out_one(single, edit output, place.at) else break
@@ -57,15 +65,23 @@ simd fn read_singly<n, m>(
 }
 
 fn read_in_lanes(codes: Codes, page: [u8], edit output: [u8], edit place: Place) {
+  require place.at <= output.size
+  claim place.at <= output.size
+
   var tables = LaneTables {}, steps = [u8(0); lane_count * lane_size]
   tables.build(codes)
   end = 8 * (page.size - read_margin)
   for rounds_left in reverse 1..=(end - place.bit).ceil_div(lane_count * max_span) {
+    invariant place.at <= output.size
+
     first = place.bit
+    if first >= end { break }
     span = (end - first) / (rounds_left * lane_count)
     prefetch(page, (first + lane_count * span) / 8)
     (count, ends) = read_lanes(tables, codes, page, first, span, edit steps)
     for number, lane_end in ends {
+      invariant place.at <= output.size
+
       own = steps[number * lane_size..][..count * step_size]
       lane = Lane { steps: own, start: first + number * span, end: lane_end }
       if not lane.follow(tables, codes, page, edit output, edit place) { return }
@@ -90,7 +106,9 @@ simd fn read_lanes(
   first: Size,
   span: Size,
   edit steps: [u8; lane_count * lane_size],
-) -> (Size, [Int; lane_count]) {
+) -> (StepCount, [Size; lane_count]) {
+  require first + lane_count * span <= 8 * page.size
+
   var a: Int = first, b = a + span, c = b + span, d = c + span, e = d + span, count = 0
   goal = a + b + c + d + e + lane_count * span
   end = 8 * (page.size - read_margin)
@@ -123,12 +141,17 @@ simd fn Lane.follow(
   edit output: [u8],
   edit place: Place,
 ) -> Bool {
-  steps = @steps
-  var next = 0, bit = @start
+  require @steps.size <= lane_size, @start <= 8 * page.size, place.at <= output.size
+  claim place.at <= output.size
+
+  var next = 0, bit: Int = @start
   while bit != place.bit {
+    invariant place.at <= output.size and next <= @steps.size and 0 <= bit <= @start + 32 * next
+    decreases (output.size - place.at, @steps.size - next)
+
     if bit < place.bit {
-      if next >= steps.size { return true }
-      bit += Int(steps[next])
+      if next + step_size > @steps.size { return true }
+      bit += Int(@steps[next])
       next += step_size
     } else {
       if (place.bit >> 3) + read_margin > page.size { return false }
@@ -145,9 +168,18 @@ simd fn Lane.follow(
     }
   }
 
-  (done, at) = step.carry_out(steps, next, edit output, place.at)
-  bit = @end
-  for undone in done..steps.size by step_size { bit -= Int(steps[undone]) }
+  (done, at) = step.carry_out(@steps, next, edit output, place.at)
+  if done == @steps.size {
+    place = Place { bit: @end, at }
+    return true
+  }
+
+  for taken in next..done by step_size {
+    invariant 0 <= bit <= @start + 32 * taken
+
+    bit += Int(@steps[taken])
+  }
+
   place = Place { bit, at }
-  done == steps.size
+  false
 }

@@ -16,13 +16,18 @@ pub data Entry { value: u16 = 0, kind: u8 = invalid, length: Length = 0 }
   where kind > max_extra_bits or value >= 1  // No copy has a size or a distance of 0.
 
 type SymbolCount = Int where 0 <= it <= symbol_slots
+type Offset = Int where -(1 << max_length) <= it <= symbol_slots + 1
 
 // Read with its first bit highest, and padded to the longest length, each code is above the last.
 pub type Lookup {
   // In the order of their codes. The last takes those with none.
   sorted: [Entry; symbol_slots + 1],
-  ends: [SymbolCount; max_length + 1],  // Where each length's entries end in `sorted`.
-  limits: [u16; max_length + 1],        // The first padded code that's longer than each length.
+
+  // For each length: where its entries end in `sorted`, the first padded code that's longer, and
+  // what to add to one of its codes to find that code's entry.
+  ends: [SymbolCount; max_length + 1],
+  limits: [u16; max_length + 1],
+  offsets: [Offset; max_length + 2],
 }
 
 pub fn Lookup.new() -> Lookup {
@@ -30,6 +35,7 @@ pub fn Lookup.new() -> Lookup {
     sorted: [Entry {}; symbol_slots + 1],
     ends: [0; max_length + 1],
     limits: [0; max_length + 1],
+    offsets: [symbol_slots + 1; max_length + 2],
   }
 }
 
@@ -47,27 +53,39 @@ inline fn reversed(bits: u16) -> u16 {
 
 // Returns false if the lengths don't make a code. As in zlib, a code may have a gap only if it has
 // one symbol of one bit, or no symbols.
-pub simd fn Lookup.build<n>(edit self, lengths: [Length; n], meanings: [Entry]) -> Bool {
-  require n % 32 == 0, n <= meanings.size <= symbol_slots
+pub simd fn Lookup.build(edit self, lengths: [Length], meanings: [Entry]) -> Bool {
+  require lengths.size <= meanings.size <= symbol_slots
+
+  var counts = [0; max_length + 1]
+  for symbol, length in lengths {
+    invariant counts.sum() == symbol
+    invariant every k in 0..=max_length { counts[k] == lengths[..symbol].count_of(u8(k)) }
+
+    counts[length] += 1
+  }
 
   var starts = [symbol_slots; max_length + 1], listed = 0, space = 0
-  for length in 1..=max_length {
-    var count = 0
-    for row in 0..n by 32 {
-      count += masks.bitmask_x32(k => lengths[row + k] == u8(length)).count_ones()
-    }
+  for length in 1..max_length + 1 {
+    invariant listed == counts[1..length].sum() and starts[0] == symbol_slots
+    invariant 0 <= space <= 1 << max_length
 
     starts[length] = listed
-    listed += count
-    space += count << (max_length - length)
+    @offsets[length] = listed - (space >> (max_length - length))
+    listed += counts[length]
+    space += counts[length] << (max_length - length)
     if space > 1 << max_length { return false }
     @ends[length] = listed
     @limits[length] = u16(space)
   }
 
-  if space != 1 << max_length and not (listed <= 1 and listed == @ends[1]) { return false }
+  if space != 1 << max_length and not (listed <= 1 and listed == counts[1]) { return false }
 
   for symbol, length in lengths {
+    invariant starts[0] == symbol_slots
+    invariant every k in 1..=max_length {
+      0 <= starts[k] and starts[k] + lengths[symbol..].count_of(u8(k)) <= symbol_slots
+    }
+
     @sorted[starts[length]] = Entry { ..meanings[symbol], length }
     starts[length] += Int(length != 0)
   }
@@ -77,10 +95,11 @@ pub simd fn Lookup.build<n>(edit self, lengths: [Length; n], meanings: [Entry]) 
 
 // The bits have to go on for as long as the longest code.
 pub inline fn Lookup.find(self, bits: u64) -> Entry {
-  code = reversed(u16.wrap(bits)) >> 1
-  length = masks.bitmask_x16(k => code >= @limits[k]).count_ones()
-  if length > max_length { return Entry { kind: invalid } }
-  @sorted[@ends[length - 1] + Int((code - @limits[length - 1]) >> (max_length - length))]
+  code = reversed(u16.wrap(bits))
+  length = masks.bitmask_x16(k => code >> 1 >= @limits[k]).count_ones()
+
+  // Bits that are past every limit start no code, and their offset leads past every entry.
+  @sorted.get(@offsets[length] + (Int(code) >> (16 - length))) else Entry { kind: invalid }
 }
 
 // Visits each code of this length, with its first bit lowest, and its entry.

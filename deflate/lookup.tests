@@ -4,16 +4,10 @@ import ./model
 
 const numbered: List<Entry> = List.filled_by(288, i => Entry { value: u16(i), kind: literal })
 
-fn Lookup.build_from(edit self, lengths: [Length]) -> Bool {
-  var padded: [Length; 288] = [0; 288]
-  padded[..lengths.size].copy_from(lengths)
-  @build(padded, numbered)
-}
-
 // Reads some symbols from the bytes, and compares them with the model's.
 fn check(lengths: [Length], bytes: [u8]) {
   var lookup = Lookup.new()
-  is_built = lookup.build_from(lengths)
+  is_built = lookup.build(lengths, numbered)
   code = model.Code.of(lengths.map(length => Int(length))) catch _ {
     expect not is_built
     return
@@ -48,10 +42,10 @@ test "any lengths are refused just when the model refuses them" (lengths: List<L
 
 test "only a lone code of one bit may leave a gap" {
   var lookup = Lookup.new()
-  expect lookup.build_from([0, 1])
+  expect lookup.build([0, 1], numbered)
   expect lookup.find(0).value == 1 and lookup.find(1).kind == invalid
-  expect lookup.build_from([0, 0]) and lookup.find(0).kind == invalid
-  expect not lookup.build_from([0, 2])
-  expect not lookup.build_from([1, 2])
-  expect not lookup.build_from([1, 1, 1])
+  expect lookup.build([0, 0], numbered) and lookup.find(0).kind == invalid
+  expect not lookup.build([0, 2], numbered)
+  expect not lookup.build([1, 2], numbered)
+  expect not lookup.build([1, 1, 1], numbered)
 }

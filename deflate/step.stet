@@ -56,7 +56,7 @@ pub simd fn Tables.build(edit self, codes: Codes) {
   index_bits = u64(n).trailing_zeros()
 
   // The extra bits of a size are looked up along with its code, so those symbols go in last.
-  var sizes = [(0, Entry {}); 32], size_count = 0
+  var sizes = [(u16(0), Entry {}); 32], size_count = 0
   @third[0] = unlisted
   for length in 1..=index_bits {
     lookup.double(edit @first, length)
@@ -69,8 +69,8 @@ pub simd fn Tables.build(edit self, codes: Codes) {
         @first[index] = counted | (byte << literals_shift)
         @second[index] = counted | (byte << (literals_shift + 8))
         @third[index] = u64(counted) | (u64(byte) << (literals_shift + 16))
-      } else if Int(entry.length) + Int(entry.kind) <= index_bits and size_count < sizes.size {
-        sizes[size_count] = (index, entry)
+      } else if size_count < sizes.size {
+        sizes[size_count] = (u16(index), entry)
         size_count += 1
       }
     })
@@ -78,7 +78,8 @@ pub simd fn Tables.build(edit self, codes: Codes) {
 
   for (first_index, entry) in sizes[..size_count] {
     width = u64(entry.length) + u64(entry.kind)
-    for index in first_index..n by 1 << Int(entry.length) {
+    if entry.kind > lookup.max_extra_bits or width > u64(index_bits) { continue }
+    for index in Int(first_index)..n by 1 << Int(entry.length) {
       @third[index] = width | size_part(value_of(entry, u64(index)))
     }
   }
@@ -180,6 +181,9 @@ const row_size = 32
 
 // Carries out steps from `first` on, until one needs care. Returns its place, and the output's.
 pub simd fn carry_out(steps: [u8], first: Size, edit output: [u8], start: Size) -> (Size, Size) {
+  require first <= steps.size, start <= output.size
+  claim first <= result.0 <= steps.size and result.1 <= output.size
+
   var next = first, at = start
   last = steps.size - step_size
   while next <= last {
@@ -191,7 +195,11 @@ pub simd fn carry_out(steps: [u8], first: Size, edit output: [u8], start: Size) 
 }
 
 pub inline fn carry_out_one(step: u64, edit output: [u8], at: Size) -> Size? {
-  carry_out_at(step.le_bytes(), 0, edit output, at)
+  claim if result is some(after) { at < after <= output.size }
+
+  // Every step writes a byte. If one didn't, the careful reader would take over, so no loop spins.
+  after = try carry_out_at(step.le_bytes(), 0, edit output, at)
+  if after > at { after } else { none }
 }
 
 // Returns where the output has got to, or none if the step needs care: it's a stop, it copies from
