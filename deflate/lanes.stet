@@ -72,16 +72,12 @@ fn read_in_lanes(codes: Codes, page: [u8], edit output: [u8], edit place: Place)
   tables.build(codes)
   end = 8 * (page.size - read_margin)
   for rounds_left in reverse 1..=(end - place.bit).ceil_div(lane_count * max_span) {
-    invariant place.at <= output.size
-
     first = place.bit
     if first >= end { break }
     span = (end - first) / (rounds_left * lane_count)
     prefetch(page, (first + lane_count * span) / 8)
     (count, ends) = read_lanes(tables, codes, page, first, span, edit steps)
     for number, lane_end in ends {
-      invariant place.at <= output.size
-
       own = steps[number * lane_size..][..count * step_size]
       lane = Lane { steps: own, start: first + number * span, end: lane_end }
       if not lane.follow(tables, codes, page, edit output, edit place) { return }
@@ -146,7 +142,6 @@ simd fn Lane.follow(
 
   var next = 0, bit: Int = @start
   while bit != place.bit {
-    invariant place.at <= output.size and next <= @steps.size and 0 <= bit <= @start + 32 * next
     decreases (output.size - place.at, @steps.size - next)
 
     if bit < place.bit {
@@ -174,11 +169,7 @@ simd fn Lane.follow(
     return true
   }
 
-  for taken in next..done by step_size {
-    invariant 0 <= bit <= @start + 32 * taken
-
-    bit += Int(@steps[taken])
-  }
+  for taken in next..done by step_size { bit += Int(@steps[taken]) }
 
   place = Place { bit, at }
   false

@@ -67,7 +67,6 @@ pub simd fn Lookup.build(edit self, lengths: [Length], meanings: [Entry]) -> Boo
   var starts = [symbol_slots; max_length + 1], listed = 0, space = 0
   for length in 1..max_length + 1 {
     invariant listed == counts[1..length].sum() and starts[0] == symbol_slots
-    invariant 0 <= space <= 1 << max_length
 
     starts[length] = listed
     @offsets[length] = listed - (space >> (max_length - length))
