@@ -37,18 +37,28 @@ demo/main.stet is a tiny drive, which reads one sector back from one page.
 ## A page
 A page has no header, so data that doesn't compress loses nothing. If `consumed` is at most the page's size, the page has those bytes as they are. Otherwise it has one block of raw DEFLATE (RFC 1951), which zlib can read too. Zeros fill the rest. There's no checksum, so a damaged page, or the wrong `consumed`, may give wrong bytes and not a failure.
 
-The input is matched once, into literals and copies. A count of their symbols gives the block's exact size in bits, code table included, without writing it. The compressor moves the end of the block forward or back from one sector boundary to another, trimming the copy that crosses it, until it has one that fits while the next doesn't. On text with 512-byte sectors, that takes up to about four prices, and only the block that it settles on is written.
+The input is matched once, into literals and copies. A count of their symbols gives the block's exact size in bits, code table included, without writing it. The compressor moves the end of the block forward or back from one sector boundary to another, trimming the copy that crosses it, until it has one that fits while the next doesn't. On text with 512-byte sectors, that takes up to about four prices, and only the block that it settles on is written. Input that's already compressed is usually shown not to fit from its statistics, and isn't matched at all.
+
+The decoder reads a block at five places at once. A careful reader, which takes one token at a time, then reads the block's end and names any damage.
 
 ## Speed
-To try a file of your own, build with `stet build src/measure/main.stet -o tmp/measure`, and run `tmp/measure FILE --page 4096 --sector 512`. These are for those sizes, on one core of a 2.7 GHz Xeon. The last column is zlib at level 6, recompressing in a binary search for each page, at under 10 MB/s.
+To try a file of your own, build with `stet build src/measure/main.stet -o tmp/measure`, and run `tmp/measure FILE --page 4096 --sector 512`. These are for those sizes and 32 MB of each kind, on one core of a 2.7 GHz Xeon. Plain storage takes 8192 pages.
 
-| Input | Plain pages | Pages | Fills at | Decodes at | zlib's pages |
-|-|-:|-:|-:|-:|-:|
-| Python source, 10 MB | 2481 | 693 | 125 MB/s | 580 MB/s | 683 |
-| Changelogs and manuals, 9 MB | 2212 | 823 | 100 MB/s | 450 MB/s | 819 |
-| An executable, 7 MB | 1668 | 731 | 90 MB/s | 390 MB/s | 723 |
-| Random bytes, 20 MB | 4883 | 4883 | 140 MB/s | 8 GB/s | |
-| Zeros, 200 MB | 48829 | 48 | 1.4 GB/s | 4 GB/s | |
+| Input | Pages | Fills at | Decodes at |
+|-|-:|-:|-:|
+| Source text | 2318 | 150 MB/s | 860 MB/s |
+| JSON logs | 1565 | 215 MB/s | 1.4 GB/s |
+| Database pages | 4707 | 115 MB/s | 470 MB/s |
+| Executables | 3264 | 130 MB/s | 580 MB/s |
+| Small files, padded to 4 KiB | 1025 | 300 MB/s | 1.3 GB/s |
+| Already compressed | 8168 | 500 MB/s | 4.5 GB/s |
+| Zeros | 8 | 3.7 GB/s | 5.3 GB/s |
+
+On source text, manuals and an executable, it took at most 1.5% more pages than zlib at level 6 did when it recompressed in a binary search for each page, at under 10 MB/s.
+
+To time a whole drive, make an image of all those kinds with `bench/make_image.py IMAGE FOLDER…`, build with `stet build bench/main.stet -o tmp/bench`, and run `tmp/bench IMAGE`. It fills 4 KiB and 16 KiB pages, and decodes each page three times in shuffled order, which takes about 9 s for 512 MB.
+
+A compressor holds about 320 KB for 4 KiB pages, and 410 KB for 16 KiB pages. Filling also uses up to about 70 KB of stack. `decode_into` uses about 50 KB of stack, and no heap.
 
 ## What's proved
 These hold for every call of `fill` and `fill_into` that returns a page:
@@ -63,4 +73,5 @@ Filling fails just when the input has no whole sector. No page, however damaged,
 - **A compressed page decodes to the input that it consumed.** This is tested on generated input, with this decoder and with a slow one written from the RFC, and on whole files with zlib.
 - **A block takes exactly the bits that it was priced at,** so it isn't cut off by the end of the page. This is checked on every call, which would panic otherwise, and tested. That filling never panics, and always ends, is only tested.
 - **A page is full.** Tests price the next sector from scratch, and expect it not to fit. That's with the repeats that this matcher finds, and a slower one could fit a little more.
-- **A page doesn't depend on earlier ones,** and the decoder accepts the same damaged pages as the slow one.
+- **The shortcuts change no page.** Tests compare pages byte for byte with those of a plain compressor, in deflate/plain.tests. A change to what a page holds has to be made there too.
+- **A page doesn't depend on earlier ones,** and the decoder accepts the same damaged pages as the slow one. It names the same damage as its careful reader does alone.

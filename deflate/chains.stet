@@ -25,6 +25,7 @@ const short_hash_bits = 12
 // Flags and short links are only kept for this many of the latest positions.
 const recent_size = 256
 
+// How far ahead of the links the input is asked for.
 const prefetch_distance = 1024
 
 type Hash = u32 where it < 1 << max_hash_bits
@@ -54,7 +55,7 @@ pub type Chains {
   clear_of_skips: Size = 0,       // From here on, no skipped position is near enough to copy three.
 }
 
-// A distance of 0 means that nothing was found.
+// Nothing was found if the size is too small for a copy, or the distance is 0.
 pub data Match { size: Int, distance: Int }
 
 // The chains are cleared for each page, so a small page gets fewer of them.
@@ -88,7 +89,8 @@ inline fn short_hash(scrambled: u32) -> ShortHash {
 // the stamps of the same three bytes differ by just their distance.
 inline fn stamp(scrambled: u32, at: Int) -> u32 { (scrambled <<% 20) +% u32.wrap(at) +% 0x8000 }
 
-// Links the positions up to the last block boundary that isn't past `end`.
+// Links the positions up to the last block boundary that isn't past `end`. There can't be more than
+// `recent_size` of them.
 pub simd fn Chains.link_blocks(edit self, input: [u8], end: Size) {
   require end + hashed_bytes - 1 <= input.size
 

@@ -45,6 +45,7 @@ pub fn read_ahead(codes: Codes, page: [u8], start: Size, edit output: [u8]) -> P
   place
 }
 
+// Takes one step at a time, up to the end of the page or a step that needs care.
 simd fn read_singly<n, m>(
   tables: Tables<n, m>,
   codes: Codes,
@@ -64,6 +65,7 @@ simd fn read_singly<n, m>(
   }
 }
 
+// Each round shares some of the page among the lanes, and then carries out their steps in order.
 fn read_in_lanes(codes: Codes, page: [u8], edit output: [u8], edit place: Place) {
   require place.at <= output.size
   claim place.at <= output.size
@@ -105,6 +107,8 @@ simd fn read_lanes(
 ) -> (StepCount, [Size; lane_count]) {
   require first + lane_count * span <= 8 * page.size
 
+  // The lanes have a variable each, so that they stay in registers. They stop when they've covered
+  // their spans on average, and `follow` fills any gap that one leaves.
   var a: Int = first, b = a + span, c = b + span, d = c + span, e = d + span, count = 0
   goal = a + b + c + d + e + lane_count * span
   end = 8 * (page.size - read_margin)
