@@ -10,11 +10,16 @@ pub type Distance = Int where 1 <= it <= max_distance
 pub const first_distance_slot = format.symbol_slots
 pub const slot_count = first_distance_slot + format.distance_slots
 
-type Slot = u16 where it < slot_count
+// Each alphabet has two slots at its end that no block may use, and so no token has.
+pub type Slot = u16
+  where it < first_distance_slot + format.distance_symbol_count,
+    it < format.symbol_count or it >= first_distance_slot
 
 // A literal is one token, and a copy is two: its size, and then its distance. The value is that
 // size or distance, or 1 for a literal.
-pub data Token { slot: Slot, value: u16 }
+pub type Token { pub readonly slot: Slot, pub readonly value: u16 }
+  // The slot's base and its extra bits can spell the value.
+  claim 0 <= @value - bases[@slot] < 1 << extra_bits[@slot]
 
 // The slot for each size of copy.
 const size_slots: [Slot; max_copy + 1] = make_size_slots()
@@ -25,20 +30,33 @@ fn make_size_slots() -> [Slot; max_copy + 1] {
   slots
 }
 
-pub inline fn Token.literal(byte: u8) -> Token { Token { slot: byte, value: 1 } }
+pub inline fn Token.literal(byte: u8) -> Token {
+  claim result.slot == byte and result.value == 1
+
+  Token { slot: byte, value: 1 }
+}
 
 pub fn Token.end_of_block() -> Token { Token { slot: format.end_of_block, value: 1 } }
 
 pub inline fn Token.copy_size(size: CopySize) -> Token {
+  claim result.is_copy_size() and result.value == size
+
+  // Symbol 284 could spell the largest size too, but the format gives that a symbol of its own.
+  claim (result.slot == format.symbol_count - 1) == (size == max_copy)
+
   Token { slot: size_slots[size], value: u16(size) }
 }
 
 pub inline fn Token.distance(distance: Distance) -> Token {
+  claim result.is_distance() and result.value == distance
+
   // Each power of two has two distance symbols, and the bit below the top one chooses between them.
   offset = u64(distance - 1)
   extra = (offset | 2).bit_width() - 2
   Token { slot: u16(first_distance_slot + 2 * extra + Int(offset >> extra)), value: u16(distance) }
 }
+
+pub spec fn Token.is_copy_size(self) -> Bool { first_copy_symbol <= @slot < first_distance_slot }
 
 pub inline fn Token.is_distance(self) -> Bool { @slot >= first_distance_slot }
 

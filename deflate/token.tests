@@ -18,3 +18,9 @@ test "every distance is its symbol's base and extra bits" {
     expect 0 <= token.extra() < 1 << extra_bits[token.slot] and token.size() == 0
   }
 }
+
+test "no token can have a symbol that DEFLATE forbids" {
+  forbidden = [286, 287, first_distance_slot + 30, first_distance_slot + 31]
+  for slot in 0..slot_count { expect (Slot.of(slot) is none) == forbidden.has(slot) }
+  expect Slot.of(slot_count) is none
+}
