@@ -1,6 +1,6 @@
 import ./deflate/model
 import ./deflate/plain
-import ./inputs { Piece, echoes, noise, prose, rows }
+import ./inputs { Piece, echoes, noise, prose, rows, speckled }
 
 test "a sector has to fit in a page" {
   expect Compressor.new(4096, 0) fails BadSizes { page_size: 4096, sector_size: 0 }
@@ -136,4 +136,15 @@ test "a drive's data gives the plain compressor's pages" {
 
   (page_size, sector_size) = each((4096, 512), (16_384, 4096), (3000, 1))
   check_against_plain(input, page_size, sector_size)
+}
+
+test "noise with many short copies fills a page, though it looks compressed" {
+  expect check_pages(speckled(20_480, 3, 9), 16_384, 4096).map(page => page.consumed) == [20_480]
+}
+
+test "noise that only just fits, or only just doesn't, gives the plain compressor's pages" {
+  (page_size, sector_size) = each((4096, 512), (16_384, 4096))
+  for period in 6..=20 {
+    check_against_plain(speckled(page_size + sector_size, 3, period), page_size, sector_size)
+  }
 }

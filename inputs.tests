@@ -67,3 +67,13 @@ pub fn echoes(size: Size, seed: Int = 1) -> List<u8> {
   input.truncate(size)
   input
 }
+
+// Noise in which, from byte 300 on, the first few bytes of each period are copied from nearby.
+pub fn speckled(size: Size, copied: Size, period: Size, seed: Int = 1) -> List<u8> {
+  var input = noise(size, seed)
+  for at in 300..size {
+    if (at - 300) % period < copied { input[at] = input[at - 16] }
+  }
+
+  input
+}
