@@ -71,7 +71,7 @@ pub fn Plan.write(self, tokens: [Token], tail: [Token], edit page: [u8]) -> Size
   var writer = BitWriter.new()
   if @code_table is some(code_table) {
     writer.put(edit page, format.last_dynamic_block, format.header_bits)
-    code_table.write(@lengths, edit writer, edit page)
+    code_table.write(edit writer, edit page)
   } else {
     writer.put(edit page, format.last_fixed_block, format.header_bits)
   }

@@ -9,7 +9,7 @@ fn check(listed: [Length]) {
 
   code_table = CodeTable.of(lengths)
   var page = List.filled(code_table.bits.ceil_div(8), u8(0xff)), writer = BitWriter.new()
-  code_table.write(lengths, edit writer, edit page)
+  code_table.write(edit writer, edit page)
   expect writer.bits_written() == code_table.bits
 
   var bits = model.Bits { bytes: page }

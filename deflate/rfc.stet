@@ -1,0 +1,100 @@
+// Says, for claims, what a block of DEFLATE is (RFC 1951). The writer is proved to write one, and
+// the reader to read any.
+
+import ./bits { low_bits }
+import ./code
+import ./format { Length, Lengths, table_order, table_symbol_count }
+
+pub spec fn code_bits(lengths: [Length], symbol: Int) -> [Bool] {
+  require 0 <= symbol < lengths.size
+
+  low_bits(code.code_of(lengths, symbol), lengths[symbol])
+}
+
+pub type TableSymbol = u8 where it < table_symbol_count
+
+// One symbol of a code table, and which of the listed lengths it stands for.
+pub data Word { start: u16, size: u8, symbol: TableSymbol }
+
+pub spec fn Word.end(self) -> Int { @start + @size }
+
+pub spec fn Word.spells(self, listed: [u8]) -> Bool {
+  @end() <= listed.size
+    and if @symbol <= format.max_length {
+      @size == 1 and listed[@start] == @symbol
+    } else if @symbol == format.repeat_previous {
+      3 <= @size <= 6
+        and @start >= 1
+        and every i in @start..@end() { listed[i] == listed[@start - 1] }
+    } else {
+      (if @symbol == format.few_zeros { 3 <= @size <= 10 } else { 11 <= @size <= 138 })
+        and every i in @start..@end() { listed[i] == 0 }
+    }
+}
+
+pub spec fn Word.extra(self) -> u8 {
+  if @symbol <= format.max_length {
+    0
+  } else {
+    @size -% if @symbol == format.many_zeros { 11 } else { 3 }
+  }
+}
+
+pub spec fn Word.bits(self, own_lengths: [Length; table_symbol_count]) -> [Bool] {
+  code_bits(own_lengths, @symbol) + low_bits(@extra(), format.table_extra_bits[@symbol])
+}
+
+pub spec fn words_bits(words: [Word], own_lengths: [Length; table_symbol_count]) -> [Bool] {
+  words.flat_map(word => word.bits(own_lengths))
+}
+
+pub spec fn end_of(words: [Word]) -> Int { words.last()?.end() else 0 }
+
+// The words stand for the first of the listed lengths, one after another.
+pub spec fn words_spell(words: [Word], listed: [u8]) -> Bool {
+  every i, word in words { word.spells(listed) and word.start == end_of(words[..i]) }
+}
+
+pub type SymbolCount = Int where format.first_copy_symbol <= it <= format.symbol_count
+pub type DistanceCount = Int where 1 <= it <= format.distance_symbol_count
+pub type OwnCount = Int where 4 <= it <= table_symbol_count
+
+// The table of a dynamic block lists the first few lengths of each alphabet, in a code of its own.
+pub spec data Table {
+  symbols: SymbolCount,
+  distances: DistanceCount,
+  own_count: OwnCount,
+  own_lengths: [Length; table_symbol_count],
+  words: List<Word>,
+}
+
+pub spec fn listed(lengths: Lengths, symbols: SymbolCount, distances: DistanceCount) -> [u8] {
+  lengths.symbols[..symbols] + lengths.distances[..distances]
+}
+
+pub spec fn Table.gives(self, lengths: Lengths) -> Bool {
+  words_spell(@words, listed(lengths, @symbols, @distances))
+    and end_of(@words) == @symbols + @distances
+    and (every i in @symbols..format.symbol_slots { lengths.symbols[i] == 0 })
+    and (every i in @distances..format.distance_slots { lengths.distances[i] == 0 })
+    and code.is_complete(@own_lengths)
+    and (every length in @own_lengths { length <= format.max_table_length })
+    and (every i in @own_count..table_symbol_count { @own_lengths[table_order[i]] == 0 })
+    and every word in @words { @own_lengths[word.symbol] > 0 }
+}
+
+pub spec fn own_bits(own_lengths: [Length; table_symbol_count], count: Int) -> [Bool] {
+  require 0 <= count <= table_symbol_count
+  claim result.size == 3 * count
+
+  if count == 0 { return [] }
+  own_bits(own_lengths, count - 1) + low_bits(own_lengths[table_order[count - 1]], 3)
+}
+
+pub spec fn Table.bits(self) -> [Bool] {
+  low_bits(u64(@symbols - format.first_copy_symbol), 5)
+    + low_bits(u64(@distances - 1), 5)
+    + low_bits(u64(@own_count - 4), 4)
+    + own_bits(@own_lengths, @own_count)
+    + words_bits(@words, @own_lengths)
+}
