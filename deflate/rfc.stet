@@ -1,9 +1,10 @@
 // Says, for claims, what a block of DEFLATE is (RFC 1951). The writer is proved to write one, and
 // the reader to read any.
 
-import ./bits { low_bits }
+import ./bits { bits_of, low_bits }
 import ./code
 import ./format { Length, Lengths, table_order, table_symbol_count }
+import ./token { Token, first_distance_slot }
 
 pub spec fn code_bits(lengths: [Length], symbol: Int) -> [Bool] {
   require 0 <= symbol < lengths.size
@@ -97,4 +98,73 @@ pub spec fn Table.bits(self) -> [Bool] {
     + low_bits(u64(@own_count - 4), 4)
     + own_bits(@own_lengths, @own_count)
     + words_bits(@words, @own_lengths)
+}
+
+// The start of a block, which says what its codes are. The fixed codes need no table.
+pub spec data Header { lengths: Lengths, table: Table? }
+
+pub spec fn Header.is_valid(self) -> Bool {
+  opaque
+
+  claim if result {
+    code.is_complete(@lengths.symbols) and code.is_complete(@lengths.distances)
+  }
+
+  code.is_complete(@lengths.symbols)
+    and code.is_complete(@lengths.distances)
+    and if @table is some(table) { table.gives(@lengths) } else { @lengths == format.fixed_lengths }
+}
+
+pub spec fn Header.bits(self) -> [Bool] {
+  table = @table else return low_bits(format.last_fixed_block, format.header_bits)
+  low_bits(format.last_dynamic_block, format.header_bits) + table.bits()
+}
+
+pub spec fn length_of(lengths: Lengths, slot: Int) -> Length {
+  require 0 <= slot < token.slot_count
+
+  if slot < first_distance_slot {
+    lengths.symbols[slot]
+  } else {
+    lengths.distances[slot - first_distance_slot]
+  }
+}
+
+pub spec fn code_of(lengths: Lengths, slot: Int) -> u16 {
+  require 0 <= slot < token.slot_count
+
+  if slot < first_distance_slot {
+    code.code_of(lengths.symbols, slot)
+  } else {
+    code.code_of(lengths.distances, slot - first_distance_slot)
+  }
+}
+
+// A token is its symbol's code, and then its extra bits.
+pub spec fn token_bits(lengths: Lengths, each: Token) -> [Bool] {
+  opaque
+
+  claim result.size == length_of(lengths, each.slot) + token.extra_bits[each.slot]
+
+  low_bits(code_of(lengths, each.slot), length_of(lengths, each.slot))
+    + low_bits(u64(each.value - token.bases[each.slot]), token.extra_bits[each.slot])
+}
+
+pub spec fn tokens_bits(lengths: Lengths, tokens: [Token]) -> [Bool] {
+  tokens.flat_map(each => token_bits(lengths, each))
+}
+
+pub spec fn have_codes(lengths: Lengths, tokens: [Token]) -> Bool {
+  every each in tokens { length_of(lengths, each.slot) > 0 }
+}
+
+pub spec fn block_bits(header: Header, tokens: [Token]) -> [Bool] {
+  header.bits() + tokens_bits(header.lengths, tokens + [Token.end_of_block()])
+}
+
+// The page starts with a block that has this header and these tokens.
+pub spec fn has_block(page: [u8], header: Header, tokens: [Token]) -> Bool {
+  header.is_valid()
+    and have_codes(header.lengths, tokens + [Token.end_of_block()])
+    and block_bits(header, tokens).is_prefix_of(bits_of(page))
 }
