@@ -7,8 +7,11 @@
 // Most positions start no copy. So linking also flags the ones that might, a block at a time, and
 // the matcher passes over the rest without a search.
 
+must not panic
+
 import masks
 import ./format { max_copy, max_distance, min_copy }
+import ./rfc
 
 pub const hashed_bytes = 4
 pub const block_size = 16
@@ -58,6 +61,11 @@ pub type Chains {
 // Nothing was found if the size is too small for a copy, or the distance is 0.
 pub data Match { size: Int, distance: Int }
 
+// The input really does repeat like this at `at`, and the format can say so.
+pub spec fn Match.is_at(self, input: [u8], at: Int) -> Bool {
+  0 <= @size <= max_copy and @distance <= max_distance and rfc.is_copy(input, at, @size, @distance)
+}
+
 // The chains are cleared for each page, so a small page gets fewer of them.
 pub fn Chains.new(page_size: Size) -> Box<Chains> {
   var chains = Box.of(Chains {})
@@ -67,6 +75,8 @@ pub fn Chains.new(page_size: Size) -> Box<Chains> {
 
 // Forgets everything. The links can stay, since each is written before it's read.
 pub fn Chains.restart(edit self) {
+  claim @linked == 0
+
   if @linked == 0 { return }
   @heads[..1 << @hash_bits].fill(0)
   @short_heads.fill(0)
@@ -93,6 +103,8 @@ inline fn stamp(scrambled: u32, at: Int) -> u32 { (scrambled <<% 20) +% u32.wrap
 // `recent_size` of them.
 pub simd fn Chains.link_blocks(edit self, input: [u8], end: Size) {
   require end + hashed_bytes - 1 <= input.size
+  proved require @linked <= input.size
+  claim @linked <= input.size
 
   if @linked % block_size != 0 { @link_singly(input, min(@linked.round_up(block_size), end)) }
   input.prefetch(end + prefetch_distance)
@@ -174,6 +186,7 @@ inline fn flags_near_skips(input: [u8], start: Size, short_links: [u32; block_si
 // Links all the positions before `end`, and flags them without looking.
 pub fn Chains.link_singly(edit self, input: [u8], end: Size) {
   require end + hashed_bytes - 1 <= input.size
+  claim @linked == max(old @linked, end)
 
   start = @linked
   if start >= end { return }
@@ -197,6 +210,7 @@ pub fn Chains.link_singly(edit self, input: [u8], end: Size) {
 // does nothing. The first of them mustn't be searched afterward.
 pub simd fn Chains.link_if_run(edit self, input: [u8], end: Size) {
   require @linked + row_size <= end, end + hashed_bytes - 1 <= input.size
+  claim @linked <= end
 
   first = @linked
   size = end + hashed_bytes - 2 - first
@@ -204,6 +218,9 @@ pub simd fn Chains.link_if_run(edit self, input: [u8], end: Size) {
 
   @link_singly(input, first + 1)
   while @linked < end {
+    invariant first < @linked <= end
+    decreases end - @linked
+
     edit links = @links[mark(@linked)..].first_items(end - @linked)
     for i, edit link in links { link = mark(@linked - 1) +% u16.wrap(i) }
     @linked += links.size
@@ -224,8 +241,13 @@ pub simd fn Chains.link_if_run(edit self, input: [u8], end: Size) {
 
 // Leaves the positions before `end` out of the chains.
 pub fn Chains.skip_to(edit self, end: Size) {
+  proved require end <= 1 << 48
+  claim @linked == end
+
   // A skipped position keeps the link from the last time around, if this input has had one.
   while @linked < min(end, @links.size) {
+    decreases end - @linked
+
     edit skipped = @links[mark(@linked)..].first_items(min(end, @links.size) - @linked)
     skipped.fill(0)
     @linked += skipped.size
@@ -251,6 +273,9 @@ pub inline fn Chains.flags_from(self, at: Size) -> u32 {
 // Looks along a position's chain for its longest copy, and takes the first of any that tie. What it
 // returns only counts if it has at least four bytes.
 pub inline fn Chains.search(self, input: [u8], at: Size, tries: Int) -> Match {
+  proved require at < input.size
+  claim result.size == 0 or result.is_at(input, at)
+
   if at + row_size > input.size { return @search_fully(input, at, tries) }
 
   var row = [u8(0); row_size]
@@ -259,11 +284,15 @@ pub inline fn Chains.search(self, input: [u8], at: Size, tries: Int) -> Match {
   reach = min(at, max_distance)
   var candidate = mark(at), best_size = 0, best_gap = 0
   for _ in 0..tries {
+    invariant best_size == 0 or Match { size: best_size, distance: best_gap + 1 }.is_at(input, at)
+    invariant 0 <= best_gap < max_distance
+
     candidate = @links[candidate]
     gap = Int(mark(at - 1) -% candidate)
     if gap >= reach { break }
     size = masks.bitmask_x32(k => input[at - 1 - gap + k] != row[k]).trailing_zeros()
     if size == row_size { return @search_fully(input, at, tries) }
+    prove every i in at..at + size { input[i] == input[i - gap - 1] }
     (best_size, best_gap) = if size > best_size { (size, gap) } else { (best_size, best_gap) }
   }
 
@@ -272,10 +301,15 @@ pub inline fn Chains.search(self, input: [u8], at: Size, tries: Int) -> Match {
 
 // Does the same for copies that may be longer than a row, or run into the end of the input.
 simd fn Chains.search_fully(self, input: [u8], at: Size, tries: Int) -> Match {
+  proved require at < input.size
+  claim result.size == 0 or result.is_at(input, at)
+
   limit = min(max_copy, input.size - at)
   reach = min(at, max_distance)
   var candidate = mark(at), best = Match { size: 0, distance: 0 }
   for _ in 0..tries {
+    invariant 0 <= best.size < limit and (best.size == 0 or best.is_at(input, at))
+
     candidate = @links[candidate]
     distance = Int(mark(at) -% candidate)
     if distance == 0 or distance > reach { break }
@@ -293,21 +327,29 @@ simd fn Chains.search_fully(self, input: [u8], at: Size, tries: Int) -> Match {
 // Looks for a copy of just three bytes.
 pub inline fn Chains.short_match(self, input: [u8], at: Size) -> Match {
   require at + hashed_bytes <= input.size
+  claim result.size == min_copy and (result.distance == 0 or result.is_at(input, at))
 
   // Whether a candidate is near enough is hard to predict, so one that isn't is compared anyway, at
   // the edge of what's in reach.
   link = u16.wrap(@short_links[at % recent_size])
   distance = min(Int(mark(at) -% link), min(at, max_short_distance))
   is_same = (input.load_le32(at - distance) ^ input.load_le32(at)) <<% 8 == 0
+  prove if is_same {
+    every k in 0..min_copy { input[at + k] == input[at - distance + k] }
+  }
+
   Match { size: min_copy, distance: if is_same { distance } else { 0 } }
 }
 
 // How many bytes are the same at the two positions, up to the limit.
 inline fn common_size(input: [u8], from: Size, at: Size, limit: Size) -> Size {
   require from < at, at + limit <= input.size
+  claim result <= limit and rfc.is_copy(input, at, result, at - from)
 
   var size = 0
   while size + row_size <= limit {
+    invariant 0 <= size <= limit and rfc.is_copy(input, at, size, at - from)
+
     different = masks.bitmask_x32(k => input[from + size + k] != input[at + size + k])
     if different != 0 { return size + different.trailing_zeros() }
     size += row_size
@@ -320,6 +362,11 @@ inline fn common_size(input: [u8], from: Size, at: Size, limit: Size) -> Size {
       + masks.bitmask_x32(k => input[from + last + k] != input[at + last + k]).trailing_zeros()
   }
 
-  while size < limit and input[from + size] == input[at + size] { size += 1 }
+  while size < limit and input[from + size] == input[at + size] {
+    invariant 0 <= size <= limit and rfc.is_copy(input, at, size, at - from)
+
+    size += 1
+  }
+
   size
 }

@@ -1,8 +1,11 @@
 // Turns input into literals and copies, a few at a time, so that it only has to read a little more
 // than a page will take.
 
+must not panic
+
 import ./chains { Chains, Match, block_size, hashed_bytes }
-import ./format { max_copy }
+import ./format { max_copy, min_copy }
+import ./rfc
 import ./token { Token }
 
 // How many earlier positions a search tries.
@@ -38,8 +41,40 @@ data Cursor {
   misses: Size = 0,    // How many searches have found nothing since the last copy.
 }
 
+// The tokens that it has found stand for the input that it has passed.
+spec fn Cursor.follows(self, input: [u8], tokens: [Token]) -> Bool {
+  @found <= min(tokens.size, @at)
+    and @at <= input.size
+    and rfc.spell_to(tokens[..@found], input, @at)
+}
+
+// Its counters can't run away.
+spec fn Cursor.is_bounded(self) -> Bool {
+  @misses <= @at and @promised <= @at + good_size + chunk_size
+}
+
+// It has kept the tokens that it had, and added no more than one for each byte.
+spec fn Cursor.extends(self, tokens: [Token], before: Cursor, old_tokens: [Token]) -> Bool {
+  0 <= @found - before.found <= @at - before.at
+    and before.found <= min(tokens.size, old_tokens.size)
+    and every i in 0..before.found { tokens[i] == old_tokens[i] }
+}
+
 // Literals are written a block at a time, so the buffer has room to spare after its tokens.
 pub type Matcher { chains: Box<Chains>, buffer: List<Token>, cursor: Cursor }
+
+// Its tokens stand for the start of this input.
+pub spec fn Matcher.follows(self, input: [u8]) -> Bool {
+  opaque
+
+  claim if result {
+    @cursor.found <= @buffer.size
+      and rfc.spell(@tokens(), input)
+      and @tokens().size <= rfc.size_of(@tokens()) <= input.size
+  }
+
+  @cursor.follows(input, @buffer) and @cursor.is_bounded() and @chains.value.linked <= input.size
+}
 
 pub fn Matcher.new(page_size: Size) -> Matcher {
   Matcher { chains: Chains.new(page_size), buffer: [], cursor: Cursor {} }
@@ -47,19 +82,32 @@ pub fn Matcher.new(page_size: Size) -> Matcher {
 
 // Forgets everything, so that what comes next depends on no earlier input.
 pub fn Matcher.restart(edit self) {
+  claim @tokens().size == 0 and every input: List<u8> { @follows(input) }
+
   @chains.value.restart()
   @cursor = Cursor {}
 }
 
-pub inline fn Matcher.tokens(self) -> [Token] { @buffer[..@cursor.found] }
+pub inline fn Matcher.tokens(self) -> [Token] {
+  require @cursor.found <= @buffer.size
+
+  @buffer[..@cursor.found]
+}
 
 // Matches at least `size` more bytes, unless the input ends first. Each call until the next restart
 // has to be given the same input.
 pub fn Matcher.extend(edit self, input: [u8], size: Size) {
+  proved require @follows(input)
+  claim @follows(input) and (old self).tokens().is_prefix_of(@tokens())
+  claim rfc.size_of(@tokens()) >= min(rfc.size_of((old self).tokens()) + size, input.size)
+
+  proof unfold @follows(input)
+
   // Apart from the last pass, there's at most a token for each byte.
   room = @cursor.found + min(size, input.size) + max_tokens_per_pass
   if room > @buffer.size { @buffer.grow_to(room, Token.literal(0)) }
 
+  prove @tokens() == (old self).tokens()
   goal = min(@cursor.at + size, input.size)
   @cursor = advance(@cursor, edit @chains.value, input, goal, edit @buffer)
 }
@@ -73,16 +121,41 @@ simd fn advance(
   edit tokens: [Token],
 ) -> Cursor {
   require goal <= input.size
+  proved require cursor.follows(input, tokens)
+    and cursor.is_bounded()
+    and chains.linked <= input.size
+  proved require cursor.found + goal - cursor.at + max_tokens_per_pass <= tokens.size
+  claim result.follows(input, tokens) and result.is_bounded() and chains.linked <= input.size
+  claim result.extends(tokens, cursor, old tokens) and result.at >= goal
 
   // The same pass is compiled twice, and the first copy needs no tests for the end of the input.
   far_goal = min(goal, input.size - end_margin)
-  while cursor.at < far_goal { cursor.pass(edit chains, input, edit tokens) }
-  while cursor.at < goal { cursor.pass(edit chains, input, edit tokens) }
+  while cursor.at < far_goal {
+    invariant cursor.follows(input, tokens) and cursor.is_bounded() and chains.linked <= input.size
+    invariant cursor.extends(tokens, old cursor, old tokens)
+    decreases input.size - cursor.at
+
+    cursor.pass(edit chains, input, edit tokens)
+  }
+
+  while cursor.at < goal {
+    invariant cursor.follows(input, tokens) and cursor.is_bounded() and chains.linked <= input.size
+    invariant cursor.extends(tokens, old cursor, old tokens)
+    decreases input.size - cursor.at
+
+    cursor.pass(edit chains, input, edit tokens)
+  }
+
   cursor
 }
 
 // Adds some literals, and then a copy if one is found.
 inline fn Cursor.pass(edit self, edit chains: Chains, input: [u8], edit tokens: [Token]) {
+  proved require @follows(input, tokens) and @is_bounded() and chains.linked <= input.size
+  proved require @at < input.size and @found + max_tokens_per_pass <= tokens.size
+  claim @follows(input, tokens) and @is_bounded() and chains.linked <= input.size
+  claim @extends(tokens, old self, old tokens) and @at > old @at
+
   hashable = input.size - hashed_bytes + 1
   if @at >= hashable { return @add_literals(input, 1, edit tokens) }
 
@@ -116,6 +189,9 @@ inline fn Cursor.renew_promise(edit self) {
 
 // Links what has been promised, after skipping most of a long copy.
 inline fn Cursor.catch_up(edit self, edit chains: Chains, input: [u8]) {
+  proved require @at + hashed_bytes <= input.size and @is_bounded() and chains.linked <= input.size
+  claim @is_bounded() and chains.linked <= input.size
+
   hashable = input.size - hashed_bytes + 1
   skipped_to = @at - max_catch_up
   is_skipping = skipped_to > @promised
@@ -141,22 +217,43 @@ inline fn Cursor.add_copy(
   input: [u8],
   edit tokens: [Token],
 ) {
+  proved require @follows(input, tokens) and @is_bounded() and chains.linked <= input.size
+  proved require first.size >= min_copy and first.is_at(input, @at)
+  proved require @found + good_size + 2 <= tokens.size
+  claim @follows(input, tokens) and @is_bounded() and chains.linked <= input.size
+  claim @extends(tokens, old self, old tokens) and @at > old @at
+
   var best = first
   while best.size < good_size and @at + hashed_bytes < input.size {
+    invariant @follows(input, tokens) and @is_bounded() and chains.linked <= input.size
+    invariant @extends(tokens, old self, old tokens) and best.is_at(input, @at)
+    invariant min_copy <= best.size and @found - old @found <= min(best.size, good_size) - min_copy
+    decreases input.size - @at
+
     next = chains.search(input, @at + 1, max_tries / 2)
     if next.size <= best.size { break }
+    spec before = tokens[..@found]
     tokens[@found] = Token.literal(input[@at])
+    proof rfc.add_literals(before, tokens[..@found + 1], input, @at)
     (@found, @at, best) = (@found + 1, @at + 1, next)
     if chains.linked <= @at + 1 { chains.link_singly(input, min(@at + 2, input.size - 3)) }
   }
 
+  spec before = tokens[..@found]
   tokens[@found + 1] = Token.distance(best.distance)
   tokens[@found] = Token.copy_size(best.size)
+  prove tokens[..@found + 2] == before + [tokens[@found], tokens[@found + 1]]
+  proof rfc.add_copy(before, tokens[@found], tokens[@found + 1], input, @at)
   (@found, @at, @misses) = (@found + 2, @at + best.size, 0)
 }
 
 // It writes a whole block of them, since that takes no longer, and keeps the first few.
 inline fn Cursor.add_literals(edit self, input: [u8], count: Size, edit tokens: [Token]) {
+  proved require @follows(input, tokens) and @found + block_size <= tokens.size
+  proved require count <= min(block_size, input.size - @at)
+  claim @follows(input, tokens) and @extends(tokens, old self, old tokens)
+  claim @found == old @found + count and @at == old @at + count
+
   edit row = tokens[@found..@found + block_size]
   if @at + block_size <= input.size {
     for k in 0..block_size { row[k] = Token.literal(input[@at + k]) }
@@ -164,6 +261,8 @@ inline fn Cursor.add_literals(edit self, input: [u8], count: Size, edit tokens: 
     for k, byte in input[@at..] { row[k] = Token.literal(byte) }
   }
 
+  prove every i in @found..@found + count { tokens[i].slot == input[@at + i - @found] }
+  proof rfc.add_literals((old tokens)[..@found], tokens[..@found + count], input, @at)
   @found += count
   @at += count
 }

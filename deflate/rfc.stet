@@ -1,6 +1,8 @@
 // Says, for claims, what a block of DEFLATE is (RFC 1951). The writer is proved to write one, and
 // the reader to read any.
 
+part proofs/rfc
+
 import ./bits { bits_of, low_bits }
 import ./code
 import ./format { Length, Lengths, table_order, table_symbol_count }
@@ -167,4 +169,49 @@ pub spec fn has_block(page: [u8], header: Header, tokens: [Token]) -> Bool {
   header.is_valid()
     and have_codes(header.lengths, tokens + [Token.end_of_block()])
     and block_bits(header, tokens).is_prefix_of(bits_of(page))
+}
+
+// The bytes of data that some tokens stand for.
+pub spec fn size_of(tokens: [Token]) -> Int {
+  claim result >= 0
+
+  tokens.sum(each => each.size())
+}
+
+pub spec fn is_copy(data: [u8], at: Int, size: Int, distance: Int) -> Bool {
+  1 <= distance <= at
+    and at + size <= data.size
+    and every i in at..at + size { data[i] == data[i - distance] }
+}
+
+// This token is true of the data at `at`. A copy's size is followed by its distance.
+pub spec fn is_true(tokens: [Token], number: Int, data: [u8], at: Int) -> Bool {
+  require 0 <= number < tokens.size
+
+  each = tokens[number]
+  if each.is_distance() { return number > 0 and tokens[number - 1].is_copy_size() }
+  if not each.is_copy_size() { return 0 <= at < data.size and data[at] == each.slot }
+  number + 1 < tokens.size
+    and tokens[number + 1].is_distance()
+    and is_copy(data, at, each.value, tokens[number + 1].value)
+}
+
+// The tokens stand for the first bytes of the data.
+pub spec fn spell(tokens: [Token], data: [u8]) -> Bool {
+  opaque
+
+  claim tokens.size > 0 or result
+
+  every number in 0..tokens.size { is_true(tokens, number, data, size_of(tokens[..number])) }
+}
+
+// The page starts with a block whose tokens stand for exactly this data.
+pub spec fn holds(page: [u8], data: [u8]) -> Bool {
+  opaque
+
+  any header: Header {
+    any tokens: List<Token> {
+      has_block(page, header, tokens) and spell(tokens, data) and size_of(tokens) == data.size
+    }
+  }
 }

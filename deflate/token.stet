@@ -72,6 +72,9 @@ pub const extra_bits: [u8; slot_count] =
   by_slot(0, format.copy_extra_bits, format.distance_extra_bits)
 
 fn by_slot<T: Plain>(other: T, sizes: [T], distances: [T]) -> [T; slot_count] {
+  require sizes.size <= format.symbol_count - first_copy_symbol,
+    distances.size <= format.distance_slots
+
   var slots = [other; slot_count]
   slots[first_copy_symbol..][..sizes.size].copy_from(sizes)
   slots[first_distance_slot..][..distances.size].copy_from(distances)
