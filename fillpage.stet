@@ -10,6 +10,7 @@ pub module
 import ./deflate/draft { Draft }
 import ./deflate/fit
 import ./deflate/inflate
+import ./deflate/rfc
 
 // No page holds more than this many times its size, since a copy of 258 bytes takes two bits.
 pub const max_ratio = 1032
@@ -60,11 +61,14 @@ pub fn Compressor.new(page_size: Size, sector_size: Size) -> Compressor fails Ba
 
 // Fills a new page with as many whole sectors from the start of the input as will fit.
 pub fn Compressor.fill(edit self, input: [u8]) -> Page fails NoWholeSector {
+  claim never panics
+  claim terminates
   claim fails == (input.size < @sector_size)
   claim @page_size == old @page_size and @sector_size == old @sector_size
   claim if succeeds {
     result.bytes.size == @page_size
       and is_well_filled(result.bytes, result.consumed, result.used, input, @sector_size)
+      and @is_full(input, result.consumed)
   }
 
   tested claim if succeeds {
@@ -80,10 +84,13 @@ pub fn Compressor.fill(edit self, input: [u8]) -> Page fails NoWholeSector {
 pub fn Compressor.fill_into(edit self, input: [u8], edit page: [u8]) -> Fill fails NoWholeSector {
   require page.size == @page_size
 
+  claim never panics
+  claim terminates
   claim fails == (input.size < @sector_size)
   claim @page_size == old @page_size and @sector_size == old @sector_size
   claim if succeeds {
     is_well_filled(page, result.consumed, result.used, input, @sector_size)
+      and @is_full(input, result.consumed)
   } else {
     page == old page
   }
@@ -117,6 +124,13 @@ pub spec fn is_well_filled(page: [u8], consumed: Int, used: Int, input: [u8], se
     and (every i in used..page.size { page[i] == 0 })
     // If it holds no more than its own size, it has the input as it is.
     and (consumed > page.size or (used == consumed and page[..consumed] == input[..consumed]))
+    // Otherwise it has a block of DEFLATE that stands for that input.
+    and (consumed <= page.size or rfc.holds(page, input[..consumed]))
+}
+
+// The page that was just filled couldn't take another sector.
+pub spec fn Compressor.is_full(self, input: [u8], consumed: Size) -> Bool {
+  @page_size <= 1 << 48 and fit.is_full(@draft, input, consumed + @sector_size, @page_size)
 }
 
 // Returns the input that a page holds, given the `consumed` that came with it.

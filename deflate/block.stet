@@ -93,6 +93,8 @@ spec fn Plan.is_sound(self) -> Bool {
 pub fn Plan.of(counts: Counts) -> Plan {
   proved require counts.are_possible()
   claim result.suits(counts)
+  claim never panics
+  claim terminates
 
   var lengths = Lengths { symbols: [0; symbol_slots], distances: [0; distance_slots] }
   huffman.choose_lengths(counts.slots[..symbol_slots], format.max_length, edit lengths.symbols)

@@ -1,5 +1,7 @@
 // Searches for the sector boundary at which a block fills its page.
 
+must not panic
+
 import ./block { Plan }
 import ./draft { Draft }
 import ./format
@@ -26,10 +28,14 @@ pub fn fit(
   to_beat: Size,
 ) -> Fit? {
   require sector_size >= 1
+  proved require to_beat * sector_size <= input.size and sector_size <= page_size <= 1 << 48
+  claim is_full(draft, input, ((result?.sectors else to_beat) + 1) * sector_size, page_size)
   claim if result is some(found) {
     found.sectors > to_beat
       and found.sectors * sector_size <= input.size
       and found.plan.bits <= 8 * page_size
+      and draft.follows(input)
+      and draft.has_plan(input, found.sectors * sector_size, found.plan)
   }
 
   // The first guess would fall short of this size, so it would be the first trial, and the last.
@@ -41,6 +47,23 @@ pub fn fit(
   var fitting = to_beat, too_many = input.size / sector_size + 1
   var lengths = format.fixed_lengths, spare_bits = 8 * page_size
   while fitting + 1 < too_many {
+    invariant draft.follows(input) and spare_bits.abs() <= 1 << 60
+    invariant to_beat <= fitting < too_many <= input.size / sector_size + 1
+    invariant 1 <= stride <= 1 << 48 and (trials >= trusted_trials or stride == 1)
+    invariant 0 <= trials <= input.size + 1 - (too_many - fitting)
+    invariant too_many * sector_size > input.size
+      or draft.overflows(input, too_many * sector_size, 8 * page_size)
+    invariant if best is some(found) {
+      found.sectors == fitting
+        and fitting > to_beat
+        and found.plan.bits <= 8 * page_size
+        and draft.has_plan(input, fitting * sector_size, found.plan)
+    } else {
+      fitting == to_beat
+    }
+
+    decreases too_many - fitting
+
     guess = draft.guess_end(input, lengths, spare_bits) / sector_size
     if trials >= trusted_trials { stride = min(2 * stride, (too_many - fitting) / 2) }
     sectors = guess.clamp(fitting + stride, too_many - stride)
@@ -59,4 +82,14 @@ pub fn fit(
 
   if edit best is some(found) { found.trials = trials }
   best
+}
+
+// The page can't take the input's first `size` bytes: there aren't that many, or their statistics
+// rule it out, or their block was priced and is too large.
+pub spec fn is_full(draft: Draft, input: [u8], size: Int, page_size: Size) -> Bool {
+  require size >= 0, page_size <= 1 << 48
+
+  size > input.size
+    or is_hopeless(input[..size], 8 * page_size)
+    or draft.overflows(input, size, 8 * page_size)
 }

@@ -205,13 +205,15 @@ pub spec fn spell(tokens: [Token], data: [u8]) -> Bool {
   every number in 0..tokens.size { is_true(tokens, number, data, size_of(tokens[..number])) }
 }
 
+pub spec data Block { header: Header, tokens: List<Token> }
+
+pub spec fn Block.is_in(self, page: [u8], data: [u8]) -> Bool {
+  has_block(page, @header, @tokens) and spell(@tokens, data) and size_of(@tokens) == data.size
+}
+
 // The page starts with a block whose tokens stand for exactly this data.
 pub spec fn holds(page: [u8], data: [u8]) -> Bool {
   opaque
 
-  any header: Header {
-    any tokens: List<Token> {
-      has_block(page, header, tokens) and spell(tokens, data) and size_of(tokens) == data.size
-    }
-  }
+  any block: Block { block.is_in(page, data) }
 }

@@ -20,6 +20,8 @@ pub type Slot = u16
 pub type Token { pub readonly slot: Slot, pub readonly value: u16 }
   // The slot's base and its extra bits can spell the value.
   claim 0 <= @value - bases[@slot] < 1 << extra_bits[@slot]
+  claim @slot >= first_copy_symbol or @value == 1
+  claim @slot >= first_distance_slot or @value <= max_copy
 
 // The slot for each size of copy.
 const size_slots: [Slot; max_copy + 1] = make_size_slots()

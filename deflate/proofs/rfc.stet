@@ -82,7 +82,7 @@ pub proof fn sizes_grow(tokens: [Token], few: Int, more: Int) {
 
 pub proof fn block_holds(page: [u8], header: Header, tokens: [Token], data: [u8], size: Int) {
   require has_block(page, header, tokens), spell_to(tokens, data, size)
-  require size <= data.size, tokens.size <= 1 << 48
+  require size <= data.size
   claim holds(page, data[..size])
 
   held = data[..size]
@@ -94,5 +94,6 @@ pub proof fn block_holds(page: [u8], header: Header, tokens: [Token], data: [u8]
   }
 
   prove spell(tokens, held) by { unfold spell(tokens, held) }
+  prove Block { header, tokens }.is_in(page, held)
   unfold holds(page, held)
 }
