@@ -5,6 +5,8 @@
 
 must not panic
 
+import ./bits { agrees, bit_at }
+
 // A refill leaves at least this many bits to take, which is enough for any one token.
 pub const refill_bits = 56
 
@@ -14,10 +16,35 @@ pub type BitCount = Int where 0 <= it <= 63
 // bits that follow, which the next refill writes again.
 pub type BitReader { at: Size, buffer: u64, pub readonly count: BitCount } where count <= 8 * at
 
-pub fn BitReader.new() -> BitReader { BitReader { at: 0, buffer: 0, count: 0 } }
+// Its buffer has this page's bits.
+pub spec fn BitReader.is_on(self, page: [u8]) -> Bool {
+  opaque
+
+  claim if result { agrees(@peek(), page, @bits_read(), @count) }
+
+  every k in 0..64 {
+    if k < @count or has_bit(@buffer, k) { has_bit(@buffer, k) == bit_at(page, @bits_read() + k) }
+  }
+}
+
+// It's at this bit. Once it's past the end of the page, it doesn't keep track of how far.
+pub spec fn BitReader.is_at(self, page: [u8], bit: Int) -> Bool {
+  @is_on(page)
+    and if bit <= 8 * page.size { @bits_read() == bit } else { @bits_read() > 8 * page.size }
+}
+
+pub fn BitReader.new() -> BitReader {
+  claim every page: List<u8> { result.is_on(page) }
+  claim result.bits_read() == 0
+
+  BitReader { at: 0, buffer: 0, count: 0 }
+}
 
 pub inline fn BitReader.starting_at(page: [u8], bit: Size) -> BitReader {
+  claim result.is_at(page, bit)
+
   var reader = BitReader { at: bit >> 3, buffer: 0, count: 0 }
+  prove reader.is_on(page)
   reader.refill(page)
   reader.skip(bit & 7)
   reader
@@ -25,7 +52,12 @@ pub inline fn BitReader.starting_at(page: [u8], bit: Size) -> BitReader {
 
 pub inline fn BitReader.refill(edit self, page: [u8]) {
   claim @count >= refill_bits
+  claim if (old self).is_on(page) { @is_at(page, (old self).bits_read()) }
 
+  spec word = if @at < page.size { page[@at..].load_le64_padded() } else { u64(0) }
+  prove every k in 0..8 { u8.wrap(word >> (8 * k)) == bits.byte_at(page, @at + k) }
+  proof bits.bytes_agree(word, page, @at, 8)
+  prove @at + 8 > page.size or word == page.load_le64(@at)
   if @at + 8 <= page.size {
     @buffer |= page.load_le64(@at) <<% @count
     @at += (63 - @count) >> 3
@@ -37,22 +69,86 @@ pub inline fn BitReader.refill(edit self, page: [u8]) {
   }
 
   @count |= refill_bits
+  proof if (old self).is_on(page) { refill_is_on(old self, self, page, word) }
+}
+
+proof fn refill_is_on(before: BitReader, after: BitReader, page: [u8], word: u64) {
+  require before.is_on(page), agrees(word, page, 8 * before.at, 64)
+  require after.buffer == before.buffer | (word <<% before.count)
+  require after.bits_read() == before.bits_read()
+    or min(after.bits_read(), before.bits_read()) > 8 * page.size
+  claim after.is_on(page)
+
+  unfold before.is_on(page)
+  unfold agrees(word, page, 8 * before.at, 64)
+  prove every k in 0..64 {
+    has_bit(after.buffer, k) == bit_at(page, before.bits_read() + k)
+  } by {
+    merged_bit(before.buffer, word, before.count, k)
+  }
+
+  prove every k in 0..64 {
+    bit_at(page, after.bits_read() + k) == bit_at(page, before.bits_read() + k)
+  }
+
+  unfold after.is_on(page)
+}
+
+proof fn merged_bit(buffer: u64, word: u64, count: BitCount, k: Int) {
+  require 0 <= k < 64
+  claim has_bit(buffer | (word <<% count), k)
+    == (has_bit(buffer, k) or has_bit(word, k - count)) by bits
+}
+
+proof fn skip_is_on(before: BitReader, after: BitReader, page: [u8], count: Int) {
+  require before.is_on(page), 0 <= count <= before.count, after.at == before.at
+  require after.buffer == before.buffer >> count, after.count == before.count - count
+  claim after.is_on(page)
+
+  unfold before.is_on(page)
+  prove every k in 0..64 {
+    has_bit(after.buffer, k) == has_bit(before.buffer, k + count)
+  } by {
+    bits.shifted_bit(before.buffer, count, k)
+  }
+
+  unfold after.is_on(page)
 }
 
 pub inline fn BitReader.peek(self) -> u64 { @buffer }
 
-pub inline fn BitReader.skip(edit self, bits: Int) {
-  require 0 <= bits <= @count
+pub inline fn BitReader.skip(edit self, count: Int) {
+  require 0 <= count <= @count
+  claim @count == old @count - count and @bits_read() == (old self).bits_read() + count
+  claim every page: List<u8> {
+    if (old self).is_on(page) { @is_on(page) }
+  }
 
-  @buffer >>= bits
-  @count -= bits
+  @buffer >>= count
+  @count -= count
+  prove every page: List<u8> {
+    if (old self).is_on(page) { @is_on(page) }
+  } by {
+    skip_is_on(old self, self, page, count)
+  }
 }
 
-pub inline fn BitReader.number(edit self, bits: Int) -> u16 {
-  require 0 <= bits <= min(@count, 16)
+pub inline fn BitReader.number(edit self, count: Int) -> u16 {
+  require 0 <= count <= min(@count, 16)
+  spec bit = (old self).bits_read()
+  claim result < 1 << count and @count == old @count - count and @bits_read() == bit + count
+  claim every page: List<u8> {
+    if (old self).is_on(page) { @is_on(page) and result == bits.number_at(page, bit, count) }
+  }
 
-  number = u16.wrap(@buffer & ((u64(1) << bits) - 1))
-  @skip(bits)
+  number = u16.wrap(@buffer & ((u64(1) << count) - 1))
+  prove every page: List<u8> {
+    if @is_on(page) { number == bits.number_at(page, bit, count) }
+  } by {
+    bits.number_is_read(@buffer, page, bit, @count, count)
+  }
+
+  @skip(count)
   number
 }
 
