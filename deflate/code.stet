@@ -89,3 +89,24 @@ proof fn reversal_fits(padded: u16, length: Length) {
   require length >= 1, padded % (2 * span(length)) == 0
   claim padded.reverse_bits() < 1 << length by { cases length }
 }
+
+// The codes that are shorter than this take no more space than all of them, and just as much if
+// there are no others.
+pub proof fn all_space(lengths: [Length], end: Int) {
+  require 1 <= end <= max_length + 1
+  claim space_below(lengths, end) <= space_of(lengths)
+  claim if every length in lengths { length < end } {
+    space_below(lengths, end) == space_of(lengths)
+  }
+
+  shorter_space(lengths, end)
+  sum_le(lengths, length => if length < end { span(length) } else { 0 }, length => span(length))
+}
+
+proof fn shorter_space(lengths: [Length], end: Int) {
+  require end >= 1
+  claim space_below(lengths, end)
+    == lengths.sum(length => if length < end { span(length) } else { 0 })
+
+  if end > 1 { shorter_space(lengths, end - 1) }
+}

@@ -99,12 +99,9 @@ simd fn read_code_table(page: [u8], edit reader: BitReader) -> Lengths fails Dam
   }
 
   // The table's symbols stand for their own numbers, as literals do.
-  var own_code = Lookup.new(), entries = [Entry {}; 1 << format.max_table_length]
+  var own_code = Lookup.new()
   if not own_code.build(own_lengths, symbol_meanings) { fail :bad_table }
-  for length in 1..=format.max_table_length {
-    lookup.double(edit entries, length)
-    own_code.each_code(length, (index, entry) => entries[index] = entry)
-  }
+  entries = own_code.short_table()
 
   var listed: [Length; symbol_slots + distance_slots] = [0; symbol_slots + distance_slots], at = 0
   while at < symbols + distances {

@@ -2,8 +2,12 @@
 
 must not panic
 
+part proofs/lookup
+
 import masks
-import ./format { Length, max_length, symbol_slots }
+import ./bits { low }
+import ./code { code_space }
+import ./format { Length, max_length, max_table_length, symbol_slots }
 
 // A kind of up to 13 is a number of extra bits, which are added to the value. These are the others.
 pub const max_extra_bits = 13
@@ -29,6 +33,31 @@ pub type Lookup {
   limits: [u16; max_length + 1],
   offsets: [Offset; max_length + 2],
 }
+  claim @ends[0] == 0 and @limits[0] == 0
+
+// What the code at the start of these bits stands for.
+pub spec fn Lookup.entry_for(self, window: u16) -> Entry {
+  opaque
+
+  @find_code(window)
+}
+
+// Each symbol's code leads to its meaning, whatever bits follow it.
+pub spec fn Lookup.reads(self, lengths: [Length], meanings: [Entry]) -> Bool {
+  opaque
+
+  require lengths.size <= meanings.size
+
+  every symbol, length in lengths {
+    length == 0 or @stands_for(code.code_of(lengths, symbol), Entry { ..meanings[symbol], length })
+  }
+}
+
+pub spec fn Lookup.stands_for(self, index: Int, entry: Entry) -> Bool {
+  every window: u16 {
+    if low(window, entry.length) == index { @entry_for(window) == entry }
+  }
+}
 
 pub fn Lookup.new() -> Lookup {
   Lookup {
@@ -47,14 +76,23 @@ fn make_reversed_bytes() -> [u8; 256] {
   bytes
 }
 
-inline fn reversed(bits: u16) -> u16 {
-  (u16(reversed_bytes[bits & 0xff]) << 8) | u16(reversed_bytes[bits >> 8])
+inline fn reversed(word: u16) -> u16 {
+  claim result == word.reverse_bits()
+
+  prove every byte in 0..256 { reversed_bytes[byte] == u8(byte).reverse_bits() } by { cases byte }
+  prove reversed_bytes[word & 0xff] == u8(word & 0xff).reverse_bits()
+  prove reversed_bytes[word >> 8] == u8(word >> 8).reverse_bits()
+  (u16(reversed_bytes[word & 0xff]) << 8) | u16(reversed_bytes[word >> 8])
 }
 
 // Returns false if the lengths don't make a code. As in zlib, a code may have a gap only if it has
 // one symbol of one bit, or no symbols.
 pub simd fn Lookup.build(edit self, lengths: [Length], meanings: [Entry]) -> Bool {
   require lengths.size <= meanings.size <= symbol_slots
+  claim if code.is_complete(lengths) { result }
+  claim if result {
+    @is_sound() and @reads(lengths, meanings) and @is_for(lengths)
+  }
 
   var counts = [0; max_length + 1]
   for symbol, length in lengths {
@@ -67,7 +105,13 @@ pub simd fn Lookup.build(edit self, lengths: [Length], meanings: [Entry]) -> Boo
   var starts = [symbol_slots; max_length + 1], listed = 0, space = 0
   for length in 1..max_length + 1 {
     invariant listed == counts[1..length].sum() and starts[0] == symbol_slots
+    invariant listed == count_below(lengths, length) and space == code.space_below(lengths, length)
+    invariant space <= code_space and @ends[0] == 0 and @limits[0] == 0
+    invariant every k in 1..length {
+      starts[k] == count_below(lengths, k) and @has_length(lengths, k)
+    }
 
+    proof next_length(lengths, u8(length))
     starts[length] = listed
     @offsets[length] = listed - (space >> (max_length - length))
     listed += counts[length]
@@ -77,48 +121,113 @@ pub simd fn Lookup.build(edit self, lengths: [Length], meanings: [Entry]) -> Boo
     @limits[length] = u16(space)
   }
 
-  if space != 1 << max_length and not (listed <= 1 and listed == counts[1]) { return false }
+  if space != 1 << max_length and not (listed <= 1 and listed == counts[1]) {
+    proof code.all_space(lengths, max_length + 1)
+    return false
+  }
 
+  prove @is_for(lengths)
   for symbol, length in lengths {
     invariant starts[0] == symbol_slots
+    invariant every k in 1..=max_length {
+      starts[k] == count_below(lengths, k) + lengths[..symbol].count_of(u8(k))
+    }
+
+    invariant are_placed(@sorted, lengths, meanings, symbol)
     invariant every k in 1..=max_length {
       0 <= starts[k] and starts[k] + lengths[symbol..].count_of(u8(k)) <= symbol_slots
     }
 
+    spec before = @sorted
     @sorted[starts[length]] = Entry { ..meanings[symbol], length }
+    proof place_one(before, @sorted, lengths, meanings, symbol)
     starts[length] += Int(length != 0)
   }
 
+  proof is_built(self, lengths, meanings)
   true
 }
 
 // The bits have to go on for as long as the longest code.
-pub inline fn Lookup.find(self, bits: u64) -> Entry {
-  code = reversed(u16.wrap(bits))
-  length = masks.bitmask_x16(k => code >> 1 >= @limits[k]).count_ones()
+pub inline fn Lookup.find(self, next: u64) -> Entry {
+  claim result == @entry_for(u16.wrap(next))
 
-  // Bits that are past every limit start no code, and their offset leads past every entry.
-  @sorted.get(@offsets[length] + (Int(code) >> (16 - length))) else Entry { kind: invalid }
+  @find_code(u16.wrap(next))
 }
 
-// Visits each code of this length, with its first bit lowest, and its entry.
+inline fn Lookup.find_code(self, window: u16) -> Entry {
+  padded = reversed(window)
+  length = masks.bitmask_x16(k => padded >> 1 >= @limits[k]).count_ones()
+
+  // Bits that are past every limit start no code, and their offset leads past every entry.
+  @sorted.get(@offsets[length] + (Int(padded) >> (16 - length))) else Entry { kind: invalid }
+}
+
+// The codes of one length have the places from where the last length's end to where their own do.
+pub inline fn Lookup.end_of(self, length: Int) -> SymbolCount {
+  require 0 <= length <= max_length
+
+  @ends[length]
+}
+
+// Returns the code at this place, with its first bit lowest, and its entry.
 //
 // To fill a table that's indexed by the next few bits, start with one item, and double it before
 // each length's codes go in. That repeats the shorter ones wherever they belong.
-pub inline fn Lookup.each_code(self, length: Int, visit: fn(Int, Entry)) {
-  require 1 <= length <= max_length
-
-  var code = @limits[length - 1] <<% 1
-  for next in @ends[length - 1]..@ends[length] {
-    visit(Int(reversed(code)) & ((1 << length) - 1), @sorted[next])
-    code +%= u16(0x1_0000 >> length)
+pub inline fn Lookup.code_at(self, length: Int, place: Int) -> (Int, Entry) {
+  require 1 <= length <= max_length, 0 <= place < symbol_slots
+  proved require @is_sound() and @end_of(length - 1) <= place < @end_of(length)
+  claim 0 <= result.0 < 1 << length
+    and result.1.length == length
+    and @stands_for(result.0, result.1)
+  claim every window: u16 {
+    (low(window, length) == result.0)
+      == (@start_at(length, place) <= padded_code(window) < @start_at(length, place + 1))
   }
+
+  padded = u16.wrap(place - @offsets[length]) <<% (16 - length)
+  proof code_is_at(self, u8(length), place, padded)
+  (Int(reversed(padded)) & ((1 << length) - 1), @sorted[place])
+}
+
+// A table of what each of the next few bits starts with, for a code that has no longer ones.
+pub inline fn Lookup.short_table(self) -> [Entry; 1 << max_table_length] {
+  proved require @is_sound()
+  claim if @is_short() {
+    every window: u16 { result[low(window, max_table_length)] == @entry_for(window) }
+  }
+
+  var entries = [Entry {}; 1 << max_table_length]
+  for length in 1..max_table_length + 1 {
+    invariant @is_listed(entries, length - 1, @limits[length - 1])
+
+    double(edit entries, length)
+    proof starts_of(self, u8(length))
+    for place in @end_of(length - 1)..@end_of(length) {
+      invariant @is_listed(entries, length, @start_at(length, place))
+
+      (index, entry) = @code_at(length, place)
+      entries[index] = entry
+    }
+  }
+
+  entries
 }
 
 // Repeats the items that a table has before the codes of this length go in.
 pub inline fn double<T: Plain>(edit table: [T], length: Int) {
   require 1 <= length <= max_length, 1 << length <= table.size
+  claim table.size == old table.size
+    and every i in (1 << length)..table.size { identical(table[i], (old table)[i]) }
+  claim every window: u16 {
+    identical(table[low(window, length)], (old table)[low(window, length - 1)])
+  }
 
   half = 1 << (length - 1)
   table.copy_items(0, half, half)
+  prove every window: u16 {
+    identical(table[low(window, length)], (old table)[low(window, length - 1)])
+  } by {
+    bits.low_doubles(window, length)
+  }
 }

@@ -62,7 +62,8 @@ pub simd fn Tables.build(edit self, codes: Codes) {
     lookup.double(edit @first, length)
     lookup.double(edit @second, length)
     lookup.double(edit @third, length)
-    codes.symbols.each_code(length, (index, entry) => {
+    for place in codes.symbols.end_of(length - 1)..codes.symbols.end_of(length) {
+      (index, entry) = codes.symbols.code_at(length, place)
       if entry.kind == lookup.literal {
         counted = u32(entry.length) | u32(one_literal)
         byte = u32(entry.value) & 0xff
@@ -73,7 +74,7 @@ pub simd fn Tables.build(edit self, codes: Codes) {
         sizes[size_count] = (u16(index), entry)
         size_count += 1
       }
-    })
+    }
   }
 
   for (first_index, entry) in sizes[..size_count] {
@@ -89,12 +90,14 @@ pub simd fn Tables.build(edit self, codes: Codes) {
     lookup.double(edit @distances, length)
     lookup.double(edit @extra_scales, length)
     lookup.double(edit @extra_masks, length)
-    codes.distances.each_code(length, (index, entry) => if entry.kind <= lookup.max_extra_bits {
+    for place in codes.distances.end_of(length - 1)..codes.distances.end_of(length) {
+      (index, entry) = codes.distances.code_at(length, place)
+      if entry.kind > lookup.max_extra_bits { continue }
       @distances[index] =
         (u64(entry.length) + u64(entry.kind)) | (u64(entry.value) << distance_shift)
       @extra_scales[index] = u64(1) << (distance_shift - Int(entry.length))
       @extra_masks[index] = ((u64(1) << Int(entry.kind)) - 1) << distance_shift
-    })
+    }
   }
 
   @distances[m] = no_copy
