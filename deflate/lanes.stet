@@ -6,6 +6,7 @@
 must not panic
 
 import ./step { Codes, Tables, read_margin, step_size }
+import ./track
 
 const lane_count = 5
 
@@ -167,7 +168,13 @@ simd fn Lane.follow(
     }
   }
 
-  (done, at) = step.carry_out(@steps, next, edit output, place.at)
+  (done, at) = step.carry_out(
+    @steps,
+    next,
+    edit output,
+    place.at,
+    proof_only(step.Trail { source: track.Source { codes, page }, start: @start, end: @end }),
+  )
   if done == @steps.size {
     place = Place { bit: @end, at }
     return true

@@ -3,7 +3,11 @@
 
 must not panic
 
+part proofs/step
+
 import ./lookup { Entry, Lookup }
+import ./rfc { is_copy }
+import ./track { Source, Spot, start_alike }
 
 // A step reads no further than this past the byte that it starts in.
 pub const read_margin = 11
@@ -183,14 +187,44 @@ pub inline fn width_of(step: u64) -> Int { Int(step & 0xff) }
 const row_size = 32
 
 // Carries out steps from `first` on, until one needs care. Returns its place, and the output's.
-pub simd fn carry_out(steps: [u8], first: Size, edit output: [u8], start: Size) -> (Size, Size) {
+pub simd fn carry_out(
+  steps: [u8],
+  first: Size,
+  edit output: [u8],
+  start: Size,
+  trail: ProofOnly<Trail>,
+) -> (Size, Size) {
   require first <= steps.size, start <= output.size
+  spec from = Spot { bit: bit_of(steps, trail.start, first), at: start, output: old output }
+  proved require trail.has(steps) and first % step_size == 0
   claim first <= result.0 <= steps.size and result.1 <= output.size
+  claim result.0 % step_size == 0
+  claim trail.source.leads(from, Spot {
+    bit: bit_of(steps, trail.start, result.0),
+    at: result.1,
+    output,
+  })
 
   var next = first, at = start
   last = steps.size - step_size
   while next <= last {
-    at = carry_out_at(steps, next, edit output, at) else break
+    invariant first <= next <= steps.size and next % step_size == 0 and at <= output.size
+    invariant trail.source.leads(from, Spot { bit: bit_of(steps, trail.start, next), at, output })
+
+    spec before = Spot { bit: bit_of(steps, trail.start, next), at, output }
+    at = carry_out_at(steps, next, edit output, at) else {
+      proof track.stays(trail.source, before, output)
+      proof track.leads_on(trail.source, from, before, Spot { ..before, output })
+      break
+    }
+
+    proof {
+      after = Spot { bit: bit_of(steps, trail.start, next + step_size), at, output }
+      next_step(trail, steps, next)
+      step_leads(trail.source, before, steps.load_le64(next), after)
+      track.leads_on(trail.source, from, before, after)
+    }
+
     next += step_size
   }
 
@@ -199,6 +233,10 @@ pub simd fn carry_out(steps: [u8], first: Size, edit output: [u8], start: Size) 
 
 pub inline fn carry_out_one(step: u64, edit output: [u8], at: Size) -> Size? {
   claim if result is some(after) { at < after <= output.size }
+  claim if result is some(after) { is_carried_out(step, output, at, after) }
+  claim if at <= output.size { start_alike(old output, output, at) }
+
+  prove step.le_bytes().load_le64(0) == step
 
   // Every step writes a byte. If one didn't, the careful reader would take over, so no loop spins.
   after = try carry_out_at(step.le_bytes(), 0, edit output, at)
@@ -209,9 +247,17 @@ pub inline fn carry_out_one(step: u64, edit output: [u8], at: Size) -> Size? {
 // before the start, or it comes near the end of the output.
 inline fn carry_out_at(steps: [u8], next: Size, edit output: [u8], at: Size) -> Size? {
   require next + step_size <= steps.size
+  claim if at <= output.size { start_alike(old output, output, at) }
+  claim if result is some(end) {
+    end <= output.size and is_carried_out(steps.load_le64(next), output, at, end)
+  }
 
+  proof bytes_of_step(steps, next)
   if at > output.size - 4 - row_size { return none }
   output.store_le32(at, steps.load_le32(next + 2))
+  prove output[at] == steps[next + 2]
+    and output[at + 1] == steps[next + 3]
+    and output[at + 2] == steps[next + 4]
   to = at + Int(steps[next + 1] & 3)
   size = Int(steps[next + 5])
   distance = Int(steps.load_le16(next + 6))
@@ -231,11 +277,15 @@ inline fn carry_out_at(steps: [u8], next: Size, edit output: [u8], at: Size) -> 
 // write a row past the end, which later steps overwrite.
 inline fn copy_long(edit output: [u8], start: Size, distance: Size, end: Size) {
   require 1 <= distance <= start < end, end + row_size <= output.size
+  claim start_alike(old output, output, start) and is_copy(output, start, end - start, distance)
 
   var from = start - distance, to = start
   if distance == 1 {
     byte = output[from]
     while to < end {
+      invariant start <= to <= output.size and start_alike(old output, output, start)
+      invariant every i in from..to { output[i] == byte }
+
       for k in 0..row_size { output[to + k] = byte }
       to += row_size
     }
@@ -245,12 +295,27 @@ inline fn copy_long(edit output: [u8], start: Size, distance: Size, end: Size) {
 
   // A short pattern doubles with each step, until it's long enough to copy whole.
   while to < end and to - from < row_size {
+    invariant start <= to <= output.size and start_alike(old output, output, start)
+    invariant to - from >= distance and (to - from) % distance == 0
+    invariant is_copy(output, start, to - start, distance)
+
+    spec before = output
     output.copy32(from, to)
+    proof copy_goes_on(before, output, start, distance, from, to, to - from)
+    proof multiples_add(to - from, distance)
     to += to - from
   }
 
+  spec gap = to - from
   while to < end {
+    invariant start <= to <= output.size and start_alike(old output, output, start)
+    invariant from >= start - distance
+      and to - from == gap
+      and is_copy(output, start, to - start, distance)
+
+    spec before = output
     output.copy32(from, to)
+    proof copy_goes_on(before, output, start, distance, from, to, row_size)
     from += row_size
     to += row_size
   }
