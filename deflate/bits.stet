@@ -161,6 +161,11 @@ pub proof fn shift_agrees(word: u64, page: [u8], bit: Int, count: Int, shift: In
   unfold agrees(word >> shift, page, bit + shift, count - shift)
 }
 
+pub proof fn fewer_agree(word: u64, page: [u8], bit: Int, count: Int, fewer: Int) {
+  require agrees(word, page, bit, count), fewer <= count
+  claim agrees(word, page, bit, fewer)
+}
+
 pub proof fn window_agrees(page: [u8], bit: Int) {
   require 0 <= bit
   claim agrees(window(page, bit), page, bit, 16)

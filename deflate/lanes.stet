@@ -158,7 +158,7 @@ simd fn Lane.follow(
 
       // In a long run of literals, whole steps would keep passing the lane's.
       var after = bit
-      single = tables.read_literals(page, place.bit, bit - place.bit) else {
+      single = tables.read_literals(page, place.bit, bit - place.bit, proof_only(codes)) else {
         after = place.bit
         tables.read_step(codes, page, edit after)
       }

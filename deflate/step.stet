@@ -3,8 +3,10 @@
 
 must not panic
 
-part proofs/step
+part proofs/step, proofs/tables
 
+import ./bits { agrees, low, window }
+import ./format
 import ./lookup { Entry, Lookup }
 import ./rfc { is_copy }
 import ./track { Source, Spot, start_alike }
@@ -40,6 +42,8 @@ const stop: u64 = (max_short_size << size_shift) + 1
 
 pub data Codes { symbols: Lookup, distances: Lookup }
 
+pub spec fn Codes.are_sound(self) -> Bool { @symbols.is_sound() and @distances.is_sound() }
+
 pub inline fn Codes.new() -> Codes { Codes { symbols: Lookup.new(), distances: Lookup.new() } }
 
 // The entries for a step's parts, by the bits that come next. Both sizes are powers of two, of up
@@ -56,24 +60,45 @@ pub data Tables<n, m> {
   extra_masks: [u64; m + 1] = [0; m + 1],
 }
 
+const max_index_bits = 10
+const max_distance_index_bits = 8
+
 pub simd fn Tables.build(edit self, codes: Codes) {
+  require n.is_power_of_two(),
+    n <= 1 << max_index_bits,
+    m.is_power_of_two(),
+    m <= 1 << max_distance_index_bits
+  proved require codes.are_sound() and @first[0] == 0 and @second[0] == 0 and @extra_masks[m] == 0
+  claim @are_for(codes)
+
+  @add_symbols(codes.symbols)
+  @add_distances(codes.distances)
+}
+
+inline fn Tables.add_symbols(edit self, code: Lookup) {
+  proved require n.is_power_of_two() and n <= 1 << max_index_bits
+  proved require code.is_sound() and @first[0] == 0 and @second[0] == 0
+  claim @has_symbols(code, u64(n).trailing_zeros())
+
   index_bits = u64(n).trailing_zeros()
 
   // The extra bits of a size are looked up along with its code, so those symbols go in last.
   var sizes = [(u16(0), Entry {}); 32], size_count = 0
   @third[0] = unlisted
-  for length in 1..=index_bits {
+  for length in 1..index_bits + 1 {
+    invariant @has_symbols(code, length - 1) and 0 <= size_count <= sizes.size
+    invariant every (index, entry) in sizes[..size_count] { is_code(code, index, entry) }
+
     lookup.double(edit @first, length)
     lookup.double(edit @second, length)
     lookup.double(edit @third, length)
-    for place in codes.symbols.end_of(length - 1)..codes.symbols.end_of(length) {
-      (index, entry) = codes.symbols.code_at(length, place)
+    for place in code.end_of(length - 1)..code.end_of(length) {
+      invariant @has_symbols(code, length) and 0 <= size_count <= sizes.size
+      invariant every (index, entry) in sizes[..size_count] { is_code(code, index, entry) }
+
+      (index, entry) = code.code_at(length, place)
       if entry.kind == lookup.literal {
-        counted = u32(entry.length) | u32(one_literal)
-        byte = u32(entry.value) & 0xff
-        @first[index] = counted | (byte << literals_shift)
-        @second[index] = counted | (byte << (literals_shift + 8))
-        @third[index] = u64(counted) | (u64(byte) << (literals_shift + 16))
+        @add_literal(index, entry, proof_only(code))
       } else if size_count < sizes.size {
         sizes[size_count] = (u16(index), entry)
         size_count += 1
@@ -82,25 +107,61 @@ pub simd fn Tables.build(edit self, codes: Codes) {
   }
 
   for (first_index, entry) in sizes[..size_count] {
+    invariant @has_symbols(code, index_bits)
+
     width = u64(entry.length) + u64(entry.kind)
     if entry.kind > lookup.max_extra_bits or width > u64(index_bits) { continue }
     for index in Int(first_index)..n by 1 << Int(entry.length) {
+      invariant @has_symbols(code, index_bits)
+
+      spec before = @third
       @third[index] = width | size_part(value_of(entry, u64(index)))
+      proof size_is_added(
+        code, @first, @second, before, @third, index_bits, first_index, entry, index,
+      )
     }
   }
+}
+
+inline fn Tables.add_literal(edit self, index: Int, entry: Entry, code: ProofOnly<Lookup>) {
+  proved require is_code(code, index, entry)
+    and entry.kind == lookup.literal
+    and @has_symbols(code, entry.length)
+  claim @has_symbols(code, entry.length)
+
+  counted = u32(entry.length) | u32(one_literal)
+  byte = u32(entry.value) & 0xff
+  @first[index] = counted | (byte << literals_shift)
+  @second[index] = counted | (byte << (literals_shift + 8))
+  @third[index] = u64(counted) | (u64(byte) << (literals_shift + 16))
+  prove @first[index] == literal_part(entry, 0) and @second[index] == literal_part(entry, 1)
+  prove @third[index] == literal_part(entry, 2)
+}
+
+inline fn Tables.add_distances(edit self, code: Lookup) {
+  proved require m.is_power_of_two() and m <= 1 << max_distance_index_bits
+  proved require code.is_sound() and @extra_masks[m] == 0
+  claim @has_distances(code, u64(m).trailing_zeros())
+    and @distances[m] == no_copy
+    and @extra_masks[m] == 0
 
   @distances[0] = unlisted
-  for length in 1..=u64(m).trailing_zeros() {
+  for length in 1..u64(m).trailing_zeros() + 1 {
+    invariant @has_distances(code, length - 1) and @extra_masks[m] == 0
+
     lookup.double(edit @distances, length)
     lookup.double(edit @extra_scales, length)
     lookup.double(edit @extra_masks, length)
-    for place in codes.distances.end_of(length - 1)..codes.distances.end_of(length) {
-      (index, entry) = codes.distances.code_at(length, place)
+    for place in code.end_of(length - 1)..code.end_of(length) {
+      invariant @has_distances(code, length) and @extra_masks[m] == 0
+
+      (index, entry) = code.code_at(length, place)
       if entry.kind > lookup.max_extra_bits { continue }
       @distances[index] =
         (u64(entry.length) + u64(entry.kind)) | (u64(entry.value) << distance_shift)
       @extra_scales[index] = u64(1) << (distance_shift - Int(entry.length))
       @extra_masks[index] = ((u64(1) << Int(entry.kind)) - 1) << distance_shift
+      prove is_distance_row(entry, @distances[index], @extra_scales[index], @extra_masks[index])
     }
   }
 
@@ -108,6 +169,9 @@ pub simd fn Tables.build(edit self, codes: Codes) {
 }
 
 inline fn size_part(size: u64) -> u64 {
+  require size < 1 << 17
+  claim result % (1 << 32) == 0 and result < 1 << 50
+
   short_size = min(size, max_short_size)
   ((size - short_size) << 32) | (short_size << size_shift)
 }
@@ -115,16 +179,35 @@ inline fn size_part(size: u64) -> u64 {
 // Reads the step that starts at this bit.
 pub inline fn Tables.read_step(self, codes: Codes, page: [u8], edit bit: Int) -> u64 {
   require 0 <= bit, (bit >> 3) + read_margin <= page.size
+  spec source = Source { codes, page }
+  proved require @are_for(codes)
+  claim is_step(source, old bit, result) and bit == old bit + width_of(result)
 
-  var bits = page.load_le64(bit >> 3) >> (bit & 7)
-  first = u64(@first[bits % u64(n)])
-  bits >>= Int(first & 63)
-  second = u64(@second[bits % u64(n)])
-  bits >>= Int(second & 63)
-  third = @third[bits % u64(n)]
-  bits >>= Int(third & 63)
+  var word = page.load_le64(bit >> 3) >> (bit & 7)
+  spec loaded = word
+  first = u64(@first[word % u64(n)])
+  word >>= Int(first & 63)
+  second = u64(@second[word % u64(n)])
+  word >>= Int(second & 63)
+  third = @third[word % u64(n)]
+  spec is_literal = @first[word % u64(n)] != 0
+  proof {
+    bits.load_agrees(page, bit)
+    literals_are_read(
+      source,
+      @first,
+      @second,
+      @third,
+      u64(n).trailing_zeros(),
+      loaded,
+      bit,
+      64 - (bit & 7),
+    )
+  }
 
-  index = if third & one_literal != 0 { m } else { Int(bits % u64(m)) }
+  word >>= Int(third & 63)
+
+  index = if third & one_literal != 0 { m } else { Int(word % u64(m)) }
   literals = first + second
   step = literals +% third +% @distances[index]
   if step & unlisted_bits != 0 {
@@ -133,17 +216,69 @@ pub inline fn Tables.read_step(self, codes: Codes, page: [u8], edit bit: Int) ->
     return finished
   }
 
+  proof if is_literal {
+    add_literal(source, bit, literals)
+    end_with_literal(source, bit, literals +% third)
+  } else {
+    distance_bit = bit + width_of(literals) + (third & 63)
+    distance_row_is_found(
+      source,
+      @distances,
+      @extra_scales,
+      @extra_masks,
+      u64(m).trailing_zeros(),
+      word,
+      distance_bit,
+      27,
+    )
+    parts_make_step(
+      source,
+      bit,
+      literals,
+      third,
+      @distances[index],
+      @extra_scales[index],
+      @extra_masks[index],
+      word,
+    )
+  }
+
   bit += width_of(step)
-  step +% ((bits *% @extra_scales[index]) & @extra_masks[index])
+  step +% ((word *% @extra_scales[index]) & @extra_masks[index])
 }
 
 // Reads a shorter step, if there's one or two literals that take exactly this many bits.
-pub inline fn Tables.read_literals(self, page: [u8], bit: Int, width: Int) -> u64? {
+pub inline fn Tables.read_literals(
+  self,
+  page: [u8],
+  bit: Int,
+  width: Int,
+  codes: ProofOnly<Codes>,
+) -> u64? {
   require 0 <= bit, (bit >> 3) + read_margin <= page.size
+  spec source = Source { codes, page }
+  proved require @are_for(codes)
+  claim if result is some(step) { is_step(source, bit, step) and width_of(step) == width }
 
-  bits = page.load_le64(bit >> 3) >> (bit & 7)
-  one = u64(@first[bits % u64(n)])
-  two = one + u64(@second[(bits >> Int(one & 63)) % u64(n)])
+  word = page.load_le64(bit >> 3) >> (bit & 7)
+  one = u64(@first[word % u64(n)])
+  two = one + u64(@second[(word >> Int(one & 63)) % u64(n)])
+  proof {
+    bits.load_agrees(page, bit)
+    literals_are_read(
+      source,
+      @first,
+      @second,
+      @third,
+      u64(n).trailing_zeros(),
+      word,
+      bit,
+      64 - (bit & 7),
+    )
+    end_with_literal(source, bit, one)
+    end_with_literal(source, bit, two)
+  }
+
   if width_of(one) == width { return one | no_copy }
   if width_of(two) == width { two | no_copy } else { none }
 }
@@ -151,34 +286,57 @@ pub inline fn Tables.read_literals(self, page: [u8], bit: Int, width: Int) -> u6
 // Adds a step's last part to its literals, without the tables.
 simd fn Codes.finish_step(self, page: [u8], start: Int, literals: u64) -> u64 {
   require 0 <= start, (start >> 3) + read_margin <= page.size
+  spec source = Source { codes: self, page }
+  proved require are_literals(source, start, literals) and count_of(literals) <= 2
+  claim is_step(source, start, result)
 
   bit = start + Int(literals & 31)
   if (bit >> 3) + 8 > page.size { return stop }
-  var bits = page.load_le64(bit >> 3) >> (bit & 7)
-  entry = @symbols.find(bits)
+  var word = page.load_le64(bit >> 3) >> (bit & 7)
+  entry = @symbols.find(word)
+  spec valid = 64 - (bit & 7)
+  proof {
+    prove bit == start + width_of(literals)
+    bits.load_agrees(page, bit)
+    bits.window_is_read(word, page, bit, valid)
+  }
+
   if entry.kind == lookup.literal {
+    proof {
+      add_literal(source, start, literals)
+      end_with_literal(source, start, literals +% literal_part(entry, count_of(literals)))
+      last_literal(literals, entry)
+    }
+
     place = literals_shift + 8 * Int((literals >> 8) & 3)
     return literals
       +% (u64(entry.length) | one_literal | (u64(entry.value & 0xff) << place) | no_copy)
   }
 
   if entry.kind > lookup.max_extra_bits { return stop }
-  size = value_of(entry, bits)
+  size = value_of(entry, word)
   width = Int(entry.length) + Int(entry.kind)
-  source = @distances.find(bits >> width)
-  if source.kind > lookup.max_extra_bits { return stop }
+  far = @distances.find(word >> width)
+  if far.kind > lookup.max_extra_bits { return stop }
 
-  literals
-    +% u64(width + Int(source.length) + Int(source.kind))
-    +% size_part(size)
-    +% (value_of(source, bits >> width) <<% distance_shift)
+  distance = value_of(far, word >> width)
+  total = width + Int(far.length) + Int(far.kind)
+  proof {
+    value_is_read(source, entry, word, bit, valid)
+    bits.shift_agrees(word, page, bit, valid, width)
+    bits.window_is_read(word >> width, page, bit + width, valid - width)
+    value_is_read(source, far, word >> width, bit + width, valid - width)
+    end_with_copy(source, start, literals, u8(total), size, distance)
+  }
+
+  literals +% u64(total) +% size_part(size) +% (distance <<% distance_shift)
 }
 
 // The size or distance that these bits start with, given the entry for their code.
-inline fn value_of(entry: Entry, bits: u64) -> u64 {
+inline fn value_of(entry: Entry, word: u64) -> u64 {
   require entry.kind <= lookup.max_extra_bits
 
-  u64(entry.value) + ((bits >> Int(entry.length)) & ((u64(1) << Int(entry.kind)) - 1))
+  u64(entry.value) + ((word >> Int(entry.length)) & ((u64(1) << Int(entry.kind)) - 1))
 }
 
 pub inline fn width_of(step: u64) -> Int { Int(step & 0xff) }
