@@ -5,8 +5,8 @@
 
 must not panic
 
-import ./step { Codes, Tables, read_margin, step_size }
-import ./track
+import ./step { Codes, Tables, Trail, bit_of, read_margin, step_size }
+import ./track { Source, Spot }
 
 const lane_count = 5
 
@@ -21,6 +21,8 @@ const lane_size = max_steps * step_size
 // How far reading has got, in the page and in the output.
 pub data Place { bit: Size, at: Size }
 
+pub spec fn Place.in_output(self, output: [u8]) -> Spot { Spot { bit: @bit, at: @at, output } }
+
 // Smaller pages don't repay the time that it takes to set up the lanes, or any tables.
 const min_size_for_lanes = 700
 const min_size_for_tables = 48
@@ -30,9 +32,16 @@ type LaneTables = Tables<1024, 256>
 // The steps that a lane took, from one bit to another.
 data Lane { steps: [u8], start: Size, end: Size }
 
+spec fn Lane.trail(self, source: Source) -> Trail { Trail { source, start: @start, end: @end } }
+
 // Reads from this bit for as long as nothing needs care, which is nearly all of a sound block.
 pub fn read_ahead(codes: Codes, page: [u8], start: Size, edit output: [u8]) -> Place {
+  proved require codes.are_sound()
   claim result.at <= output.size
+  claim Source { codes, page }.leads(
+    Spot { bit: start, at: 0, output: old output },
+    result.in_output(output),
+  )
 
   var place = Place { bit: start, at: 0 }
   if page.size >= min_size_for_lanes {
@@ -54,40 +63,86 @@ simd fn read_singly<n, m>(
   edit output: [u8],
   edit place: Place,
 ) {
-  claim place.at <= max(old place.at, output.size)
+  spec source = Source { codes, page }
+  spec from = (old place).in_output(old output)
+  proved require tables.are_for(codes) and place.at <= output.size
+  claim place.at <= output.size and source.leads(from, place.in_output(output))
 
   while (place.bit >> 3) + read_margin <= page.size {
+    invariant place.at <= output.size and source.leads(from, place.in_output(output))
     decreases max(output.size - place.at, 0)
 
+    spec before = place.in_output(output)
     var after: Int = place.bit
     single = tables.read_step(codes, page, edit after)
-    at = step.carry_out_one(single, edit output, place.at) else break
-    place = Place { bit: after, at }
+    is_taken = place.take_step(single, after, edit output, proof_only(source))
+    proof track.leads_on(source, from, before, place.in_output(output))
+    if not is_taken { break }
   }
+}
+
+// Carries out a step that ends at the bit `after`. Returns false, and stays, if it needs care.
+inline fn Place.take_step(
+  edit self,
+  single: u64,
+  after: Size,
+  edit output: [u8],
+  source: ProofOnly<Source>,
+) -> Bool {
+  spec from = (old self).in_output(old output)
+  proved require step.is_step(source, @bit, single) and after == @bit + step.width_of(single)
+  proved require @at <= output.size
+  claim @at <= output.size and source.leads(from, @in_output(output))
+  claim not result or @at > old @at
+
+  at = step.carry_out_one(single, edit output, @at) else {
+    proof track.stays(source, from, output)
+    return false
+  }
+
+  self = Place { bit: after, at }
+  proof step.step_leads(source, from, single, @in_output(output))
+  true
 }
 
 // Each round shares some of the page among the lanes, and then carries out their steps in order.
 fn read_in_lanes(codes: Codes, page: [u8], edit output: [u8], edit place: Place) {
   require place.at <= output.size
-  claim place.at <= output.size
+  spec source = Source { codes, page }
+  spec from = (old place).in_output(old output)
+  proved require codes.are_sound()
+  claim place.at <= output.size and source.leads(from, place.in_output(output))
 
   var tables = LaneTables {}, steps = [u8(0); lane_count * lane_size]
   tables.build(codes)
   end = 8 * (page.size - read_margin)
   for rounds_left in reverse 1..=(end - place.bit).ceil_div(lane_count * max_span) {
+    invariant place.at <= output.size and source.leads(from, place.in_output(output))
+
     first = place.bit
     if first >= end { break }
     span = (end - first) / (rounds_left * lane_count)
     prefetch(page, (first + lane_count * span) / 8)
     (count, ends) = read_lanes(tables, codes, page, first, span, edit steps)
     for number, lane_end in ends {
+      invariant place.at <= output.size and source.leads(from, place.in_output(output))
+
       own = steps[number * lane_size..][..count * step_size]
       lane = Lane { steps: own, start: first + number * span, end: lane_end }
-      if not lane.follow(tables, codes, page, edit output, edit place) { return }
+      prove has_lane(source, steps, number, count, first + number * span, lane_end) by {
+        cases number
+      }
+
+      spec before = place.in_output(output)
+      is_followed = lane.follow(tables, codes, page, edit output, edit place)
+      proof track.leads_on(source, from, before, place.in_output(output))
+      if not is_followed { return }
     }
   }
 
+  spec before = place.in_output(output)
   read_singly(tables, codes, page, edit output, edit place)
+  proof track.leads_on(source, from, before, place.in_output(output))
 }
 
 // Asks for a round's bytes ahead of time, since the processor can't guess where the lanes start.
@@ -95,6 +150,74 @@ pub inline fn prefetch(page: [u8], start: Size) {
   for at in start..min(start + lane_count * max_span / 8 + 128, page.size) by 64 {
     page.prefetch(at)
   }
+}
+
+// This lane's first few steps are the ones from one bit to another.
+spec fn has_lane(
+  source: Source,
+  steps: [u8],
+  number: Int,
+  count: Int,
+  start: Int,
+  end: Int,
+) -> Bool {
+  steps.size == lane_count * lane_size
+    and 0 <= number < lane_count
+    and 0 <= count <= max_steps
+    and Trail { source, start, end }.has(
+      steps[number * lane_size..number * lane_size + count * step_size]
+    )
+}
+
+spec fn has_lanes(
+  source: Source,
+  steps: [u8],
+  count: Int,
+  first: Int,
+  span: Int,
+  ends: [Int],
+) -> Bool {
+  ends.size == lane_count
+    and has_lane(source, steps, 0, count, first, ends[0])
+    and has_lane(source, steps, 1, count, first + span, ends[1])
+    and has_lane(source, steps, 2, count, first + 2 * span, ends[2])
+    and has_lane(source, steps, 3, count, first + 3 * span, ends[3])
+    and has_lane(source, steps, 4, count, first + 4 * span, ends[4])
+}
+
+proof fn lane_grows(
+  source: Source,
+  before: [u8],
+  after: [u8],
+  number: Int,
+  count: Int,
+  start: Int,
+  end: Int,
+) {
+  spec first = number * lane_size
+  spec next = first + count * step_size
+
+  require has_lane(source, before, number, count, start, end),
+    count < max_steps,
+    after.size == before.size
+  require every i in first..next { after[i] == before[i] }
+  require step.is_step(source, end, after.load_le64(next))
+
+  claim has_lane(
+    source,
+    after,
+    number,
+    count + 1,
+    start,
+    end + step.width_of(after.load_le64(next)),
+  )
+
+  step.trail_grows(
+    Trail { source, start, end },
+    before[first..next],
+    after[first..next + step_size],
+    after.load_le64(next),
+  )
 }
 
 // Takes the same number of steps in each lane, and returns it, with the bits that they reached.
@@ -107,6 +230,9 @@ simd fn read_lanes(
   edit steps: [u8; lane_count * lane_size],
 ) -> (StepCount, [Size; lane_count]) {
   require first + lane_count * span <= 8 * page.size
+  spec source = Source { codes, page }
+  proved require tables.are_for(codes)
+  claim has_lanes(source, steps, result.0, first, span, result.1)
 
   // The lanes have a variable each, so that they stay in registers. They stop when they've covered
   // their spans on average, and `follow` fills any gap that one leaves.
@@ -120,12 +246,24 @@ simd fn read_lanes(
       and c < end
       and d < end
       and e < end {
+    invariant has_lanes(source, steps, count, first, span, [a, b, c, d, e])
+
+    spec before = steps
+    spec ends = [a, b, c, d, e]
     at = count * step_size
     steps.store_le64(at, tables.read_step(codes, page, edit a))
     steps.store_le64(at + lane_size, tables.read_step(codes, page, edit b))
     steps.store_le64(at + 2 * lane_size, tables.read_step(codes, page, edit c))
     steps.store_le64(at + 3 * lane_size, tables.read_step(codes, page, edit d))
     steps.store_le64(at + 4 * lane_size, tables.read_step(codes, page, edit e))
+    proof {
+      lane_grows(source, before, steps, 0, count, first, ends[0])
+      lane_grows(source, before, steps, 1, count, first + span, ends[1])
+      lane_grows(source, before, steps, 2, count, first + 2 * span, ends[2])
+      lane_grows(source, before, steps, 3, count, first + 3 * span, ends[3])
+      lane_grows(source, before, steps, 4, count, first + 4 * span, ends[4])
+    }
+
     count += 1
   }
 
@@ -143,10 +281,17 @@ simd fn Lane.follow(
   edit place: Place,
 ) -> Bool {
   require @steps.size <= lane_size, @start <= 8 * page.size, place.at <= output.size
-  claim place.at <= output.size
+  spec source = Source { codes, page }
+  spec from = (old place).in_output(old output)
+  proved require tables.are_for(codes) and @trail(source).has(@steps)
+  claim place.at <= output.size and source.leads(from, place.in_output(output))
 
   var next = 0, bit: Int = @start
   while bit != place.bit {
+    invariant 0 <= next <= @steps.size
+      and next % step_size == 0
+      and bit == bit_of(@steps, @start, next)
+    invariant place.at <= output.size and source.leads(from, place.in_output(output))
     decreases (output.size - place.at, @steps.size - next)
 
     if bit < place.bit {
@@ -163,8 +308,10 @@ simd fn Lane.follow(
         tables.read_step(codes, page, edit after)
       }
 
-      at = step.carry_out_one(single, edit output, place.at) else return false
-      place = Place { bit: after, at }
+      spec before = place.in_output(output)
+      is_taken = place.take_step(single, after, edit output, proof_only(source))
+      proof track.leads_on(source, from, before, place.in_output(output))
+      if not is_taken { return false }
     }
   }
 
@@ -180,7 +327,12 @@ simd fn Lane.follow(
     return true
   }
 
-  for taken in next..done by step_size { bit += Int(@steps[taken]) }
+  while next < done {
+    invariant 0 <= next <= done and next % step_size == 0 and bit == bit_of(@steps, @start, next)
+
+    bit += Int(@steps[next])
+    next += step_size
+  }
 
   place = Place { bit, at }
   false
