@@ -51,7 +51,7 @@ pub inline fn BitReader.starting_at(page: [u8], bit: Size) -> BitReader {
 }
 
 pub inline fn BitReader.refill(edit self, page: [u8]) {
-  claim @count >= refill_bits
+  claim @count >= refill_bits and @bits_read() + @count <= 8 * (page.size + 8)
   claim if (old self).is_on(page) { @is_at(page, (old self).bits_read()) }
 
   spec word = if @at < page.size { page[@at..].load_le64_padded() } else { u64(0) }
