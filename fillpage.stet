@@ -71,7 +71,7 @@ pub fn Compressor.fill(edit self, input: [u8]) -> Page fails NoWholeSector {
       and @is_full(input, result.consumed)
   }
 
-  tested claim if succeeds {
+  claim if succeeds {
     decode(result.bytes, result.consumed) == input[..result.consumed]
   }
 
@@ -94,6 +94,8 @@ pub fn Compressor.fill_into(edit self, input: [u8], edit page: [u8]) -> Fill fai
   } else {
     page == old page
   }
+
+  claim if succeeds { decode(page, result.consumed) == input[..result.consumed] }
 
   if input.size < @sector_size {
     fail NoWholeSector { input_size: input.size, sector_size: @sector_size }
@@ -122,10 +124,15 @@ pub spec fn is_well_filled(page: [u8], consumed: Int, used: Int, input: [u8], se
     // Its data ends within the page, and zeros follow.
     and 0 <= used <= page.size
     and (every i in used..page.size { page[i] == 0 })
-    // If it holds no more than its own size, it has the input as it is.
-    and (consumed > page.size or (used == consumed and page[..consumed] == input[..consumed]))
-    // Otherwise it has a block of DEFLATE that stands for that input.
-    and (consumed <= page.size or rfc.holds(page, input[..consumed]))
+    // It holds just the input that it consumed.
+    and holds(page, input[..consumed])
+    and (consumed > page.size or used == consumed)
+}
+
+// The page starts with this data as it is, if there's room, and otherwise with a block of DEFLATE
+// that stands for it.
+pub spec fn holds(page: [u8], data: [u8]) -> Bool {
+  if data.size <= page.size { page[..data.size] == data } else { rfc.holds(page, data) }
 }
 
 // The page that was just filled couldn't take another sector.
@@ -139,6 +146,15 @@ pub fn decode(page: [u8], consumed: Size) -> List<u8> fails Damaged {
   claim terminates
   claim if succeeds { result.size == consumed }
   claim if consumed <= page.size { succeeds and result == page[..consumed] }
+  claim every data: List<u8> {
+    if data.size == consumed and holds(page, data) { succeeds and result == data }
+  }
+
+  prove every data: List<u8> {
+    if rfc.holds(page, data) { data.size <= max_ratio * page.size }
+  } by {
+    rfc.ratio_is_limited(page, data)
+  }
 
   // A wrong number mustn't make this allocate more than any page could hold.
   if consumed.ceil_div(max_ratio) > page.size { fail :wrong_size }
@@ -154,6 +170,9 @@ pub fn decode_into(page: [u8], edit output: [u8]) fails Damaged {
   claim never allocates
   claim terminates
   claim if output.size <= page.size { succeeds and output == page[..output.size] }
+  claim every data: List<u8> {
+    if data.size == output.size and holds(page, data) { succeeds and output == data }
+  }
 
   if output.size <= page.size {
     output.copy_from(page[..output.size])

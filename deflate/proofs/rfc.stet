@@ -97,3 +97,32 @@ pub proof fn block_holds(page: [u8], header: Header, tokens: [Token], data: [u8]
   prove Block { header, tokens }.is_in(page, held)
   unfold holds(page, held)
 }
+
+// A copy is two tokens, and each token takes at least a bit.
+proof fn first_tokens_are_dear(lengths: Lengths, tokens: [Token], data: [u8], count: Int) {
+  require spell(tokens, data), have_codes(lengths, tokens), 0 <= count <= tokens.size
+
+  spec is_in_copy = count > 0 and tokens[count - 1].is_copy_size()
+  claim 2 * size_of(tokens[..count]) <= format.max_copy * (count + Int(is_in_copy))
+  claim count <= tokens_bits(lengths, tokens[..count]).size
+
+  if count > 0 {
+    first_tokens_are_dear(lengths, tokens, data, count - 1)
+    token_is_true(tokens, count - 1, data)
+    if count > 1 { token_is_true(tokens, count - 2, data) }
+    prove tokens[..count] == tokens[..count - 1] + [tokens[count - 1]]
+  }
+}
+
+// No page holds more than the longest copy for each two of its bits.
+pub proof fn ratio_is_limited(page: [u8], data: [u8]) {
+  require holds(page, data)
+  claim data.size <= 4 * format.max_copy * page.size
+
+  unfold holds(page, data)
+  prove every block: Block {
+    if block.is_in(page, data) { data.size <= 4 * format.max_copy * page.size }
+  } by {
+    first_tokens_are_dear(block.header.lengths, block.tokens, data, block.tokens.size)
+  }
+}
