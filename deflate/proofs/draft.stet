@@ -72,7 +72,10 @@ spec fn cut(tokens: [Token], input: [u8], size: Int) -> [Token] {
 // It's the plan that pricing gives for these tokens, and so has their exact size.
 spec fn is_plan_of(tokens: [Token], plan: Plan) -> Bool {
   plan.is_for(tokens) and any counts: Counts {
-    counts.are_of(tokens) and counts.are_possible() and Plan.of(counts).bits == plan.bits
+    counts.are_of(tokens)
+      and counts.are_possible()
+      and Plan.of(counts) returns _
+      and Plan.of(counts).bits == plan.bits
   }
 }
 
