@@ -49,18 +49,19 @@ inline fn sum_of_squares(counts: [u32; 256]) -> Int {
 }
 
 // If the squares of the counts of n literals add up to no more than s, their entropy is at least
-// n log2(n² / s) bits. The extra bit covers rounding.
+// n log2(n² / s) bits. That's above its tangent for even counts, 11 n - 48 sqrt(s), which needs no
+// floats, and so can be proved.
 fn takes_more_than(literals: Int, squares: Int, bits: Size) -> Bool {
-  require literals <= 1 << 30
+  require literals.abs() <= 1 << 30, squares >= 0
 
-  literals > 0 and F64(literals) * (F64(literals * literals) / F64(squares)).log2() > F64(bits + 1)
+  11 * literals - 48 * (squares.isqrt() + 1) > bits
 }
 
 // At most this many positions start three bytes that an earlier one did. Each position sets a bit
 // that its three bytes choose, and one that repeats can't set a new bit.
 simd fn most_repeats<words>(input: [u8]) -> Int {
   proved require min_copy <= input.size <= max_size
-  claim result >= -64 * words
+  claim -64 * words <= result <= input.size
 
   var filter = [u64(0); words], at = 0
   while at + group_size + 3 <= input.size {
