@@ -137,7 +137,7 @@ pub spec fn holds(page: [u8], data: [u8]) -> Bool {
 
 // The page that was just filled couldn't take another sector.
 pub spec fn Compressor.is_full(self, input: [u8], consumed: Size) -> Bool {
-  @page_size <= 1 << 48 and fit.is_full(@draft, input, consumed + @sector_size, @page_size)
+  fit.is_full(@draft, input, consumed + @sector_size, @page_size)
 }
 
 // Returns the input that a page holds, given the `consumed` that came with it.

@@ -84,12 +84,12 @@ pub fn fit(
   best
 }
 
-// The page can't take the input's first `size` bytes: there aren't that many, or their statistics
-// rule it out, or their block was priced and is too large.
+// The page can't take the input's first `size` bytes: there aren't that many, or no block at all
+// could fit them, or their block was priced and is too large.
 pub spec fn is_full(draft: Draft, input: [u8], size: Int, page_size: Size) -> Bool {
-  require size >= 0, page_size <= 1 << 48
+  require size >= 0
 
   size > input.size
-    or is_hopeless(input[..size], 8 * page_size)
+    or hopeless.no_page_holds(input[..size], 8 * page_size)
     or draft.overflows(input, size, 8 * page_size)
 }

@@ -4,7 +4,14 @@
 // all of the input has to be literals, and no code can spell those in fewer bits than their
 // entropy.
 
-import ./format { min_copy }
+must not panic
+
+part proofs/hopeless
+
+import ./code
+import ./format { Lengths, min_copy }
+import ./rfc
+import ./token { Token }
 
 // The limits below only choose when the test is worth trying. They never change a page.
 
@@ -19,18 +26,30 @@ const sample_size = 256
 
 const group_size = 16
 
+// No block that stands for the input fits in a page of this many bits, whoever makes that block.
+pub spec fn no_page_holds(input: [u8], bits: Int) -> Bool {
+  opaque
+
+  every page: List<u8> {
+    if rfc.holds(page, input) { 8 * page.size > bits }
+  }
+}
+
 // Returns true only if every way to spell the input has literals that alone take more than `bits`,
 // in any code. It may return false even so.
 pub simd fn is_hopeless(input: [u8], bits: Size) -> Bool {
+  claim if result { no_page_holds(input, bits) }
+
   // Unless the input is well over a byte for each 8 bits, one repeat could make it fit.
   if not (sample_size <= input.size <= max_size and 15 * input.size > 2 * bits) { return false }
 
   var counts = [u32(0); 256]
-  for byte in input[..sample_size] { counts[byte] += 1 }
+  count(input, 0, sample_size, edit counts)
   if sum_of_squares(counts) > 3 * sample_size { return false }
 
-  for byte in input[sample_size..] { counts[byte] += 1 }
+  count(input, sample_size, input.size, edit counts)
   squares = sum_of_squares(counts)
+  prove every end in 0..=256 { squares_of(counts[..end]) == squares_below(input, end) }
   if not takes_more_than(input.size, squares, bits) { return false }
 
   repeats = if input.size <= max_small_size {
@@ -39,12 +58,34 @@ pub simd fn is_hopeless(input: [u8], bits: Size) -> Bool {
     most_repeats<large_filter>(input)
   }
 
-  takes_more_than(input.size - min_copy * repeats, squares, bits)
+  is_shown = takes_more_than(input.size - min_copy * repeats, squares, bits)
+  proof if is_shown { no_block_is_small(input, repeats, squares.isqrt() + 1, bits) }
+  is_shown
+}
+
+inline fn count(input: [u8], start: Size, end: Size, edit counts: [u32; 256]) {
+  require start <= end <= input.size, end <= max_size
+  proved require are_counts(counts, input[..start])
+  claim are_counts(counts, input[..end])
+
+  for at in start..end {
+    invariant are_counts(counts, input[..at])
+
+    counts[input[at]] += 1
+  }
 }
 
 inline fn sum_of_squares(counts: [u32; 256]) -> Int {
+  proved require every each in counts { each <= max_size }
+  claim result == squares_of(counts) and result >= 0
+
   var sum = 0
-  for count in counts { sum += Int(count) * Int(count) }
+  for byte, each in counts {
+    invariant sum == squares_of(counts[..byte]) and 0 <= sum <= byte * max_size * max_size
+
+    sum += Int(each) * Int(each)
+  }
+
   sum
 }
 
@@ -52,7 +93,7 @@ inline fn sum_of_squares(counts: [u32; 256]) -> Int {
 // n log2(n² / s) bits. That's above its tangent for even counts, 11 n - 48 sqrt(s), which needs no
 // floats, and so can be proved.
 fn takes_more_than(literals: Int, squares: Int, bits: Size) -> Bool {
-  require literals.abs() <= 1 << 30, squares >= 0
+  require -(1 << 30) <= literals <= 1 << 30, squares >= 0
 
   11 * literals - 48 * (squares.isqrt() + 1) > bits
 }
@@ -61,23 +102,48 @@ fn takes_more_than(literals: Int, squares: Int, bits: Size) -> Bool {
 // that its three bytes choose, and one that repeats can't set a new bit.
 simd fn most_repeats<words>(input: [u8]) -> Int {
   proved require min_copy <= input.size <= max_size
-  claim -64 * words <= result <= input.size
+  claim repeats_before(input, input.size - 2) <= result <= input.size
 
   var filter = [u64(0); words], at = 0
+  prove is_filter_of(filter, input, 0) by { unfold is_filter_of(filter, input, 0) }
   while at + group_size + 3 <= input.size {
+    invariant 0 <= at <= input.size - 3 and is_filter_of(filter, input, at)
+
     input.prefetch(input.size + at)
-    for k in 0..group_size { add(edit filter, input.load_le32(at + k)) }
+    for k in 0..group_size {
+      invariant is_filter_of(filter, input, at + k)
+
+      add(edit filter, input, at + k)
+    }
+
     at += group_size
   }
 
-  for last in at..input.size - 3 { add(edit filter, input.load_le32(last)) }
+  for last in at..input.size - 3 {
+    invariant is_filter_of(filter, input, last)
+
+    add(edit filter, input, last)
+  }
+
   var distinct = 0
-  for word in filter { distinct += word.count_ones() }
+  for index, word in filter {
+    invariant distinct == ones_in(filter[..index]) and 0 <= distinct <= 64 * index
+
+    distinct += word.count_ones()
+  }
+
+  prove repeats_before(input, input.size - 2) <= repeats_before(input, input.size - 3) + 1
   input.size - 2 - distinct
 }
 
-// The multiplier ends in a zero byte, so the word's fourth byte drops out.
-inline fn add<words>(edit filter: [u64; words], word: u32) {
-  hash = word *% 0x79b1_9d00
+inline fn add<words>(edit filter: [u64; words], input: [u8], at: Int) {
+  proved require 0 <= at and at + 4 <= input.size <= max_size and is_filter_of(filter, input, at)
+  claim is_filter_of(filter, input, at + 1)
+
+  hash = hash_of(input.load_le32(at))
   filter[(hash >> 19) % words] |= u64(1) << Int(hash.rotate_right(13) % 64)
+  proof filter_grows(old filter, filter, input, at)
 }
+
+// The multiplier ends in a zero byte, so the word's fourth byte drops out.
+inline fn hash_of(word: u32) -> u32 { word *% 0x79b1_9d00 }
