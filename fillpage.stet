@@ -7,6 +7,10 @@
 
 pub module
 
+must be proved
+must not panic
+must terminate
+
 import ./deflate/draft { Draft }
 import ./deflate/fit
 import ./deflate/inflate

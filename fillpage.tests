@@ -148,3 +148,18 @@ test "noise that only just fits, or only just doesn't, gives the plain compresso
     check_against_plain(speckled(page_size + sector_size, 3, period), page_size, sector_size)
   }
 }
+
+test "a page that's filled and decoded in place doesn't depend on what the buffers held" (
+  pieces: Pieces,
+  page_size: PageSize,
+  junk: u8,
+) {
+  input = prose(3 * page_size) + inputs.joined(pieces)
+  var compressor = Compressor.new(page_size, 1), page = List.filled(page_size, junk)
+  fill = compressor.fill_into(input, edit page)
+  expect compressor.fill(input) == Page { bytes: page, consumed: fill.consumed, used: fill.used }
+
+  var output = noise(fill.consumed, junk)
+  decode_into(page, edit output)
+  expect output == input[..fill.consumed]
+}
