@@ -320,17 +320,20 @@ inline fn Listing.runs(self) -> Runs {
 // Where the first length is that differs from the one at `start`.
 inline fn Listing.end_of_run(self, start: Int) -> Int {
   proved require @is_padded() and 0 <= start < @size()
-  claim start < result <= @size() and every i in start..result { @lengths[i] == @lengths[start] }
+  claim start < result
+  claim result <= @size() and every i in start..result { @lengths[i] == @lengths[start] }
 
-  var end = start
-  loop {
-    invariant start <= end <= @size() and every i in start..end { @lengths[i] == @lengths[start] }
-    decreases @size() - end
+  var end = start + 1
+  while end < @size() {
+    invariant start < end
+    invariant end <= @size() and every i in start..end { @lengths[i] == @lengths[start] }
 
     others = masks.bitmask_x32(k => @lengths[end + k] != @lengths[start])
     prove every i in end..end + others.trailing_zeros() { @lengths[i] == @lengths[start] }
     prove @lengths[@size()] != @lengths[start]
-    end += others.trailing_zeros()
-    if others != 0 { return end }
+    if others != 0 { return end + others.trailing_zeros() }
+    end += row_size
   }
+
+  end
 }

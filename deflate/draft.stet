@@ -229,7 +229,7 @@ inline fn Draft.spend(
       and @counts.are_of(@matcher.tokens()[..counted])
     invariant left == funds - @matcher.tokens()[..counted].sum(each => cost(each))
     invariant min(budget, -group_size * max_cost) <= left <= budget
-    decreases input.size - counted
+    decreases (1 << 48) - counted
 
     spec earlier = @matcher.tokens()
     if counted + group_size > @matcher.tokens().size {
@@ -254,7 +254,9 @@ inline fn Draft.spend(
     while left >= 0 and counted + group_size <= tokens.size {
       invariant second <= counted <= tokens.size and @counts.are_of(tokens[..counted])
       invariant left == funds - tokens[..counted].sum(each => cost(each))
-      invariant -group_size * max_cost <= left <= budget and (counted > first or left >= 0)
+      invariant -group_size * max_cost <= left <= budget
+      invariant counted > first
+        or (counted == first and left >= 0 and counted + group_size <= tokens.size)
 
       var total = 0
       for k in 0..group_size {
