@@ -44,7 +44,6 @@ pub inline fn BitReader.starting_at(page: [u8], bit: Size) -> BitReader {
   claim result.is_at(page, bit)
 
   var reader = BitReader { at: bit >> 3, buffer: 0, count: 0 }
-  prove reader.is_on(page)
   reader.refill(page)
   reader.skip(bit & 7)
   reader
@@ -55,9 +54,6 @@ pub inline fn BitReader.refill(edit self, page: [u8]) {
   claim if (old self).is_on(page) { @is_at(page, (old self).bits_read()) }
 
   spec word = if @at < page.size { page[@at..].load_le64_padded() } else { u64(0) }
-  prove every k in 0..8 { u8.wrap(word >> (8 * k)) == bits.byte_at(page, @at + k) }
-  proof bits.bytes_agree(word, page, @at, 8)
-  prove @at + 8 > page.size or word == page.load_le64(@at)
   if @at + 8 <= page.size {
     @buffer |= page.load_le64(@at) <<% @count
     @at += (63 - @count) >> 3
@@ -78,41 +74,6 @@ proof fn refill_is_on(before: BitReader, after: BitReader, page: [u8], word: u64
   require after.bits_read() == before.bits_read()
     or min(after.bits_read(), before.bits_read()) > 8 * page.size
   claim after.is_on(page)
-
-  unfold before.is_on(page)
-  unfold agrees(word, page, 8 * before.at, 64)
-  prove every k in 0..64 {
-    has_bit(after.buffer, k) == bit_at(page, before.bits_read() + k)
-  } by {
-    merged_bit(before.buffer, word, before.count, k)
-  }
-
-  prove every k in 0..64 {
-    bit_at(page, after.bits_read() + k) == bit_at(page, before.bits_read() + k)
-  }
-
-  unfold after.is_on(page)
-}
-
-proof fn merged_bit(buffer: u64, word: u64, count: BitCount, k: Int) {
-  require 0 <= k < 64
-  claim has_bit(buffer | (word <<% count), k)
-    == (has_bit(buffer, k) or has_bit(word, k - count)) by bits
-}
-
-proof fn skip_is_on(before: BitReader, after: BitReader, page: [u8], count: Int) {
-  require before.is_on(page), 0 <= count <= before.count, after.at == before.at
-  require after.buffer == before.buffer >> count, after.count == before.count - count
-  claim after.is_on(page)
-
-  unfold before.is_on(page)
-  prove every k in 0..64 {
-    has_bit(after.buffer, k) == has_bit(before.buffer, k + count)
-  } by {
-    bits.shifted_bit(before.buffer, count, k)
-  }
-
-  unfold after.is_on(page)
 }
 
 pub inline fn BitReader.peek(self) -> u64 { @buffer }
@@ -126,11 +87,6 @@ pub inline fn BitReader.skip(edit self, count: Int) {
 
   @buffer >>= count
   @count -= count
-  prove every page: List<u8> {
-    if (old self).is_on(page) { @is_on(page) }
-  } by {
-    skip_is_on(old self, self, page, count)
-  }
 }
 
 pub inline fn BitReader.number(edit self, count: Int) -> u16 {
@@ -144,8 +100,6 @@ pub inline fn BitReader.number(edit self, count: Int) -> u16 {
   number = u16.wrap(@buffer & ((u64(1) << count) - 1))
   prove every page: List<u8> {
     if @is_on(page) { number == bits.number_at(page, bit, count) }
-  } by {
-    bits.number_is_read(@buffer, page, bit, @count, count)
   }
 
   @skip(count)

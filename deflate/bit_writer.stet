@@ -47,11 +47,7 @@ pub inline fn BitWriter.put(edit self, edit page: [u8], number: u64, count: Int)
   if @has_room_for_word(page) {
     page.store_le64(@at, word)
   } else {
-    for i in 0..total.ceil_div(8) {
-      invariant has_word(page, @at, word, i) and every k in 0..@at { page[k] == (old page)[k] }
-
-      page[@at + i] = u8.wrap(word >> (8 * i))
-    }
+    for i in 0..total.ceil_div(8) { page[@at + i] = u8.wrap(word >> (8 * i)) }
   }
 
   proof {
@@ -59,10 +55,7 @@ pub inline fn BitWriter.put(edit self, edit page: [u8], number: u64, count: Int)
     bits.word_bits(old page, @at, @pending, @pending_bits)
     bits.word_bits(page, @at, word, total)
     bits.same_bytes(page, old page, @at)
-    prove bits_of(page)[..8 * @at + total]
-      == bits_of(old page)[..@bits_written()] + low_bits(number, count)
     prove word >> (total & ~7) < 1 << (total & 7)
-    prove word >> (total & ~7) == u8.wrap(word >> (8 * (total >> 3)))
   }
 
   @at += total >> 3

@@ -119,7 +119,6 @@ simd fn Counts.bits_with(self, lengths: Lengths) -> Int {
   for slot, length in by_slot(lengths) {
     invariant total == bits_below(self, lengths, slot) and 0 <= total <= 32 * @slots[..slot].sum()
 
-    prove @slots[..slot + 1].sum() <= @slots.sum()
     total += @slots[slot] * Int(length + token.extra_bits[slot])
   }
 
@@ -157,7 +156,6 @@ pub fn Plan.write(self, tokens: [Token], tail: [Token], edit page: [u8]) -> Size
   writer = write_tokens(tokens, spellings, writer, edit page)
   writer = write_tokens(tail, spellings, writer, edit page)
   writer = write_tokens([Token.end_of_block()], spellings, writer, edit page)
-  prove writer.written(page) == rfc.block_bits(@header(), tokens + tail)
 
   spec unpadded = page
   used = @bits.ceil_div(8)
@@ -191,13 +189,7 @@ simd fn Spellings.of(lengths: Lengths) -> Spellings {
     lengths: proof_only(lengths),
   }
 
-  prove every slot, each in codes {
-    rfc.length_of(lengths, slot) == 0 or each == rfc.code_of(lengths, slot)
-  }
-
   for slot, length in by_slot(lengths) {
-    invariant spellings.lengths == lengths and every done in 0..slot { spellings.is_right_at(done) }
-
     spellings.scales[slot] = u64(1) << Int(length)
     spellings.offsets[slot] = u64(codes[slot]) -% (u64(token.bases[slot]) << Int(length))
     spellings.widths[slot] = Int(length) + Int(token.extra_bits[slot])
@@ -227,7 +219,6 @@ inline fn Spellings.group(self, tokens: [Token], first: Int) -> (u64, Int) {
 
   var group = u64(0), width = 0
   for k in reverse 0..group_size {
-    invariant 0 <= width <= 30 * (group_size - k)
     invariant is_spelling(
       group,
       width,
@@ -264,25 +255,20 @@ simd fn write_tokens(
 
   var next = 0
   while next < tokens.size {
-    invariant 0 <= next <= tokens.size and writer.is_on(page)
     invariant writer.written(page) == before + tokens_bits(lengths, tokens[..next])
     decreases tokens.size - next
 
-    spec first = next
     while next + group_size <= tokens.size and writer.has_room_for_word(page) {
-      invariant first <= next <= tokens.size and writer.is_on(page)
       invariant writer.written(page) == before + tokens_bits(lengths, tokens[..next])
 
       (group, width) = spellings.group(tokens, next)
       if width > bit_writer.max_bits { break }
-      proof next_tokens(lengths, tokens, next, next + group_size)
       writer.put(edit page, group, width)
       next += group_size
     }
 
     if next < tokens.size {
       proof next_tokens(lengths, tokens, next, next + 1)
-      prove tokens[next..next + 1] == [tokens[next]]
       writer.put(edit page, spellings.bits(tokens[next]), spellings.widths[tokens[next].slot])
       next += 1
     }

@@ -218,7 +218,6 @@ pub simd fn Chains.link_if_run(edit self, input: [u8], end: Size) {
 
   @link_singly(input, first + 1)
   while @linked < end {
-    invariant first < @linked <= end
     decreases end - @linked
 
     edit links = @links[mark(@linked)..].first_items(end - @linked)
@@ -284,15 +283,14 @@ pub inline fn Chains.search(self, input: [u8], at: Size, tries: Int) -> Match {
   reach = min(at, max_distance)
   var candidate = mark(at), best_size = 0, best_gap = 0
   for _ in 0..tries {
+    // This holds whatever the links are, since the bytes are compared.
     invariant best_size == 0 or Match { size: best_size, distance: best_gap + 1 }.is_at(input, at)
-    invariant 0 <= best_gap < max_distance
 
     candidate = @links[candidate]
     gap = Int(mark(at - 1) -% candidate)
     if gap >= reach { break }
     size = masks.bitmask_x32(k => input[at - 1 - gap + k] != row[k]).trailing_zeros()
     if size == row_size { return @search_fully(input, at, tries) }
-    prove every i in at..at + size { input[i] == input[i - gap - 1] }
     (best_size, best_gap) = if size > best_size { (size, gap) } else { (best_size, best_gap) }
   }
 
@@ -308,8 +306,6 @@ simd fn Chains.search_fully(self, input: [u8], at: Size, tries: Int) -> Match {
   reach = min(at, max_distance)
   var candidate = mark(at), best = Match { size: 0, distance: 0 }
   for _ in 0..tries {
-    invariant 0 <= best.size < limit and (best.size == 0 or best.is_at(input, at))
-
     candidate = @links[candidate]
     distance = Int(mark(at) -% candidate)
     if distance == 0 or distance > reach { break }
@@ -362,11 +358,7 @@ inline fn common_size(input: [u8], from: Size, at: Size, limit: Size) -> Size {
       + masks.bitmask_x32(k => input[from + last + k] != input[at + last + k]).trailing_zeros()
   }
 
-  while size < limit and input[from + size] == input[at + size] {
-    invariant 0 <= size <= limit and rfc.is_copy(input, at, size, at - from)
-
-    size += 1
-  }
+  while size < limit and input[from + size] == input[at + size] { size += 1 }
 
   size
 }

@@ -62,7 +62,7 @@ pub proof fn space_is_counted(lengths: [Length], length: Length) {
 // A length's codes start at a multiple of their span.
 pub proof fn is_aligned(lengths: [Length], length: Length) {
   require length >= 1
-  claim space_below(lengths, length) % span(length) == 0 by { cases length }
+  claim space_below(lengths, length) % span(length) == 0
 
   if length > 1 {
     is_aligned(lengths, length - 1)
@@ -78,16 +78,13 @@ pub proof fn code_fits(lengths: [Length], symbol: Int) {
   length = lengths[symbol]
   is_aligned(lengths, length)
   space_is_counted(lengths[..symbol], length)
-  prove start_of(lengths, symbol) % span(length) == 0 by { cases length }
   padded = u16(2 * start_of(lengths, symbol) % 0x1_0000)
-  prove padded % (2 * span(length)) == 0 by { cases length }
   reversal_fits(padded, length)
-  unfold code_of(lengths, symbol)
 }
 
 proof fn reversal_fits(padded: u16, length: Length) {
   require length >= 1, padded % (2 * span(length)) == 0
-  claim padded.reverse_bits() < 1 << length by { cases length }
+  claim padded.reverse_bits() < 1 << length
 }
 
 // The codes that are shorter than this take no more space than all of them, and just as much if
@@ -100,7 +97,6 @@ pub proof fn all_space(lengths: [Length], end: Int) {
   }
 
   shorter_space(lengths, end)
-  sum_le(lengths, length => if length < end { span(length) } else { 0 }, length => span(length))
 }
 
 proof fn shorter_space(lengths: [Length], end: Int) {

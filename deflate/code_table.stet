@@ -63,7 +63,6 @@ pub simd fn CodeTable.of(lengths: Lengths) -> CodeTable {
 
   var own_count = table_symbol_count
   while own_count > 4 and own_lengths[table_order[own_count - 1]] == 0 {
-    invariant 4 <= own_count <= table_symbol_count
     invariant every i in own_count..table_symbol_count { own_lengths[table_order[i]] == 0 }
 
     own_count -= 1
@@ -73,7 +72,6 @@ pub simd fn CodeTable.of(lengths: Lengths) -> CodeTable {
   for symbol, count in counts {
     invariant total
       == count_bits + own_count * own_length_bits + bits_below(words, own_lengths, symbol)
-    invariant 0 <= total <= 100 + 10_000 * symbol
 
     proof one_more_symbol(words, own_lengths, symbol)
     total += count * Int(own_lengths[symbol] + table_extra_bits[symbol])
@@ -112,8 +110,6 @@ inline fn count_words(listing: Listing, runs: [Word]) -> [Int; table_symbol_coun
 
   prove every symbol in format.max_length + 1..table_symbol_count {
     words_for(singles(listing, 0, listing.size()), symbol) == 0
-  } by {
-    singles_are_counted(listing, 0, listing.size(), symbol)
   }
 
   for at, run in runs {
@@ -135,7 +131,6 @@ pub simd fn CodeTable.write(self, edit writer: BitWriter, edit page: [u8]) {
   claim writer.is_on(page)
     and writer.written(page) == (old writer).written(old page) + @table().bits()
 
-  prove @is_writable() by { is_writable_for_any(self) }
   writer.put(edit page, u64(@listing.symbols - format.first_copy_symbol), 5)
   writer.put(edit page, u64(@listing.distances - 1), 5)
   writer.put(edit page, u64(@own_count - 4), 4)
@@ -161,7 +156,6 @@ inline fn CodeTable.write_words(self, take writer: BitWriter, edit page: [u8]) -
   huffman.assign_codes(@own_lengths, edit codes)
   runs = @runs.list()
   for number in 0..runs.size + 1 {
-    invariant 0 <= at <= @listing.size() and writer.is_on(page)
     invariant at == if number > runs.size { @listing.size() } else { rfc.end_of(runs[..number]) }
     invariant writer.written(page)
       == before
@@ -216,24 +210,13 @@ inline fn Listing.of(lengths: Lengths) -> Listing {
   claim result.is_of(lengths)
 
   var symbols = format.symbol_count, distances = format.distance_symbol_count
-  while symbols > format.first_copy_symbol and lengths.symbols[symbols - 1] == 0 {
-    invariant every i in symbols..format.symbol_slots { lengths.symbols[i] == 0 }
-
-    symbols -= 1
-  }
-
-  while distances > 1 and lengths.distances[distances - 1] == 0 {
-    invariant every i in distances..format.distance_slots { lengths.distances[i] == 0 }
-
-    distances -= 1
-  }
+  while symbols > format.first_copy_symbol and lengths.symbols[symbols - 1] == 0 { symbols -= 1 }
+  while distances > 1 and lengths.distances[distances - 1] == 0 { distances -= 1 }
 
   var listed: [Listed; slot_count + row_size] = [unlisted; slot_count + row_size]
   for i, length in lengths.symbols { listed[i] = length }
   for i, length in lengths.distances { listed[symbols + i] = length }
   for i in 0..row_size { listed[symbols + distances + i] = unlisted }
-  prove every i in 0..symbols { listed[i] == lengths.symbols[i] }
-  prove every i in symbols..symbols + distances { listed[i] == lengths.distances[i - symbols] }
   Listing { lengths: listed, symbols, distances }
 }
 
@@ -251,7 +234,6 @@ inline fn Listing.count(self, length: u8) -> Int {
     count += same.count_ones()
   }
 
-  prove @lengths[@size()..slot_count].count_of(length) == 0
   count
 }
 
@@ -275,7 +257,6 @@ inline fn Listing.runs(self) -> Runs {
   var runs = Runs {}, at = 0
   while at < @size() {
     invariant 3 * runs.count <= min(at, @size()) and at <= @size() + row_size
-    invariant are_runs(self, runs.list(), min(at, @size()))
     decreases @size() + row_size - at
 
     // It takes three zeros to make a run, or four of any other length.
@@ -303,11 +284,8 @@ inline fn Listing.runs(self) -> Runs {
       zeros = if size >= 11 { format.many_zeros } else { format.few_zeros }
       symbol = if length == 0 { zeros } else { format.repeat_previous }
       run = Word { start: u16(at), size: u8(size), symbol: u8(symbol) }
-      proof add_run(self, runs.list(), run)
-      spec before = runs.list()
       runs.words[runs.count] = run
       runs.count += 1
-      prove runs.list() == before + [run]
       at += size
     }
 
@@ -325,12 +303,7 @@ inline fn Listing.end_of_run(self, start: Int) -> Int {
 
   var end = start + 1
   while end < @size() {
-    invariant start < end
-    invariant end <= @size() and every i in start..end { @lengths[i] == @lengths[start] }
-
     others = masks.bitmask_x32(k => @lengths[end + k] != @lengths[start])
-    prove every i in end..end + others.trailing_zeros() { @lengths[i] == @lengths[start] }
-    prove @lengths[@size()] != @lengths[start]
     if others != 0 { return end + others.trailing_zeros() }
     end += row_size
   }

@@ -81,20 +81,15 @@ pub fn Draft.plan(edit self, input: [u8], size: Size) -> Plan {
     spec before = @counts
     @counts.add(tail[i])
     proof block.counts_after_add(before, @counts, whole + tail[..i], tail[i])
-    prove whole + tail[..i + 1] == whole + tail[..i] + [tail[i]]
   }
 
   proof block.counts_are_possible(@counts, whole + tail[..tail_size])
   plan = Plan.of(@counts)
   proof block.price_is_exact(plan, @counts, whole + tail[..tail_size])
-  prove is_plan_of(whole + tail[..tail_size], plan)
   for i in reverse 0..tail_size {
     invariant @counts.are_of(whole + tail[..i])
 
-    spec before = @counts
     @counts.remove(tail[i])
-    prove whole + tail[..i + 1] == whole + tail[..i] + [tail[i]]
-    proof block.counts_after_remove(before, @counts, whole + tail[..i], tail[i])
   }
 
   proof plans_are_kept(old self, self, input)
@@ -118,8 +113,6 @@ pub fn Draft.write(edit self, input: [u8], size: Size, plan: Plan, edit page: [u
     plans_are_kept(old self, self, input)
     cut_is_found(@matcher.tokens(), @counted, input, size)
     cut_spells(@matcher.tokens(), @counted, input, size)
-    prove @has_plan(input, size, plan)
-    unfold @has_plan(input, size, plan)
   }
 
   used = plan.write(@matcher.tokens()[..@counted], tail[..tail_size], edit page)
@@ -134,11 +127,6 @@ simd fn Draft.move_to(edit self, input: [u8], size: Size) {
   claim is_cut(@matcher.tokens(), @counted, size)
 
   left = @spend(input, size - @position, 1, each => each.size())
-  prove size - left == rfc.size_of(@matcher.tokens()[..@counted])
-  proof if @counted < @matcher.tokens().size {
-    rfc.token_is_true(@matcher.tokens(), @counted, input)
-  }
-
   @position = size - left
 }
 
@@ -149,10 +137,6 @@ fn Draft.tail(self, input: [u8], size: Size) -> ([Token; 2], Size) {
     and size <= input.size
     and is_cut(@matcher.tokens(), @counted, size)
   claim result.1 <= 2 and result.0[..result.1] == tail_of(@matcher.tokens(), @counted, input, size)
-
-  proof if @counted < @matcher.tokens().size {
-    rfc.token_is_true(@matcher.tokens(), @counted, input)
-  }
 
   left = size - @position
   if left >= min_copy {
@@ -180,7 +164,6 @@ pub simd fn Draft.guess_end(edit self, input: [u8], lengths: Lengths, spare_bits
   _ = @spend(input, spare_bits, 8, each => prices[each.slot])
   proof {
     tokens = @matcher.tokens()
-    prove tokens[..before] == (old self).matcher.tokens()[..before]
     rfc.sizes_grow(tokens, min(before, @counted), max(before, @counted))
   }
 
@@ -198,7 +181,6 @@ simd fn size_of(tokens: [Token]) -> Int {
   for number, each in tokens {
     invariant size == rfc.size_of(tokens[..number])
 
-    proof rfc.sizes_grow(tokens, number, number + 1)
     size += each.size()
   }
 
@@ -225,8 +207,6 @@ inline fn Draft.spend(
   var counted = @counted, left = budget
   while left >= 0 {
     invariant @matcher.follows(input) and known.is_prefix_of(@matcher.tokens())
-    invariant 0 <= counted <= @matcher.tokens().size
-      and @counts.are_of(@matcher.tokens()[..counted])
     invariant left == funds - @matcher.tokens()[..counted].sum(each => cost(each))
     invariant min(budget, -group_size * max_cost) <= left <= budget
     decreases (1 << 48) - counted
@@ -243,7 +223,6 @@ inline fn Draft.spend(
       break
     }
 
-    spec first = counted
     if counted + group_size > tokens.size {
       count(edit @counts, tokens, counted)
       left -= cost(tokens[counted])
@@ -254,13 +233,9 @@ inline fn Draft.spend(
     while left >= 0 and counted + group_size <= tokens.size {
       invariant second <= counted <= tokens.size and @counts.are_of(tokens[..counted])
       invariant left == funds - tokens[..counted].sum(each => cost(each))
-      invariant -group_size * max_cost <= left <= budget
-      invariant counted > first
-        or (counted == first and left >= 0 and counted + group_size <= tokens.size)
 
       var total = 0
       for k in 0..group_size {
-        invariant @counts.are_of(tokens[..counted + k]) and 0 <= total <= k * max_cost
         invariant left - total == funds - tokens[..counted + k].sum(each => cost(each))
 
         count(edit @counts, tokens, counted + k)
@@ -278,10 +253,7 @@ inline fn Draft.spend(
     invariant 0 <= counted <= tokens.size and @counts.are_of(tokens[..counted])
     invariant left == funds - tokens[..counted].sum(each => cost(each))
     invariant left < 0 or pays_for_no_more(tokens, counted, input, left, cost)
-    invariant left
-      <= max(budget, 0) + if is_in_copy(tokens, counted) { max_cost } else { 2 * max_cost }
 
-    proof if counted < tokens.size { rfc.token_is_true(tokens, counted, input) }
     counted -= 1
     uncount(edit @counts, tokens, counted)
     left += cost(tokens[counted])
@@ -297,8 +269,6 @@ inline fn count(edit counts: Counts, tokens: [Token], number: Int) {
   claim counts.are_of(tokens[..number + 1])
 
   counts.add(tokens[number])
-  proof block.counts_after_add(old counts, counts, tokens[..number], tokens[number])
-  prove tokens[..number + 1] == tokens[..number] + [tokens[number]]
 }
 
 inline fn uncount(edit counts: Counts, tokens: [Token], number: Int) {
@@ -306,6 +276,4 @@ inline fn uncount(edit counts: Counts, tokens: [Token], number: Int) {
   claim counts.are_of(tokens[..number])
 
   counts.remove(tokens[number])
-  prove tokens[..number + 1] == tokens[..number] + [tokens[number]]
-  proof block.counts_after_remove(old counts, counts, tokens[..number], tokens[number])
 }

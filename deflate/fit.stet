@@ -47,7 +47,6 @@ pub fn fit(
   var fitting = to_beat, too_many = input.size / sector_size + 1
   var lengths = format.fixed_lengths, spare_bits = 8 * page_size
   while fitting + 1 < too_many {
-    invariant draft.follows(input) and spare_bits.abs() <= 1 << 60
     invariant to_beat <= fitting < too_many <= input.size / sector_size + 1
     invariant 1 <= stride <= 1 << 48 and (trials >= trusted_trials or stride == 1)
     invariant 0 <= trials <= input.size + 1 - (too_many - fitting)

@@ -80,11 +80,7 @@ inline fn sum_of_squares(counts: [u32; 256]) -> Int {
   claim result == squares_of(counts) and result >= 0
 
   var sum = 0
-  for byte, each in counts {
-    invariant sum == squares_of(counts[..byte]) and 0 <= sum <= byte * max_size * max_size
-
-    sum += Int(each) * Int(each)
-  }
+  for each in counts { sum += Int(each) * Int(each) }
 
   sum
 }
@@ -105,7 +101,7 @@ simd fn most_repeats<words>(input: [u8]) -> Int {
   claim repeats_before(input, input.size - 2) <= result <= input.size
 
   var filter = [u64(0); words], at = 0
-  prove is_filter_of(filter, input, 0) by { unfold is_filter_of(filter, input, 0) }
+  prove is_filter_of(filter, input, 0)
   while at + group_size + 3 <= input.size {
     invariant 0 <= at <= input.size - 3 and is_filter_of(filter, input, at)
 

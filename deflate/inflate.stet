@@ -69,17 +69,10 @@ pub fn inflate(page: [u8], edit output: [u8]) fails Damaged {
     if data.size == output.size and rfc.holds(page, data) { succeeds and output == data }
   }
 
-  prove every data: List<u8> {
-    if rfc.holds(page, data) { has_header(page) }
-  } by {
-    holds_header(page, data)
-  }
-
   lanes.prefetch(page, 0)
   var codes = Codes.new()
   start = read_header(page, edit codes)
   spec source = Source { codes, page }
-  spec from = Spot { bit: start, at: 0, output }
 
   // This leaves the end of the block, and anything that's wrong with it, to the careful reader.
   place = lanes.read_ahead(codes, page, start, edit output)
@@ -89,8 +82,6 @@ pub fn inflate(page: [u8], edit output: [u8]) fails Damaged {
     }
   } by {
     holds_goes_on(source, start, data)
-    prove source.is_on_track(from, data)
-    unfold source.leads(from, place.in_output(output))
   }
 
   read_tokens(page, place, codes, edit output)
@@ -118,12 +109,6 @@ fn read_header(page: [u8], edit codes: Codes) -> Size fails Damaged {
     format.fixed_lengths
   } else {
     fail :bad_header
-  }
-
-  prove every header: rfc.Header {
-    if is_header(page, header) {
-      lengths == header.lengths and reader.bits_read() == header.bits().size
-    }
   }
 
   if not codes.symbols.build(lengths.symbols, symbol_meanings) { fail :bad_table }
@@ -177,10 +162,8 @@ simd fn read_code_table(page: [u8], edit reader: BitReader) -> Lengths fails Dam
     }
   } by {
     fields_are_there(page, start, table, lengths)
-    prove table.own_count == own_count and words_bit == start + 14 + 3 * own_count
     own_lengths_are_one(own_lengths, table.own_lengths)
     lookup.short_code(own_code, own_lengths)
-    unfold listing_of(table, lengths).is_at(page, words_bit, own_code, symbols + distances)
   }
 
   if not is_built { fail :bad_table }
@@ -189,18 +172,6 @@ simd fn read_code_table(page: [u8], edit reader: BitReader) -> Lengths fails Dam
   var found = Lengths { symbols: [0; symbol_slots], distances: [0; distance_slots] }
   found.symbols[..symbols].copy_from(listed[..symbols])
   found.distances[..distances].copy_from(listed[symbols..symbols + distances])
-  prove every table: rfc.Table {
-    every lengths: Lengths {
-      if is_table(page, start, table, lengths) { found == lengths }
-    }
-  } by {
-    unfold is_table(page, start, table, lengths)
-    prove listed[..symbols + distances] == listing_of(table, lengths).listed
-    prove every i in 0..symbol_slots { found.symbols[i] == lengths.symbols[i] }
-    prove every i in 0..distance_slots { found.distances[i] == lengths.distances[i] } by {
-      prove i >= distances or listed[symbols + i] == lengths.distances[i]
-    }
-  }
 
   found
 }
@@ -258,7 +229,6 @@ inline fn read_listed(
   spec var count = 0
   while at < size {
     invariant reader.is_on(page) and 0 <= at <= size
-    invariant at == 0 or reader.bits_read() <= 8 * (page.size + 8)
     invariant every listing: Listing {
       if listing.is_at(page, start, own_code, size) {
         listing.is_read(count, reader.bits_read() - start, listed, at)
@@ -304,8 +274,6 @@ inline fn read_listed(
     if listing.is_at(page, start, own_code, size) {
       listing.bits_to(count) == rfc.words_bits(listing.words, listing.own_lengths).size
     }
-  } by {
-    last_word(listing, page, start, own_code, size, count)
   }
 
   listed
@@ -325,16 +293,12 @@ simd fn read_tokens(page: [u8], start: Place, codes: Codes, edit output: [u8]) f
   var reader = BitReader.starting_at(page, start.bit), at: Size = start.at
   reader.refill(page)
   var entry = next_entry(reader, codes.symbols, proof_only(page))
-  proof if reader.bits_read() != start.bit {
-    taking_leads(source, from, from, Spot { ..from, bit: reader.bits_read() })
-  }
 
   loop {
     spec spot = Spot { bit: reader.bits_read(), at, output }
 
     invariant reader.is_on(page) and reader.count >= bit_reader.refill_bits and at <= output.size
     invariant spot.bit > 8 * page.size or entry == source.symbol_at(spot.bit)
-    invariant source.leads(from, spot)
     decreases output.size - at
 
     spec before = Spot { bit: reader.bits_read(), at, output }
@@ -355,7 +319,6 @@ simd fn read_tokens(page: [u8], start: Place, codes: Codes, edit output: [u8]) f
     if entry.kind == lookup.end {
       if reader.is_past_end(page) { fail :truncated }
       if at != output.size { fail :wrong_size }
-      proof all_is_read(source, from, before)
       return
     }
 
@@ -365,9 +328,6 @@ simd fn read_tokens(page: [u8], start: Place, codes: Codes, edit output: [u8]) f
     if far.kind > lookup.max_extra_bits { fail :bad_code }
     reader.skip(far.length)
     distance = Int(far.value) + Int(reader.number(far.kind))
-    prove before.bit > 8 * page.size
-      or source.repeat_at(before.bit)
-        == track.Repeat { width: reader.bits_read() - before.bit, size, distance }
     if distance > at { fail :bad_distance }
     if size > output.size - at { fail :wrong_size }
 

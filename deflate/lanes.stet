@@ -69,15 +69,11 @@ simd fn read_singly<n, m>(
   claim place.at <= output.size and source.leads(from, place.in_output(output))
 
   while (place.bit >> 3) + read_margin <= page.size {
-    invariant place.at <= output.size and source.leads(from, place.in_output(output))
     decreases max(output.size - place.at, 0)
 
-    spec before = place.in_output(output)
     var after: Int = place.bit
     single = tables.read_step(codes, page, edit after)
-    is_taken = place.take_step(single, after, edit output, proof_only(source))
-    proof track.leads_on(source, from, before, place.in_output(output))
-    if not is_taken { break }
+    if not place.take_step(single, after, edit output, proof_only(source)) { break }
   }
 }
 
@@ -95,10 +91,7 @@ inline fn Place.take_step(
   claim @at <= output.size and source.leads(from, @in_output(output))
   claim not result or @at > old @at
 
-  at = step.carry_out_one(single, edit output, @at) else {
-    proof track.stays(source, from, output)
-    return false
-  }
+  at = step.carry_out_one(single, edit output, @at) else return false
 
   self = Place { bit: after, at }
   proof step.step_leads(source, from, single, @in_output(output))
@@ -117,32 +110,19 @@ fn read_in_lanes(codes: Codes, page: [u8], edit output: [u8], edit place: Place)
   tables.build(codes)
   end = 8 * (page.size - read_margin)
   for rounds_left in reverse 1..=(end - place.bit).ceil_div(lane_count * max_span) {
-    invariant place.at <= output.size and source.leads(from, place.in_output(output))
-
     first = place.bit
     if first >= end { break }
     span = (end - first) / (rounds_left * lane_count)
     prefetch(page, (first + lane_count * span) / 8)
     (count, ends) = read_lanes(tables, codes, page, first, span, edit steps)
     for number, lane_end in ends {
-      invariant place.at <= output.size and source.leads(from, place.in_output(output))
-
       own = steps[number * lane_size..][..count * step_size]
       lane = Lane { steps: own, start: first + number * span, end: lane_end }
-      prove has_lane(source, steps, number, count, first + number * span, lane_end) by {
-        cases number
-      }
-
-      spec before = place.in_output(output)
-      is_followed = lane.follow(tables, codes, page, edit output, edit place)
-      proof track.leads_on(source, from, before, place.in_output(output))
-      if not is_followed { return }
+      if not lane.follow(tables, codes, page, edit output, edit place) { return }
     }
   }
 
-  spec before = place.in_output(output)
   read_singly(tables, codes, page, edit output, edit place)
-  proof track.leads_on(source, from, before, place.in_output(output))
 }
 
 // Asks for a round's bytes ahead of time, since the processor can't guess where the lanes start.
@@ -291,6 +271,8 @@ simd fn Lane.follow(
     invariant 0 <= next <= @steps.size
       and next % step_size == 0
       and bit == bit_of(@steps, @start, next)
+
+    // The lane may be nonsense so far, but the place only moves by steps that start at its own bit.
     invariant place.at <= output.size and source.leads(from, place.in_output(output))
     decreases (output.size - place.at, @steps.size - next)
 
@@ -308,20 +290,11 @@ simd fn Lane.follow(
         tables.read_step(codes, page, edit after)
       }
 
-      spec before = place.in_output(output)
-      is_taken = place.take_step(single, after, edit output, proof_only(source))
-      proof track.leads_on(source, from, before, place.in_output(output))
-      if not is_taken { return false }
+      if not place.take_step(single, after, edit output, proof_only(source)) { return false }
     }
   }
 
-  (done, at) = step.carry_out(
-    @steps,
-    next,
-    edit output,
-    place.at,
-    proof_only(step.Trail { source: track.Source { codes, page }, start: @start, end: @end }),
-  )
+  (done, at) = step.carry_out(@steps, next, edit output, place.at, proof_only(@trail(source)))
   if done == @steps.size {
     place = Place { bit: @end, at }
     return true

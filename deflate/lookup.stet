@@ -79,9 +79,6 @@ fn make_reversed_bytes() -> [u8; 256] {
 inline fn reversed(word: u16) -> u16 {
   claim result == word.reverse_bits()
 
-  prove every byte in 0..256 { reversed_bytes[byte] == u8(byte).reverse_bits() } by { cases byte }
-  prove reversed_bytes[word & 0xff] == u8(word & 0xff).reverse_bits()
-  prove reversed_bytes[word >> 8] == u8(word >> 8).reverse_bits()
   (u16(reversed_bytes[word & 0xff]) << 8) | u16(reversed_bytes[word >> 8])
 }
 
@@ -106,7 +103,6 @@ pub simd fn Lookup.build(edit self, lengths: [Length], meanings: [Entry]) -> Boo
   for length in 1..max_length + 1 {
     invariant listed == counts[1..length].sum() and starts[0] == symbol_slots
     invariant listed == count_below(lengths, length) and space == code.space_below(lengths, length)
-    invariant space <= code_space and @ends[0] == 0 and @limits[0] == 0
     invariant every k in 1..length {
       starts[k] == count_below(lengths, k) and @has_length(lengths, k)
     }
@@ -126,14 +122,12 @@ pub simd fn Lookup.build(edit self, lengths: [Length], meanings: [Entry]) -> Boo
     return false
   }
 
-  prove @is_for(lengths)
   for symbol, length in lengths {
     invariant starts[0] == symbol_slots
     invariant every k in 1..=max_length {
       starts[k] == count_below(lengths, k) + lengths[..symbol].count_of(u8(k))
     }
 
-    invariant are_placed(@sorted, lengths, meanings, symbol)
     invariant every k in 1..=max_length {
       0 <= starts[k] and starts[k] + lengths[symbol..].count_of(u8(k)) <= symbol_slots
     }
@@ -202,7 +196,6 @@ pub inline fn Lookup.short_table(self) -> [Entry; 1 << max_table_length] {
     invariant @is_listed(entries, length - 1, @limits[length - 1])
 
     double(edit entries, length)
-    proof starts_of(self, u8(length))
     for place in @end_of(length - 1)..@end_of(length) {
       invariant @is_listed(entries, length, @start_at(length, place))
 
@@ -225,9 +218,4 @@ pub inline fn double<T: Plain>(edit table: [T], length: Int) {
 
   half = 1 << (length - 1)
   table.copy_items(0, half, half)
-  prove every window: u16 {
-    identical(table[low(window, length)], (old table)[low(window, length - 1)])
-  } by {
-    bits.low_doubles(window, length)
-  }
 }

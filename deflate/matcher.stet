@@ -101,13 +101,10 @@ pub fn Matcher.extend(edit self, input: [u8], size: Size) {
   claim @follows(input) and (old self).tokens().is_prefix_of(@tokens())
   claim rfc.size_of(@tokens()) >= min(rfc.size_of((old self).tokens()) + size, input.size)
 
-  proof unfold @follows(input)
-
   // Apart from the last pass, there's at most a token for each byte.
   room = @cursor.found + min(size, input.size) + max_tokens_per_pass
   if room > @buffer.size { @buffer.grow_to(room, Token.literal(0)) }
 
-  prove @tokens() == (old self).tokens()
   goal = min(@cursor.at + size, input.size)
   @cursor = advance(@cursor, edit @chains.value, input, goal, edit @buffer)
 }
@@ -225,8 +222,7 @@ inline fn Cursor.add_copy(
 
   var best = first
   while best.size < good_size and @at + hashed_bytes < input.size {
-    invariant @follows(input, tokens) and @is_bounded() and chains.linked <= input.size
-    invariant @extends(tokens, old self, old tokens) and best.is_at(input, @at)
+    // Each literal makes the copy longer, which is why the buffer has room for them all.
     invariant min_copy <= best.size and @found - old @found <= min(best.size, good_size) - min_copy
     decreases input.size - @at
 
@@ -242,7 +238,6 @@ inline fn Cursor.add_copy(
   spec before = tokens[..@found]
   tokens[@found + 1] = Token.distance(best.distance)
   tokens[@found] = Token.copy_size(best.size)
-  prove tokens[..@found + 2] == before + [tokens[@found], tokens[@found + 1]]
   proof rfc.add_copy(before, tokens[@found], tokens[@found + 1], input, @at)
   (@found, @at, @misses) = (@found + 2, @at + best.size, 0)
 }
@@ -261,7 +256,6 @@ inline fn Cursor.add_literals(edit self, input: [u8], count: Size, edit tokens: 
     for k, byte in input[@at..] { row[k] = Token.literal(byte) }
   }
 
-  prove every i in @found..@found + count { tokens[i].slot == input[@at + i - @found] }
   proof rfc.add_literals((old tokens)[..@found], tokens[..@found + count], input, @at)
   @found += count
   @at += count

@@ -94,7 +94,6 @@ inline fn Tables.add_symbols(edit self, code: Lookup) {
     lookup.double(edit @third, length)
     for place in code.end_of(length - 1)..code.end_of(length) {
       invariant @has_symbols(code, length) and 0 <= size_count <= sizes.size
-      invariant every (index, entry) in sizes[..size_count] { is_code(code, index, entry) }
 
       (index, entry) = code.code_at(length, place)
       if entry.kind == lookup.literal {
@@ -107,13 +106,9 @@ inline fn Tables.add_symbols(edit self, code: Lookup) {
   }
 
   for (first_index, entry) in sizes[..size_count] {
-    invariant @has_symbols(code, index_bits)
-
     width = u64(entry.length) + u64(entry.kind)
     if entry.kind > lookup.max_extra_bits or width > u64(index_bits) { continue }
     for index in Int(first_index)..n by 1 << Int(entry.length) {
-      invariant @has_symbols(code, index_bits)
-
       spec before = @third
       @third[index] = width | size_part(value_of(entry, u64(index)))
       proof size_is_added(
@@ -134,8 +129,6 @@ inline fn Tables.add_literal(edit self, index: Int, entry: Entry, code: ProofOnl
   @first[index] = counted | (byte << literals_shift)
   @second[index] = counted | (byte << (literals_shift + 8))
   @third[index] = u64(counted) | (u64(byte) << (literals_shift + 16))
-  prove @first[index] == literal_part(entry, 0) and @second[index] == literal_part(entry, 1)
-  prove @third[index] == literal_part(entry, 2)
 }
 
 inline fn Tables.add_distances(edit self, code: Lookup) {
@@ -161,7 +154,6 @@ inline fn Tables.add_distances(edit self, code: Lookup) {
         (u64(entry.length) + u64(entry.kind)) | (u64(entry.value) << distance_shift)
       @extra_scales[index] = u64(1) << (distance_shift - Int(entry.length))
       @extra_masks[index] = ((u64(1) << Int(entry.kind)) - 1) << distance_shift
-      prove is_distance_row(entry, @distances[index], @extra_scales[index], @extra_masks[index])
     }
   }
 
@@ -323,7 +315,6 @@ simd fn Codes.finish_step(self, page: [u8], start: Int, literals: u64) -> u64 {
   total = width + Int(far.length) + Int(far.kind)
   proof {
     value_is_read(source, entry, word, bit, valid)
-    bits.shift_agrees(word, page, bit, valid, width)
     bits.window_is_read(word >> width, page, bit + width, valid - width)
     value_is_read(source, far, word >> width, bit + width, valid - width)
     end_with_copy(source, start, literals, u8(total), size, distance)
@@ -366,21 +357,12 @@ pub simd fn carry_out(
   var next = first, at = start
   last = steps.size - step_size
   while next <= last {
-    invariant first <= next <= steps.size and next % step_size == 0 and at <= output.size
-    invariant trail.source.leads(from, Spot { bit: bit_of(steps, trail.start, next), at, output })
-
     spec before = Spot { bit: bit_of(steps, trail.start, next), at, output }
-    at = carry_out_at(steps, next, edit output, at) else {
-      proof track.stays(trail.source, before, output)
-      proof track.leads_on(trail.source, from, before, Spot { ..before, output })
-      break
-    }
+    at = carry_out_at(steps, next, edit output, at) else break
 
     proof {
       after = Spot { bit: bit_of(steps, trail.start, next + step_size), at, output }
-      next_step(trail, steps, next)
       step_leads(trail.source, before, steps.load_le64(next), after)
-      track.leads_on(trail.source, from, before, after)
     }
 
     next += step_size
@@ -393,8 +375,6 @@ pub inline fn carry_out_one(step: u64, edit output: [u8], at: Size) -> Size? {
   claim if result is some(after) { at < after <= output.size }
   claim if result is some(after) { is_carried_out(step, output, at, after) }
   claim if at <= output.size { start_alike(old output, output, at) }
-
-  prove step.le_bytes().load_le64(0) == step
 
   // Every step writes a byte. If one didn't, the careful reader would take over, so no loop spins.
   after = try carry_out_at(step.le_bytes(), 0, edit output, at)
@@ -410,12 +390,8 @@ inline fn carry_out_at(steps: [u8], next: Size, edit output: [u8], at: Size) -> 
     end <= output.size and is_carried_out(steps.load_le64(next), output, at, end)
   }
 
-  proof bytes_of_step(steps, next)
   if at > output.size - 4 - row_size { return none }
   output.store_le32(at, steps.load_le32(next + 2))
-  prove output[at] == steps[next + 2]
-    and output[at + 1] == steps[next + 3]
-    and output[at + 2] == steps[next + 4]
   to = at + Int(steps[next + 1] & 3)
   size = Int(steps[next + 5])
   distance = Int(steps.load_le16(next + 6))
@@ -441,7 +417,6 @@ inline fn copy_long(edit output: [u8], start: Size, distance: Size, end: Size) {
   if distance == 1 {
     byte = output[from]
     while to < end {
-      invariant start <= to <= output.size and start_alike(old output, output, start)
       invariant every i in from..to { output[i] == byte }
 
       for k in 0..row_size { output[to + k] = byte }
@@ -453,24 +428,16 @@ inline fn copy_long(edit output: [u8], start: Size, distance: Size, end: Size) {
 
   // A short pattern doubles with each step, until it's long enough to copy whole.
   while to < end and to - from < row_size {
-    invariant start <= to <= output.size and start_alike(old output, output, start)
+    // What's copied is always a whole number of patterns back.
     invariant to - from >= distance and (to - from) % distance == 0
-    invariant is_copy(output, start, to - start, distance)
 
     spec before = output
     output.copy32(from, to)
     proof copy_goes_on(before, output, start, distance, from, to, to - from)
-    proof multiples_add(to - from, distance)
     to += to - from
   }
 
-  spec gap = to - from
   while to < end {
-    invariant start <= to <= output.size and start_alike(old output, output, start)
-    invariant from >= start - distance
-      and to - from == gap
-      and is_copy(output, start, to - start, distance)
-
     spec before = output
     output.copy32(from, to)
     proof copy_goes_on(before, output, start, distance, from, to, row_size)

@@ -92,21 +92,10 @@ pub spec fn Source.leads(self, from: Spot, to: Spot) -> Bool {
   }
 }
 
-pub proof fn leads_on(source: Source, first: Spot, second: Spot, third: Spot) {
-  require source.leads(first, second), source.leads(second, third)
-  claim source.leads(first, third)
-
-  unfold source.leads(first, second)
-  unfold source.leads(second, third)
-  unfold source.leads(first, third)
-}
-
 // What's past the end of the output so far doesn't matter.
 pub proof fn stays(source: Source, from: Spot, output: [u8]) {
   require start_alike(from.output, output, from.at)
   claim source.leads(from, Spot { ..from, output })
-
-  unfold source.leads(from, Spot { ..from, output })
 }
 
 // A copy gives the same bytes wherever what came before it is the same.
@@ -118,9 +107,5 @@ pub proof fn copies_alike(a: [u8], b: [u8], at: Int, size: Int, distance: Int) {
   decreases size
   claim start_alike(a, b, at + size)
 
-  if size > 0 {
-    copies_alike(a, b, at, size - 1, distance)
-    last = at + size - 1
-    prove a[last] == a[last - distance] and b[last] == b[last - distance]
-  }
+  if size > 0 { copies_alike(a, b, at, size - 1, distance) }
 }

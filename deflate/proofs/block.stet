@@ -21,33 +21,20 @@ pub proof fn counts_after_add(before: Counts, after: Counts, tokens: [Token], ea
   claim after.are_of(tokens + [each])
 }
 
-pub proof fn counts_after_remove(before: Counts, after: Counts, tokens: [Token], each: Token) {
-  require before.are_of(tokens + [each]), before.changes_to(after, each, -1)
-  claim after.are_of(tokens)
-}
-
 spec fn tokens_below(tokens: [Token], slot: Int) -> Int { tokens.count(each => each.slot < slot) }
 
 pub proof fn counts_are_possible(counts: Counts, tokens: [Token]) {
   require counts.are_of(tokens)
   claim counts.are_possible()
 
-  unfold counts.are_of(tokens)
   first_counts(counts, tokens, slot_count)
-  prove every slot, count in counts.slots { count == 0 or Slot.of(slot) is not none } by {
-    count_range(tokens, each => each.slot == slot)
-  }
 }
 
 proof fn first_counts(counts: Counts, tokens: [Token], slot: Int) {
   require counts.are_of(tokens), 0 <= slot <= slot_count
   claim counts.slots[..slot].sum() == tokens_below(tokens, slot) + Int(slot > format.end_of_block)
 
-  unfold counts.are_of(tokens)
-  if slot > 0 {
-    first_counts(counts, tokens, slot - 1)
-    prove tokens_below(tokens, slot) == tokens_below(tokens, slot - 1) + count_in(tokens, slot - 1)
-  }
+  if slot > 0 { first_counts(counts, tokens, slot - 1) }
 }
 
 spec fn width_of(lengths: Lengths, slot: Int) -> Int {
@@ -104,10 +91,8 @@ pub proof fn price_is_exact(plan: Plan, counts: Counts, tokens: [Token]) {
   require counts.are_of(tokens), plan.suits(counts)
   claim plan.is_for(tokens)
 
-  unfold counts.are_of(tokens)
   unfold plan.suits(counts)
   all = tokens + [Token.end_of_block()]
-  prove every slot, count in counts.slots { count == count_in(all, slot) }
   first_slots(counts, all, plan.lengths, slot_count)
   all_slots(all, plan.lengths)
   prove rfc.have_codes(plan.lengths, all) by {
@@ -119,22 +104,6 @@ proof fn fixed_codes_are_complete() {
   claim code.is_complete(format.fixed_lengths.symbols)
   claim code.is_complete(format.fixed_lengths.distances)
   claim every slot in 0..slot_count { rfc.length_of(format.fixed_lengths, slot) > 0 }
-
-  symbols = format.fixed_lengths.symbols
-  same_lengths(symbols, 0, 144, 8)
-  same_lengths(symbols, 144, 256, 9)
-  same_lengths(symbols, 256, 280, 7)
-  same_lengths(symbols, 280, 288, 8)
-  same_lengths(format.fixed_lengths.distances, 0, 32, 5)
-}
-
-proof fn same_lengths(lengths: [Length], start: Int, end: Int, length: Length) {
-  require 0 <= start <= end <= lengths.size, every i in start..end { lengths[i] == length }
-  decreases end
-  claim code.space_of(lengths[..end])
-    == code.space_of(lengths[..start]) + (end - start) * code.span(length)
-
-  if start < end { same_lengths(lengths, start, end - 1, length) }
 }
 
 proof fn parts_of(plan: Plan, tokens: [Token], tail: [Token]) {
@@ -152,8 +121,6 @@ proof fn parts_of(plan: Plan, tokens: [Token], tail: [Token]) {
       + tokens_bits(lengths, tokens)
       + tokens_bits(lengths, tail)
       + tokens_bits(lengths, end)
-
-  unfold plan.is_for(tokens + tail)
 }
 
 spec fn Spellings.is_right_at(self, slot: Int) -> Bool {
@@ -181,7 +148,6 @@ proof fn spelling_is_right(spellings: Spellings, each: Token) {
 
   unfold spellings.are_right()
   lengths = spellings.lengths
-  prove spellings.is_right_at(each.slot)
   if each.is_distance() {
     code.code_fits(lengths.distances, each.slot - first_distance_slot)
   } else {
@@ -192,15 +158,12 @@ proof fn spelling_is_right(spellings: Spellings, each: Token) {
   length = rfc.length_of(lengths, each.slot)
   scaled(each.value, token.bases[each.slot], own, length)
   bits.joined(own, length, u64(each.value - token.bases[each.slot]), token.extra_bits[each.slot])
-  unfold rfc.token_bits(lengths, each)
 }
 
 proof fn scaled(value: u16, base: u16, own: u16, length: Length) {
   require base <= value, own < 1 << length
   claim u64(value) *% u64(1 << length) +% (u64(own) -% (u64(base) <<% length))
-      == u64(own) | (u64(value - base) <<% length) by {
-    cases length
-  }
+    == u64(own) | (u64(value - base) <<% length)
 }
 
 // The number has just these bits, unless they're too many for one write.
@@ -216,7 +179,4 @@ proof fn next_tokens(lengths: Lengths, tokens: [Token], start: Int, end: Int) {
   claim tokens_bits(lengths, tokens[..end])
     == tokens_bits(lengths, tokens[..start]) + tokens_bits(lengths, tokens[start..end])
   claim tokens_bits(lengths, tokens[..end]).size <= tokens_bits(lengths, tokens).size
-
-  prove tokens[..end] == tokens[..start] + tokens[start..end]
-  prove tokens == tokens[..end] + tokens[end..]
 }

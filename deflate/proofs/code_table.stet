@@ -26,13 +26,6 @@ spec fn are_in_order(listing: Listing, runs: [Word]) -> Bool {
   }
 }
 
-proof fn add_run(listing: Listing, runs: [Word], run: Word) {
-  require are_runs(listing, runs, run.start),
-    run.symbol > format.max_length,
-    run.spells(listing.listed())
-  claim are_runs(listing, runs + [run], run.end())
-}
-
 // A word for each of these lengths.
 spec fn singles(listing: Listing, start: Int, end: Int) -> [Word] {
   claim result.size <= max(end - start, 0)
@@ -61,11 +54,6 @@ proof fn one_more_single(listing: Listing, runs: [Word], at: Int) {
   claim words_to(listing, runs, at + 1) == words_to(listing, runs, at) + [single(listing, at)]
 }
 
-proof fn one_more_word(words: [Word], word: Word, listed: [u8]) {
-  require rfc.words_spell(words, listed), word.spells(listed), word.start == rfc.end_of(words)
-  claim rfc.words_spell(words + [word], listed) and rfc.end_of(words + [word]) == word.end()
-}
-
 proof fn words_are_sound(listing: Listing, runs: [Word], end: Int) {
   require listing.is_padded(), are_runs(listing, runs, end), end <= listing.size()
   decreases end
@@ -75,14 +63,9 @@ proof fn words_are_sound(listing: Listing, runs: [Word], end: Int) {
 
   if rfc.end_of(runs) < end {
     words_are_sound(listing, runs, end - 1)
-    one_more_single(listing, runs, end - 1)
-    one_more_word(words_to(listing, runs, end - 1), single(listing, end - 1), listing.listed())
   } else if runs.last() is some(last) {
     earlier = runs[..runs.size - 1]
-    first_runs(listing, runs, runs.size - 1)
     words_are_sound(listing, earlier, last.start)
-    prove words == words_to(listing, earlier, last.start) + [last]
-    one_more_word(words_to(listing, earlier, last.start), last, listing.listed())
   }
 }
 
@@ -114,8 +97,6 @@ proof fn words_go_on(listing: Listing, runs: [Word], middle: Int, end: Int) {
   require rfc.end_of(runs) <= middle <= end <= max_listed
   claim words_to(listing, runs, end)
     == words_to(listing, runs, middle) + singles(listing, middle, end)
-
-  singles_join(listing, rfc.end_of(runs), middle, end)
 }
 
 proof fn run_is_counted(listing: Listing, runs: [Word], at: Int) {
@@ -132,7 +113,6 @@ proof fn run_is_counted(listing: Listing, runs: [Word], at: Int) {
         - if symbol == listing.lengths[run.start] { Int(run.size) } else { 0 }
   } by {
     singles_are_counted(listing, run.start, run.end(), symbol)
-    prove every i in run.start..run.end() { listing.lengths[i] == listing.lengths[run.start] }
     prove listing.lengths[run.start..run.end()].count_of(u8(symbol))
       == if symbol == listing.lengths[run.start] { Int(run.size) } else { 0 }
   }
@@ -182,7 +162,7 @@ proof fn mask_counts(mask: u32, row: [Listed], length: Listed) {
   claim mask.count_ones() == row.count_of(length)
 
   prove every k in 0..=row_size { ones_below(mask, k) == row[..k].count_of(length) }
-  prove mask.count_ones() == ones_below(mask, 32) by { unfold ones_below(mask, 32) 33 }
+  prove mask.count_ones() == ones_below(mask, 32)
 }
 
 // What writing needs of a table, whichever lengths it's for.
@@ -192,17 +172,6 @@ spec fn CodeTable.is_writable(self) -> Bool {
     and @bits == @table().bits().size
     and (every length in @own_lengths { length <= format.max_table_length })
     and every word in @table().words { @own_lengths[word.symbol] > 0 }
-}
-
-proof fn is_writable_for_any(table: CodeTable) {
-  require any lengths: Lengths { table.is_for(lengths) }
-  claim table.is_writable()
-
-  prove every lengths: Lengths {
-    if table.is_for(lengths) { table.is_writable() }
-  } by {
-    unfold table.is_for(lengths)
-  }
 }
 
 // The words up to any point are the first of them all.
@@ -217,8 +186,6 @@ proof fn words_start_with(listing: Listing, runs: [Word], count: Int, at: Int, e
   if count == runs.size {
     words_go_on(listing, runs, at, end)
   } else {
-    first_runs(listing, runs, runs.size - 1)
-    prove runs[..runs.size - 1][..count] == runs[..count]
     words_start_with(listing, runs[..runs.size - 1], count, at, runs[runs.size - 1].start)
   }
 }
@@ -228,8 +195,6 @@ proof fn next_word(words: [Word], word: Word, all: [Word], own: [Length; table_s
   claim own[word.symbol] > 0 and code.code_of(own, word.symbol) < 1 << own[word.symbol]
   claim rfc.words_bits(words + [word], own) == rfc.words_bits(words, own) + word.bits(own)
   claim rfc.words_bits(words + [word], own).size <= rfc.words_bits(all, own).size
-
-  prove all[words.size] == word
 
   code.code_fits(own, word.symbol)
   prove all == (words + [word]) + all[words.size + 1..]
@@ -252,7 +217,6 @@ proof fn next_single(table: CodeTable, count: Int, at: Int) {
     == rfc.words_bits(words_to(table.listing, runs[..count], at), own) + rfc.code_bits(own, length)
   claim after.size <= rfc.words_bits(table.table().words, own).size
 
-  if count < runs.size { first_runs(table.listing, runs, count) }
   words_start_with(table.listing, runs, count, at + 1, table.listing.size())
   one_more_single(table.listing, runs[..count], at)
   next_word(
@@ -280,11 +244,8 @@ proof fn next_run(table: CodeTable, count: Int) {
       + bits.low_bits(number, width)
   claim after.size <= rfc.words_bits(table.table().words, own).size
 
-  first_runs(table.listing, runs, count)
-  if count + 1 < runs.size { first_runs(table.listing, runs, count + 1) }
   words_start_with(table.listing, runs, count + 1, run.end(), table.listing.size())
   before = words_to(table.listing, runs[..count], run.start)
-  prove words_to(table.listing, runs[..count + 1], run.end()) == before + [run]
   next_word(before, run, table.table().words, own)
   bits.joined(
     code.code_of(own, run.symbol),

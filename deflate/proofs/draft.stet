@@ -84,9 +84,7 @@ proof fn only_cut(tokens: [Token], whole: Int, size: Int) {
   claim whole_count(tokens, size) == whole
 
   if whole < tokens.size {
-    rfc.sizes_grow(tokens, whole, whole + 1)
     earlier = tokens[..tokens.size - 1]
-    prove earlier[..whole] == tokens[..whole]
     if whole < earlier.size { only_cut(earlier, whole, size) }
   }
 }
@@ -97,11 +95,7 @@ proof fn some_cut(tokens: [Token], size: Int) {
 
   if size < rfc.size_of(tokens) {
     earlier = tokens[..tokens.size - 1]
-    prove rfc.size_of(tokens) == rfc.size_of(earlier) + tokens[earlier.size].size()
-    if size < rfc.size_of(earlier) {
-      some_cut(earlier, size)
-      prove earlier[..whole_count(earlier, size)] == tokens[..whole_count(earlier, size)]
-    }
+    if size < rfc.size_of(earlier) { some_cut(earlier, size) }
   }
 }
 
@@ -111,8 +105,6 @@ proof fn cut_is_found(tokens: [Token], whole: Int, input: [u8], size: Int) {
   claim cut(tokens, input, size) == tokens[..whole] + tail_of(tokens, whole, input, size)
 
   only_cut(tokens, whole, size)
-  if whole < tokens.size { rfc.sizes_grow(tokens, whole, whole + 1) }
-  unfold cut(tokens, input, size)
 }
 
 proof fn cut_spells(tokens: [Token], whole: Int, input: [u8], size: Int) {
@@ -124,10 +116,7 @@ proof fn cut_spells(tokens: [Token], whole: Int, input: [u8], size: Int) {
   at = rfc.size_of(tokens[..whole])
   rfc.first_tokens(tokens, whole, input)
   if size - at >= min_copy {
-    rfc.token_is_true(tokens, whole, input)
     rfc.add_copy(tokens[..whole], Token.copy_size(size - at), tokens[whole + 1], input, at)
-  } else {
-    rfc.add_literals(tokens[..whole], all, input, at)
   }
 }
 
@@ -138,17 +127,10 @@ proof fn cut_is_kept(few: [Token], more: [Token], input: [u8], size: Int) {
 
   whole = whole_count(few, size)
   some_cut(few, size)
-  prove more[..whole] == few[..whole]
   if whole < few.size { rfc.token_is_true(few, whole, input) }
-  if whole == few.size and whole < more.size {
-    rfc.token_is_true(more, whole, input)
-    if whole > 0 { rfc.token_is_true(few, whole - 1, input) }
-  }
 
   prove is_cut(more, whole, size)
   cut_is_found(few, whole, input, size)
-  cut_is_found(more, whole, input, size)
-  prove tail_of(more, whole, input, size) == tail_of(few, whole, input, size)
 }
 
 proof fn plans_are_kept(before: Draft, after: Draft, input: [u8]) {
@@ -161,8 +143,6 @@ proof fn plans_are_kept(before: Draft, after: Draft, input: [u8]) {
       if before.has_plan(input, size, plan) { after.has_plan(input, size, plan) }
     }
   } by {
-    unfold before.has_plan(input, size, plan)
-    unfold after.has_plan(input, size, plan)
     cut_is_kept(before.matcher.tokens(), after.matcher.tokens(), input, size)
   }
 }

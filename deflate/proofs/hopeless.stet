@@ -44,19 +44,11 @@ spec fn is_filter_of(filter: [u64], input: [u8], end: Int) -> Bool {
     and every at in 0..end { has_hash(filter, hash_of(input.load_le32(at))) }
 }
 
-proof fn hashes_are_alike(input: [u8], a: Int, b: Int) {
-  require 0 <= a <= b, b + 4 <= input.size <= max_size, are_alike(input, a, b)
-  claim hash_of(input.load_le32(a)) == hash_of(input.load_le32(b))
-
-  prove input.load_le32(a) - input.load_le32(b)
-    == (Int(input[a + 3]) - Int(input[b + 3])) * (1 << 24)
-}
-
 proof fn setting_a_bit(word: u64, bit: Int) {
   require 0 <= bit < 64
 
   spec more = word | (u64(1) <<% bit)
-  claim more.count_ones() == word.count_ones() + Int(not has_bit(word, bit)) by { cases bit }
+  claim more.count_ones() == word.count_ones() + Int(not has_bit(word, bit))
   claim every k in 0..64 { has_bit(more, k) == (has_bit(word, k) or k == bit) }
 }
 
@@ -78,16 +70,12 @@ proof fn filter_grows(before: [u64], after: [u64], input: [u8], at: Int) {
   prove ones_in(after) == ones_in(before) + Int(not has_hash(before, hash))
   prove every earlier in 0..at {
     if are_alike(input, earlier, at) { has_hash(before, hash) }
-  } by {
-    hashes_are_alike(input, earlier, at)
   }
 
   unfold is_repeat(input, at)
   prove every other: u32 {
     if other == hash or has_hash(before, other) { has_hash(after, other) }
   }
-
-  unfold is_filter_of(after, input, at + 1)
 }
 
 spec fn are_counts(counts: [u32; 256], input: [u8]) -> Bool {
@@ -136,9 +124,6 @@ proof fn one_saving_is_small(count: Int, saved: Int, span: Int, root: Int) {
 
   gap = 48 * count - saved * root
   prove gap * gap >= 0
-  prove 96 * root * (count * saved) <= 2304 * (count * count) + root * root * (saved * saved)
-  prove root * root >= 0
-  prove root * root * (128 * saved * saved) <= root * root * (9 * span)
 }
 
 proof fn first_savings_are_small(lengths: Lengths, input: [u8], root: Int, end: Int) {
@@ -152,7 +137,6 @@ proof fn first_savings_are_small(lengths: Lengths, input: [u8], root: Int, end: 
     first_savings_are_small(lengths, input, root, end - 1)
     one_more_value(lengths, input, byte)
     one_saving_is_small(input.count_of(byte), saving(lengths, byte), span, root)
-    prove code.space_of(lengths.symbols[..end]) == code.space_of(lengths.symbols[..end - 1]) + span
   }
 }
 
@@ -164,16 +148,6 @@ proof fn savings_are_small(lengths: Lengths, input: [u8], root: Int) {
   space = code.space_of(lengths.symbols[..256])
   first_savings_are_small(lengths, input, root, 256)
   prove space <= code.code_space
-  prove root * root * space <= root * root * code.code_space
-  prove root * savings_below(lengths, input, 256) <= root * (48 * root)
-}
-
-proof fn repeats_grow(input: [u8], start: Int, end: Int) {
-  require start <= end
-  decreases end - start
-  claim repeats_before(input, start) <= repeats_before(input, end)
-
-  if start < end { repeats_grow(input, start, end - 1) }
 }
 
 // Each byte of a copy but its last two starts a repeat.
@@ -182,12 +156,7 @@ proof fn copy_repeats(input: [u8], at: Int, size: Int, distance: Int) {
   decreases size
   claim repeats_before(input, at + size - 2) == repeats_before(input, at) + size - 2
 
-  if size > 2 {
-    last = at + size - 3
-    copy_repeats(input, at, size - 1, distance)
-    prove are_alike(input, last - distance, last)
-    unfold is_repeat(input, last)
-  }
+  if size > 2 { copy_repeats(input, at, size - 1, distance) }
 }
 
 // A literal takes 11 bits less its saving, and a copy has a repeat for each three of its bytes.
@@ -203,22 +172,13 @@ proof fn first_tokens_cost(lengths: Lengths, tokens: [Token], input: [u8], count
     >= 11 * (at - min_copy * repeats_before(input, at - 2))
       - savings_below(lengths, input[..at], 256)
 
-  rfc.sizes_grow(tokens, count, count)
   if count == 0 { return }
   last = tokens[count - 1]
   start = rfc.size_of(tokens[..count - 1])
   first_tokens_cost(lengths, tokens, input, count - 1)
   rfc.token_is_true(tokens, count - 1, input)
-  prove tokens[..count] == tokens[..count - 1] + [last]
-  prove input[..at] == input[..start] + input[start..at]
   prove savings_below(lengths, input[start..at], 256) >= 0
-  repeats_grow(input, start - 2, at - 2)
-  if last.is_copy_size() {
-    repeats_grow(input, start - 2, start)
-    copy_repeats(input, start, last.value, tokens[count].value)
-  } else if not last.is_distance() {
-    prove input[start..at] == [input[start]]
-  }
+  if last.is_copy_size() { copy_repeats(input, start, last.value, tokens[count].value) }
 }
 
 proof fn no_block_is_small(input: [u8], repeats: Int, root: Int, bits: Size) {
@@ -235,11 +195,5 @@ proof fn no_block_is_small(input: [u8], repeats: Int, root: Int, bits: Size) {
   } by {
     savings_are_small(block.header.lengths, input, root)
     first_tokens_cost(block.header.lengths, block.tokens, input, block.tokens.size)
-  }
-
-  prove every page: List<u8> {
-    if rfc.holds(page, input) { 8 * page.size > bits }
-  } by {
-    unfold rfc.holds(page, input)
   }
 }

@@ -39,6 +39,6 @@ spec fn keys_for(keys: [u64], symbol: Int) -> Int { keys.count(key => symbol_of(
 
 proof fn order_is_ignored(a: [u64], b: [u64]) {
   require is_permutation(a, b)
-  claim weight_of(a) == weight_of(b) by { permutation_sum(a, b, key => Int(key >> symbol_bits)) }
+  claim weight_of(a) == weight_of(b)
   claim every symbol in 0..symbol_slots { keys_for(a, symbol) == keys_for(b, symbol) }
 }

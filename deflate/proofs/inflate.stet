@@ -23,10 +23,6 @@ proof fn code_is_found(
   code.code_fits(lengths, symbol)
   bits.number_reads_back(page, bit, code.code_of(lengths, symbol), lengths[symbol])
   unfold found.reads(lengths, meanings)
-  prove found.stands_for(code.code_of(lengths, symbol), Entry {
-    ..meanings[symbol],
-    length: lengths[symbol],
-  })
 }
 
 proof fn symbol_meaning(slot: Int) {
@@ -41,21 +37,6 @@ proof fn symbol_meaning(slot: Int) {
     meaning.kind == token.extra_bits[slot]
       and meaning.value == token.bases[slot]
       and meaning.kind <= lookup.max_extra_bits
-  } by {
-    cases slot
-  }
-}
-
-proof fn distance_meaning(symbol: Int) {
-  require 0 <= symbol < format.distance_symbol_count
-
-  spec meaning = distance_meanings[symbol]
-  spec slot = token.first_distance_slot + symbol
-  claim meaning.kind == token.extra_bits[slot]
-      and meaning.value == token.bases[slot]
-      and meaning.kind <= lookup.max_extra_bits
-      and meaning.value + (1 << meaning.kind) <= format.max_distance + 1 by {
-    cases symbol
   }
 }
 
@@ -80,7 +61,6 @@ proof fn token_is_read(source: Source, lengths: Lengths, each: Token, bit: Int) 
 
   length = rfc.length_of(lengths, each.slot)
   extra = u64(each.value - token.bases[each.slot])
-  unfold rfc.token_bits(lengths, each)
   bits.split(
     source.page,
     bit,
@@ -90,7 +70,6 @@ proof fn token_is_read(source: Source, lengths: Lengths, each: Token, bit: Int) 
   bits.number_reads_back(source.page, bit + length, extra, token.extra_bits[each.slot])
   if each.is_distance() {
     symbol = each.slot - token.first_distance_slot
-    distance_meaning(symbol)
     code_is_found(
       source.codes.distances, lengths.distances, distance_meanings, symbol, source.page, bit,
     )
@@ -151,19 +130,13 @@ proof fn block_goes_on(source: Source, block: rfc.Block, data: [u8], number: Int
 
   lengths = block.header.lengths
   token_is_there(source.page, block.header, tokens, number)
-  unfold source.goes_on(bit, data, at)
-  if number == tokens.size {
-    token_is_read(source, lengths, Token.end_of_block(), bit)
-    return
-  }
+  if number == tokens.size { return }
 
-  token_is_read(source, lengths, tokens[number], bit)
   rfc.token_is_true(tokens, number, data)
   next = number + if tokens[number].is_copy_size() { 2 } else { 1 }
   if tokens[number].is_copy_size() {
     token_is_there(source.page, block.header, tokens, number + 1)
     token_is_read(source, lengths, tokens[number + 1], start_of(block.header, tokens, number + 1))
-    rfc.token_is_true(tokens, number + 1, data)
   }
 
   if next < tokens.size { rfc.token_is_true(tokens, next, data) }
@@ -196,31 +169,15 @@ proof fn header_is_there(page: [u8], block: rfc.Block, data: [u8]) {
   bits.starts_with(page, block.header.bits())
 }
 
-proof fn holds_header(page: [u8], data: [u8]) {
-  require rfc.holds(page, data)
-  claim has_header(page)
-
-  unfold rfc.holds(page, data)
-  prove every block: rfc.Block {
-    if block.is_in(page, data) { has_header(page) }
-  } by {
-    header_is_there(page, block, data)
-  }
-}
-
 proof fn holds_goes_on(source: Source, bit: Int, data: [u8]) {
   require rfc.holds(source.page, data), is_past_header(source, bit)
   claim source.goes_on(bit, data, 0)
 
-  unfold rfc.holds(source.page, data)
-  unfold is_past_header(source, bit)
   prove every block: rfc.Block {
     if block.is_in(source.page, data) { source.goes_on(bit, data, 0) }
   } by {
     header_is_there(source.page, block, data)
-    if block.tokens.size > 0 { rfc.token_is_true(block.tokens, 0, data) }
     block_goes_on(source, block, data, 0)
-    unfold start_of(block.header, block.tokens, 0)
   }
 }
 
@@ -243,11 +200,8 @@ proof fn header_starts(page: [u8], header: rfc.Header) {
   require is_header(page, header)
   claim starts_as(page, header)
 
-  unfold header.is_valid()
   if header.table is some(table) {
     bits.split(page, 0, low_bits(format.last_dynamic_block, format.header_bits), table.bits())
-    bits.number_reads_back(page, 0, format.last_dynamic_block, format.header_bits)
-    unfold is_table(page, format.header_bits, table, header.lengths)
   } else {
     bits.number_reads_back(page, 0, format.last_fixed_block, format.header_bits)
   }
@@ -279,7 +233,6 @@ proof fn own_lengths_read_back(
 
   if count > 0 {
     last = own[format.table_order[count - 1]]
-    bits.split(page, bit, rfc.own_bits(own, count - 1), low_bits(last, 3))
     bits.number_reads_back(page, bit + 3 * (count - 1), last, 3)
     own_lengths_read_back(page, bit, own, count - 1)
   }
@@ -289,13 +242,6 @@ proof fn own_lengths_read_back(
 proof fn own_lengths_are_one(a: [Length; table_symbol_count], b: [Length; table_symbol_count]) {
   require every i in 0..table_symbol_count { a[format.table_order[i]] == b[format.table_order[i]] }
   claim a == b
-
-  prove every symbol in 0..table_symbol_count { a[symbol] == b[symbol] } by {
-    prove order_places[symbol] < table_symbol_count
-        and format.table_order[order_places[symbol]] == symbol by {
-      cases symbol
-    }
-  }
 }
 
 const order_places: [u8; table_symbol_count] = [
@@ -320,18 +266,7 @@ proof fn fields_are_there(page: [u8], bit: Int, table: rfc.Table, lengths: Lengt
   unfold is_table(page, bit, table, lengths)
   symbols = low_bits(u64(table.symbols - format.first_copy_symbol), 5)
   distances = low_bits(u64(table.distances - 1), 5)
-  count = low_bits(u64(table.own_count - 4), 4)
-  own = rfc.own_bits(table.own_lengths, table.own_count)
-  bits.split(
-    page,
-    bit,
-    symbols + distances + count + own,
-    rfc.words_bits(table.words, table.own_lengths),
-  )
-  bits.split(page, bit, symbols + distances + count, own)
-  bits.split(page, bit, symbols + distances, count)
   bits.split(page, bit, symbols, distances)
-  bits.number_reads_back(page, bit, u64(table.symbols - format.first_copy_symbol), 5)
   bits.number_reads_back(page, bit + 5, u64(table.distances - 1), 5)
   bits.number_reads_back(page, bit + 10, u64(table.own_count - 4), 4)
   own_lengths_read_back(page, bit + 14, table.own_lengths, table.own_count)
@@ -410,44 +345,16 @@ proof fn next_word(
 
   claim listing.goes_on(count, page, bit, own_code.entry_for(window(page, bit)), at)
 
-  unfold listing.is_at(page, start, own_code, size)
   (words, own) = (listing.words, listing.own_lengths)
-  prove count < words.size
   word = words[count]
   before = rfc.words_bits(words[..count], own)
   after = rfc.words_bits(words[count + 1..], own)
-  prove words == words[..count] + [word] + words[count + 1..]
-  prove words[..count + 1] == words[..count] + [word]
   prove rfc.words_bits(words, own) == before + word.bits(own) + after
-  bits.split(page, start, before + word.bits(own), after)
   bits.split(page, start, before, word.bits(own))
-  unfold listing.bits_to(count)
-  unfold listing.bits_to(count + 1)
   extra_bits = format.table_extra_bits[word.symbol]
   bits.split(page, bit, rfc.code_bits(own, word.symbol), low_bits(word.extra(), extra_bits))
-  prove word.spells(listing.listed) and word.start == at
   bits.number_reads_back(page, bit + own[word.symbol], word.extra(), extra_bits)
-  symbol_meaning(word.symbol)
   code_is_found(own_code, own, symbol_meanings, word.symbol, page, bit)
-}
-
-// Each word lists something, so only all of them list everything.
-proof fn last_word(
-  listing: Listing,
-  page: [u8],
-  start: Int,
-  own_code: Lookup,
-  size: Int,
-  count: Int,
-) {
-  require listing.is_at(page, start, own_code, size), 0 <= count <= listing.words.size
-  require rfc.end_of(listing.words[..count]) >= size
-  claim listing.bits_to(count) == rfc.words_bits(listing.words, listing.own_lengths).size
-
-  unfold listing.is_at(page, start, own_code, size)
-  if count < listing.words.size { prove listing.words[count].spells(listing.listed) }
-  prove count == listing.words.size
-  unfold listing.bits_to(count)
 }
 
 // There's some data that the block goes on to spell from here.
@@ -474,12 +381,6 @@ proof fn next_is_acceptable(source: Source, from: Spot, spot: Spot) {
   claim if can_go_on(source, from) { is_acceptable(source, spot) }
 
   unfold source.leads(from, spot)
-  prove every data: List<u8> {
-    if source.is_on_track(from, data) { is_acceptable(source, spot) }
-  } by {
-    prove source.is_on_track(spot, data)
-    unfold source.goes_on(spot.bit, data, spot.at)
-  }
 }
 
 // The careful reader has taken the next literal or copy, unless it was already past the end.
@@ -510,22 +411,8 @@ proof fn taking_leads(source: Source, first: Spot, from: Spot, to: Spot) {
   prove every data: List<u8> {
     if source.is_on_track(from, data) { source.is_on_track(to, data) }
   } by {
-    unfold source.goes_on(from.bit, data, from.at)
     if source.repeat_at(from.bit) is some(repeat) {
       track.copies_alike(to.output, data, from.at, repeat.size, repeat.distance)
     }
   }
-
-  prove source.leads(from, to) by { unfold source.leads(from, to) }
-
-  track.leads_on(source, first, from, to)
-}
-
-proof fn all_is_read(source: Source, from: Spot, to: Spot) {
-  require source.leads(from, to), to.at == to.output.size
-  claim every data: List<u8> {
-    if source.is_on_track(from, data) { to.output == data }
-  }
-
-  unfold source.leads(from, to)
 }

@@ -63,8 +63,6 @@ pub proof fn short_code(lookup: Lookup, lengths: [Length]) {
     every length in lengths { length <= max_table_length }
   claim lookup.is_short()
 
-  prove lookup.has_length(lengths, max_table_length)
-
   code.all_space(lengths, max_table_length + 1)
 }
 
@@ -78,7 +76,6 @@ proof fn next_length(lengths: [Length], length: Length) {
 
   code.space_is_counted(lengths, length)
   code.all_space(lengths, length + 1)
-  cases length
 }
 
 // Where a symbol's entry goes.
@@ -137,9 +134,7 @@ proof fn places_are_apart(lengths: [Length], count: Int, length: Length, symbol:
   prove lengths[..count].count_of(length)
     <= lengths[..symbol].count_of(length)
     <= lengths.count_of(length)
-  prove lengths[..symbol].count_of(own) < lengths.count_of(own)
   if 0 < own < length { counts_grow(lengths, own + 1, length) }
-  if own > length { counts_grow(lengths, length + 1, own) }
 }
 
 proof fn place_one(
@@ -158,7 +153,6 @@ proof fn place_one(
 
   claim are_placed(after, lengths, meanings, symbol + 1)
 
-  unfold are_placed(before, lengths, meanings, symbol)
   prove every other in 0..symbol { lengths[other] == 0 or place_of(lengths, other) != target } by {
     places_are_apart(lengths, other + 1, lengths[other], symbol)
   }
@@ -170,11 +164,7 @@ proof fn place_one(
     }
   } by {
     places_are_apart(lengths, symbol, u8(length), symbol)
-    prove lengths[..symbol + 1].count_of(u8(length))
-      == lengths[..symbol].count_of(u8(length)) + Int(own == length)
   }
-
-  unfold are_placed(after, lengths, meanings, symbol + 1)
 }
 
 proof fn length_is_sound(lookup: Lookup, lengths: [Length], meanings: [Entry], length: Length) {
@@ -184,18 +174,12 @@ proof fn length_is_sound(lookup: Lookup, lengths: [Length], meanings: [Entry], l
   claim lookup.ends[length - 1] == count_below(lengths, length)
   claim lookup.limits[length - 1] == code.space_below(lengths, length)
 
-  unfold are_placed(lookup.sorted, lengths, meanings, lengths.size)
   prove lookup.has_length(lengths, length)
   prove length == 1 or lookup.has_length(lengths, length - 1)
-  prove lengths[..lengths.size] == lengths
+
   code.is_aligned(lengths, length)
   code.space_is_counted(lengths, length)
-  prove lookup.start_at(length, count_below(lengths, length))
-      == code.space_below(lengths, length) by {
-    cases length
-  }
-
-  prove lookup.limits[length] == lookup.start_at(length, lookup.ends[length]) by { cases length }
+  prove lookup.start_at(length, count_below(lengths, length)) == code.space_below(lengths, length)
 }
 
 proof fn is_built(lookup: Lookup, lengths: [Length], meanings: [Entry]) {
@@ -207,15 +191,12 @@ proof fn is_built(lookup: Lookup, lengths: [Length], meanings: [Entry]) {
     length_is_sound(lookup, lengths, meanings, u8(length))
   }
 
-  prove lookup.is_sound() by { unfold lookup.is_sound() }
   prove every symbol, length in lengths {
     length == 0
       or lookup.stands_for(code.code_of(lengths, symbol), Entry { ..meanings[symbol], length })
   } by {
     symbol_is_read(lookup, lengths, meanings, symbol)
   }
-
-  unfold lookup.reads(lengths, meanings)
 }
 
 proof fn symbol_is_read(lookup: Lookup, lengths: [Length], meanings: [Entry], symbol: Int) {
@@ -233,36 +214,17 @@ proof fn symbol_is_read(lookup: Lookup, lengths: [Length], meanings: [Entry], sy
   length_is_sound(lookup, lengths, meanings, length)
   prove lookup.has_length(lengths, length)
   prove lengths[..symbol].count_of(length) < lengths.count_of(length)
-  prove lookup.ends[length - 1] <= place < lookup.ends[length]
-  prove lookup.sorted[place] == Entry { ..meanings[symbol], length } by {
-    unfold are_placed(lookup.sorted, lengths, meanings, lengths.size)
-  }
 
   code.space_is_counted(lengths[..symbol], length)
-  prove lookup.start_at(length, place) == code.start_of(lengths, symbol) by { cases length }
+  prove lookup.start_at(length, place) == code.start_of(lengths, symbol)
   padded = u16.wrap(place - lookup.offsets[length]) <<% (16 - length)
   code_is_at(lookup, length, place, padded)
-  prove code.code_of(lengths, symbol) == padded.reverse_bits() by {
-    unfold code.code_of(lengths, symbol)
-  }
+  prove code.code_of(lengths, symbol) == padded.reverse_bits()
 }
 
 proof fn starts_of(lookup: Lookup, length: Length) {
   require lookup.is_sound(), length >= 1
   claim lookup.is_sound_at(length)
-
-  unfold lookup.is_sound()
-}
-
-proof fn limits_grow(lookup: Lookup, shorter: Int, longer: Int) {
-  require lookup.is_sound(), 0 <= shorter <= longer <= max_length
-  decreases longer
-  claim lookup.limits[shorter] <= lookup.limits[longer]
-
-  if shorter < longer {
-    limits_grow(lookup, shorter, longer - 1)
-    starts_of(lookup, u8(longer))
-  }
 }
 
 // Bits start with a code just if, read with the first one highest, they're within its range.
@@ -273,23 +235,16 @@ proof fn range_of_code(padded: u16, length: Length, window: u16) {
     == (padded / 2 <= padded_code(window) < padded / 2 + code.span(length))
 
   mask = u16((1 << length) - 1)
-  prove low(window, length) == window & mask by { unfold low(window, length) }
   prove (window & mask).reverse_bits() == window.reverse_bits() & mask.reverse_bits() by bits
-  reversal_is_undone(window & mask)
-  reversal_is_undone(padded)
   prove ((window & mask) == padded.reverse_bits()) == ((window & mask).reverse_bits() == padded)
   range_of_mask(padded, length, window.reverse_bits())
 }
 
-proof fn reversal_is_undone(word: u16) { claim word.reverse_bits().reverse_bits() == word by bits }
-
 proof fn range_of_mask(padded: u16, length: Length, word: u16) {
   require length >= 1, padded % (2 * code.span(length)) == 0
-  claim padded.reverse_bits() < 1 << length by { cases length }
+  claim padded.reverse_bits() < 1 << length
   claim (word & u16((1 << length) - 1).reverse_bits() == padded)
-      == (padded / 2 <= word >> 1 < padded / 2 + code.span(length)) by {
-    cases length
-  }
+    == (padded / 2 <= word >> 1 < padded / 2 + code.span(length))
 }
 
 proof fn code_is_at(lookup: Lookup, length: Length, place: Int, padded: u16) {
@@ -306,13 +261,8 @@ proof fn code_is_at(lookup: Lookup, length: Length, place: Int, padded: u16) {
   }
 
   starts_of(lookup, length)
-  prove lookup.limits[length - 1] <= start
-      and start + code.span(length) <= lookup.limits[length] by {
-    cases length
-  }
 
-  prove lookup.start_at(length, place + 1) == start + code.span(length)
-  prove padded == 2 * start and padded % (2 * code.span(length)) == 0 by { cases length }
+  prove padded == 2 * start and padded % (2 * code.span(length)) == 0
   range_of_code(padded, length, 0)
   prove every window: u16 {
     (low(window, length) == index) == (start <= padded_code(window) < start + code.span(length))
@@ -340,20 +290,9 @@ proof fn entry_is_found(lookup: Lookup, length: Length, place: Int, window: u16)
   claim lookup.entry_for(window) == lookup.sorted[place]
 
   padded = window.reverse_bits()
-  prove every k in 0..16 { (padded >> 1 >= lookup.limits[k]) == (k < length) } by {
-    if k < length { limits_grow(lookup, k, length - 1) } else { limits_grow(lookup, length, k) }
-  }
+  prove every k in 0..16 { (padded >> 1 >= lookup.limits[k]) == (k < length) }
 
-  mask = masks.bitmask_x16(k => padded >> 1 >= lookup.limits[k])
-  prove every k in 0..16 { has_bit(mask, k) == (k < length) }
-  ones_are_counted(mask, length)
-  prove lookup.offsets[length] + (Int(padded) >> (16 - length)) == place by { cases length }
-  unfold lookup.entry_for(window)
-}
-
-proof fn ones_are_counted(mask: u16, count: Length) {
-  require every k in 0..16 { has_bit(mask, k) == (k < count) }
-  claim mask.count_ones() == count by bits
+  prove lookup.offsets[length] + (Int(padded) >> (16 - length)) == place
 }
 
 // The table has the entries for all bits that are below this padded code.

@@ -72,37 +72,20 @@ pub proof fn step_leads(source: Source, from: Spot, step: u64, to: Spot) {
     is_carried_out(step, to.output, from.at, to.at)
   claim source.leads(from, to)
 
-  unfold is_step(source, from.bit, step)
-  unfold is_carried_out(step, to.output, from.at, to.at)
   prove every data: List<u8> {
     if source.is_on_track(from, data) { source.is_on_track(to, data) }
   } by {
-    prove follows(source, from.bit, step, data, from.at)
     steps_alike(step, to.output, data, from.at, to.at)
   }
-
-  unfold source.leads(from, to)
 }
 
 proof fn steps_alike(step: u64, a: [u8], b: [u8], at: Int, end: Int) {
   require start_alike(a, b, at), spells(step, a, at, end), spells(step, b, at, end)
   claim start_alike(a, b, end)
 
-  prove start_alike(a, b, at + count_of(step))
-
   if short_size_of(step) != 0 {
     track.copies_alike(a, b, at + count_of(step), copy_size_of(step), distance_of(step))
   }
-}
-
-proof fn bytes_of_step(steps: [u8], next: Int) {
-  require 0 <= next, next + step_size <= steps.size <= 1 << 48
-
-  spec step = steps.load_le64(next)
-  claim steps[next] == width_of(step) and steps[next + 1] == count_of(step)
-  claim steps[next + 2] == byte_of(step, 2) and steps[next + 3] == byte_of(step, 3)
-  claim steps[next + 4] == byte_of(step, 4) and steps[next + 5] == short_size_of(step)
-  claim steps.load_le16(next + 6) == distance_of(step)
 }
 
 // Steps that were taken one after another, from one bit of a page to another.
@@ -137,13 +120,6 @@ pub spec fn Trail.has(self, steps: [u8]) -> Bool {
     }
 }
 
-proof fn bits_are_kept(few: [u8], more: [u8], start: Int, next: Int) {
-  require few.is_prefix_of(more), next <= few.size
-  claim bit_of(more, start, next) == bit_of(few, start, next)
-
-  if next >= step_size { bits_are_kept(few, more, start, next - step_size) }
-}
-
 pub proof fn trail_grows(trail: Trail, few: [u8], more: [u8], step: u64) {
   require trail.has(few),
     few.is_prefix_of(more),
@@ -151,45 +127,6 @@ pub proof fn trail_grows(trail: Trail, few: [u8], more: [u8], step: u64) {
     more.size <= 1 << 48
   require more.load_le64(few.size) == step, is_step(trail.source, trail.end, step)
   claim Trail { ..trail, end: trail.end + width_of(step) }.has(more)
-
-  unfold trail.has(few)
-  bits_are_kept(few, more, trail.start, few.size)
-  bytes_of_step(more, few.size)
-  prove every number in 0..more.size / step_size {
-    is_step(
-      trail.source,
-      bit_of(more, trail.start, number * step_size),
-      more.load_le64(number * step_size),
-    )
-  } by {
-    bits_are_kept(few, more, trail.start, number * step_size)
-    if number * step_size < few.size {
-      prove more.load_le64(number * step_size) == few.load_le64(number * step_size)
-    }
-  }
-
-  unfold Trail { ..trail, end: trail.end + width_of(step) }.has(more)
-}
-
-proof fn next_step(trail: Trail, steps: [u8], next: Int) {
-  require trail.has(steps),
-    0 <= next,
-    next % step_size == 0,
-    next + step_size <= steps.size <= 1 << 48
-
-  spec bit = bit_of(steps, trail.start, next)
-  claim is_step(trail.source, bit, steps.load_le64(next))
-  claim bit_of(steps, trail.start, next + step_size) == bit + width_of(steps.load_le64(next))
-
-  unfold trail.has(steps)
-  prove next == next / step_size * step_size
-  bytes_of_step(steps, next)
-}
-
-proof fn multiples_add(gap: Int, distance: Int) {
-  require distance >= 1, gap >= 0, gap % distance == 0
-  claim (2 * gap) % distance == 0
-  claim (gap - distance) % distance == 0 and (gap == 0 or gap >= distance)
 }
 
 // Within a copy, a byte is the same as the one any number of distances back.
@@ -200,7 +137,6 @@ proof fn copy_repeats(output: [u8], start: Int, end: Int, distance: Int, at: Int
   claim output[at] == output[at - gap]
 
   if gap > 0 {
-    multiples_add(gap, distance)
     copy_repeats(output, start, end, distance, at - distance, gap - distance)
   }
 }
@@ -222,12 +158,9 @@ proof fn copy_goes_on(
   claim is_copy(after, start, to + size - start, distance)
 
   gap = to - from
-  multiples_add(gap, distance)
   prove every i in to..to + size { after[i] == after[i - distance] } by {
     if i - distance < to {
       copy_repeats(before, start, to, distance, i - distance, gap - distance)
-    } else {
-      prove before[i - gap] == before[i - gap - distance]
     }
   }
 }

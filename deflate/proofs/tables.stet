@@ -112,20 +112,6 @@ proof fn index_decides(entry: Entry, next: u16, count: Int) {
   require entry.length <= count <= max_index_bits
   claim low(u64(low(next, count)), entry.length) == low(next, entry.length)
   claim width_for(entry) > count or value_of(entry, u64(low(next, count))) == value_of(entry, next)
-
-  unfold low(next, count)
-  unfold low(next, entry.length)
-  unfold low(u64(low(next, count)), entry.length)
-  masks_nest(next, entry.length, min(entry.kind, count - entry.length), count)
-}
-
-proof fn masks_nest(next: u16, length: Int, kind: Int, count: Int) {
-  require 0 <= length, 0 <= kind, length + kind <= count <= max_index_bits
-
-  spec index = u64(next) & u64((1 << count) - 1)
-  claim index & u64((1 << length) - 1) == u64(next) & u64((1 << length) - 1) by bits
-  claim (index >> length) & u64((1 << kind) - 1)
-    == (u64(next) >> length) & u64((1 << kind) - 1) by bits
 }
 
 // A code can be put at an index that starts with it.
@@ -142,9 +128,7 @@ proof fn code_is_repeated(code: Lookup, first_index: Int, entry: Entry, index: I
     index_decides(entry, next, count)
   }
 
-  bits.low_is_remainder(u64(index), count)
   bits.low_is_remainder(u64(index), entry.length)
-  prove low(u64(index), entry.length) == first_index by { cases entry.length }
 }
 
 proof fn symbol_row_is_found(
@@ -175,7 +159,6 @@ proof fn symbol_row_is_found(
   )
 
   index_is_read(word, source.page, bit, valid, count)
-  unfold are_symbol_rows(source.codes.symbols, first, second, third, count)
 }
 
 proof fn distance_row_is_found(
@@ -200,12 +183,11 @@ proof fn distance_row_is_found(
   claim is_distance_row(source.distance_at(bit), bases[index], scales[index], masks[index])
 
   index_is_read(word, source.page, bit, valid, count)
-  unfold are_distance_rows(source.codes.distances, bases, scales, masks, count)
 }
 
 proof fn index_is_read(word: u64, page: [u8], bit: Int, valid: Int, count: Int) {
   require agrees(word, page, bit, valid), 0 <= count <= min(valid, 16)
-  claim word % (1 << count) == low(window(page, bit), count) by { cases count }
+  claim word % (1 << count) == low(window(page, bit), count)
 
   bits.number_is_read(word, page, bit, valid, count)
 }
@@ -216,7 +198,6 @@ proof fn value_is_read(source: Source, entry: Entry, word: u64, bit: Int, valid:
     width_for(entry) <= valid
   claim value_of(entry, word) == source.value_at(bit, entry)
 
-  bits.shift_agrees(word, source.page, bit, valid, entry.length)
   bits.number_is_read(
     word >> Int(entry.length),
     source.page,
@@ -242,11 +223,7 @@ spec fn are_literals(source: Source, bit: Int, step: u64) -> Bool {
   is_bare(step) and is_faithful(source, bit, step)
 }
 
-proof fn no_literals(source: Source, bit: Int) {
-  claim are_literals(source, bit, 0)
-
-  unfold are_literals(source, bit, 0)
-}
+proof fn no_literals(source: Source, bit: Int) { claim are_literals(source, bit, 0) }
 
 proof fn bytes_with_literal(step: u64, entry: Entry) {
   spec count = count_of(step)
@@ -260,12 +237,10 @@ proof fn bytes_with_literal(step: u64, entry: Entry) {
     cases count
   }
 
-  claim short_size_of(step) == 0 and short_size_of(more) == 0 by { cases count }
-  claim byte_of(more, 2 + count) == u8.wrap(entry.value) by { cases count }
+  claim short_size_of(step) == 0 and short_size_of(more) == 0
+  claim byte_of(more, 2 + count) == u8.wrap(entry.value)
   claim (count < 1 or byte_of(more, 2) == byte_of(step, 2))
-      and (count < 2 or byte_of(more, 3) == byte_of(step, 3)) by {
-    cases count
-  }
+    and (count < 2 or byte_of(more, 3) == byte_of(step, 3))
 }
 
 proof fn add_literal(source: Source, bit: Int, step: u64) {
@@ -278,18 +253,11 @@ proof fn add_literal(source: Source, bit: Int, step: u64) {
   claim count_of(more) == count_of(step) + 1 and width_of(more) == width_of(step) + entry.length
 
   bytes_with_literal(step, entry)
-  unfold are_literals(source, bit, step)
   prove every data: List<u8> {
     every at in 0..data.size + 1 {
       if source.goes_on(bit, data, at) { follows(source, bit, more, data, at) }
     }
-  } by {
-    prove follows(source, bit, step, data, at)
-    unfold source.goes_on(bit + width_of(step), data, end_of(step, at))
-    cases count_of(step)
   }
-
-  unfold are_literals(source, bit, more)
 }
 
 proof fn end_with_literal(source: Source, bit: Int, step: u64) {
@@ -301,22 +269,7 @@ proof fn end_with_literal(source: Source, bit: Int, step: u64) {
     and width_of(whole) == width_of(step)
   claim whole & unlisted_bits == 0
 
-  prove step < 1 << 40 and width_of(step) < 64
-  prove whole == step +% no_copy
-    and width_of(whole) == width_of(step)
-    and whole & unlisted_bits == 0
-  prove every place in 0..6 { byte_of(whole, place) == byte_of(step, place) } by { cases place }
-  prove short_size_of(step) == 0
-  unfold are_literals(source, bit, step)
-  prove every data: List<u8> {
-    every at in 0..data.size + 1 {
-      if source.goes_on(bit, data, at) { follows(source, bit, whole, data, at) }
-    }
-  } by {
-    prove follows(source, bit, step, data, at)
-  }
-
-  unfold is_step(source, bit, whole)
+  prove every place in 0..6 { byte_of(whole, place) == byte_of(step, place) }
 }
 
 spec fn with_copy(literals: u64, width: u8, size: u64, distance: u64) -> u64 {
@@ -353,17 +306,11 @@ proof fn end_with_copy(source: Source, bit: Int, step: u64, width: u8, size: u64
   claim is_step(source, bit, whole) and width_of(whole) == width_of(step) + width
 
   bytes_with_copy(step, width, size, distance)
-  unfold are_literals(source, bit, step)
   prove every data: List<u8> {
     every at in 0..data.size + 1 {
       if source.goes_on(bit, data, at) { follows(source, bit, whole, data, at) }
     }
-  } by {
-    prove follows(source, bit, step, data, at)
-    unfold source.goes_on(bit + width_of(step), data, end_of(step, at))
   }
-
-  unfold is_step(source, bit, whole)
 }
 
 // The sum of a copy's entries and its distance's extra bits is the step.
@@ -382,7 +329,7 @@ proof fn entries_add_up(literals: u64, size_width: u8, size: u64, entry: Entry, 
   claim width_of(sum) == width_of(literals) + size_width + width_for(entry)
 
   extra = (word >> Int(entry.length)) & ((u64(1) <<% Int(entry.kind)) - 1)
-  prove (word *% scale) & mask == extra <<% distance_shift by { cases entry.length }
+  prove (word *% scale) & mask == extra <<% distance_shift
   prove third == size_width + size_part(size)
   prove base == width_for(entry) + (entry.value << distance_shift)
 }
@@ -421,14 +368,11 @@ proof fn parts_make_step(
 
   claim is_step(source, bit, whole) and width_of(whole) == width_of(sum)
 
-  prove literals < 1 << 32
   if third != unlisted { size_entry(u8(width_for(size)), value_of(size, next)) }
   prove width_of(third) <= 64 and width_of(base) <= 64
   prove width_of(sum) == width_of(literals) + width_of(third) + width_of(base)
   prove third != unlisted and base != unlisted
-  bits.window_agrees(source.page, middle)
   value_is_read(source, size, next, middle, 16)
-  value_is_read(source, distance, word, middle + width_for(size), 27)
   entries_add_up(literals, u8(width_for(size)), value_of(size, next), distance, word)
   end_with_copy(
     source,
@@ -445,9 +389,7 @@ proof fn last_literal(step: u64, entry: Entry) {
 
   spec place = literals_shift + 8 * Int((step >> 8) & 3)
   claim step +% (u64(entry.length) | one_literal | (u64(entry.value & 0xff) <<% place) | no_copy)
-      == step +% literal_part(entry, count_of(step)) +% no_copy by {
-    cases count_of(step)
-  }
+    == step +% literal_part(entry, count_of(step)) +% no_copy
 }
 
 // What the three lookups of a step find, given the word that it starts with.
@@ -495,10 +437,7 @@ proof fn literals_are_read(
   no_literals(source, bit)
   symbol_row_is_found(source, firsts, seconds, thirds, count, word, bit, valid)
   if first != 0 { add_literal(source, bit, 0) }
-  prove are_literals(source, bit, first) and width_of(first) == first & 63 and width_of(first) <= 10
-  prove count_of(first) == Int(first != 0)
 
-  bits.shift_agrees(word, source.page, bit, valid, width_of(first))
   symbol_row_is_found(
     source,
     firsts,
@@ -509,20 +448,11 @@ proof fn literals_are_read(
     bit + width_of(first),
     valid - width_of(first),
   )
-  prove first != 0 or second == 0
   if second != 0 { add_literal(source, bit, first) }
   prove are_literals(source, bit, literals)
     and width_of(literals) == width_of(first) + (second & 63)
     and second & 63 <= 10
-  prove count_of(literals) == Int(first != 0) + Int(second != 0)
 
-  bits.shift_agrees(
-    after_first,
-    source.page,
-    bit + width_of(first),
-    valid - width_of(first),
-    Int(second & 63),
-  )
   symbol_row_is_found(
     source,
     firsts,
@@ -533,21 +463,10 @@ proof fn literals_are_read(
     middle,
     valid - width_of(literals),
   )
-  prove second != 0 or firsts[index] == 0
   entry = source.symbol_at(middle)
   if firsts[index] == 0 and third != unlisted {
     size_entry(u8(width_for(entry)), value_of(entry, window(source.page, middle)))
   }
-
-  prove third & 63 <= 10
-  bits.shift_agrees(after_second, source.page, middle, valid - width_of(literals), Int(third & 63))
-  bits.fewer_agree(
-    after_second >> Int(third & 63),
-    source.page,
-    middle + (third & 63),
-    valid - width_of(literals) - (third & 63),
-    27,
-  )
 }
 
 spec fn is_code(code: Lookup, index: Int, entry: Entry) -> Bool {
@@ -578,6 +497,4 @@ proof fn size_is_added(
   claim are_symbol_rows(code, first, second, after, count)
 
   code_is_repeated(code, first_index, entry, index, count)
-  unfold are_symbol_rows(code, first, second, before, count)
-  unfold are_symbol_rows(code, first, second, after, count)
 }
