@@ -61,17 +61,22 @@ To time a whole drive, make an image of all those kinds with `bench/make_image.p
 A compressor holds about 320 KB for 4 KiB pages, and 410 KB for 16 KiB pages. Filling also uses up to about 70 KB of stack. `decode_into` uses about 50 KB of stack, and no heap.
 
 ## What's proved
-These hold for every call of `fill` and `fill_into` that returns a page:
-- The page is exactly the page size, and has only zeros after `used`.
+These hold for every call of `fill` and `fill_into` that returns a page, whatever the compressor did before:
+- **The page decodes to exactly the input that it consumed,** by `decode` or `decode_into`, whatever your buffers held.
+- It's exactly the page size, and has only zeros after `used`. A compressed page has its whole block, which takes exactly the bits that it was priced at, and has no symbol that DEFLATE forbids.
 - It consumes a whole number of sectors: at least one, and no more than it was given.
 - It holds every sector that plain storage would have held.
-- If it holds no more than its own size, it decodes to exactly the input that it consumed.
+- **It's full,** for one of three reasons. The input has no further sector. Or the block with one more sector, made from the repeats that the matcher found, was priced and is too large. Or that input was judged from its statistics, and then no block that a page can have would fit it, whatever its repeats and codes.
 
-Filling fails just when the input has no whole sector. No page, however damaged, can make decoding panic or loop forever, and what `decode` returns has the size that was claimed.
+Filling fails just when the input has no whole sector. No input can make filling panic or loop forever, and no page, however damaged, can do that to decoding. What `decode` returns has the size that was claimed, and `decode_into` doesn't allocate.
 
-## What's only tested or checked
-- **A compressed page decodes to the input that it consumed.** This is tested on generated input, with this decoder and with a slow one written from the RFC, and on whole files with zlib.
-- **A block takes exactly the bits that it was priced at,** so it isn't cut off by the end of the page. This is checked on every call, which would panic otherwise, and tested. That filling never panics, and always ends, is only tested.
-- **A page is full.** Tests price the next sector from scratch, and expect it not to fit. That's with the repeats that this matcher finds, and a slower one could fit a little more.
-- **The shortcuts change no page.** Tests compare pages byte for byte with those of a plain compressor, in deflate/plain.tests. A change to what a page holds has to be made there too.
-- **A page doesn't depend on earlier ones,** and the decoder accepts the same damaged pages as the slow one. It names the same damage as its careful reader does alone.
+The proofs suppose that memory doesn't run out, and rely on the claims of Stet's own libraries. `fill_into` checks on each call that your page has the compressor's page size, and panics if it hasn't.
+
+The claims are in fillpage.stet and proved.stet. deflate/rfc.stet says what a block is: the writer is proved to write one, and the decoder to read any. Most of the lemmas are in deflate/proofs/. Proving from scratch takes about two minutes on four cores, and `stet add` takes a minute or two, since it proves that nothing can panic.
+
+## What's only tested
+- **Other programs can read a page.** The proofs go by deflate/rfc.stet, which shares the format's constants with the code, so a misreading of the RFC could be in both. Tests decode pages with a slow reader that shares nothing with them, and whole files with zlib.
+- **The compression is good.** A matcher that found no repeats, or codes that were longer than they need be, would still give pages that are full in the sense above. Tests compare code lengths with the textbook's, and the number of pages with zlib's. A slower matcher could fit a little more.
+- **The matcher's shortcuts change no page.** Tests compare pages byte for byte with those of a plain compressor, in deflate/plain.tests. A change to what a page holds has to be made there too.
+- **The same input gives the same page,** whatever the compressor did before.
+- **Which damaged pages are refused, and why.** The decoder accepts the same ones as the slow reader, and names the same damage as its careful reader does alone.

@@ -1,5 +1,7 @@
 // Says, for claims, what a block of DEFLATE is (RFC 1951). The writer is proved to write one, and
 // the reader to read any.
+//
+// It leaves out what no page has: a second block, a stored one, and codes that have gaps.
 
 part proofs/rfc
 
