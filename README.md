@@ -58,7 +58,7 @@ On source text, manuals and an executable, it took at most 1.5% more pages than 
 
 To time a whole drive, make an image of all those kinds with `bench/make_image.py IMAGE FOLDER…`, build with `stet build bench/main.stet -o tmp/bench`, and run `tmp/bench IMAGE`. It fills 4 KiB and 16 KiB pages, and decodes each page three times in shuffled order, which takes about 9 s for 512 MB.
 
-A compressor holds about 320 KB for 4 KiB pages, and 410 KB for 16 KiB pages. Filling also uses up to about 70 KB of stack. `decode_into` uses about 50 KB of stack, and no heap.
+A compressor holds about 320 KB for 4 KiB pages, and 410 KB for 16 KiB pages. Filling also uses up to about 80 KB of stack. `decode_into` uses about 50 KB of stack, and no heap.
 
 ## What's proved
 These hold for every call of `fill` and `fill_into` that returns a page, whatever the compressor did before:
@@ -72,7 +72,7 @@ Filling fails just when the input has no whole sector. No input can make filling
 
 The proofs suppose that memory doesn't run out, and rely on the claims of Stet's own libraries. `fill_into` checks on each call that your page has the compressor's page size, and panics if it hasn't.
 
-The claims are in fillpage.stet and proved.stet. deflate/rfc.stet says what a block is: the writer is proved to write one, and the decoder to read any. Most of the lemmas are in deflate/proofs/. Proving from scratch takes about two minutes on four cores, and `stet add` takes a minute or two, since it proves that nothing can panic.
+The claims are in fillpage.stet and proved.stet. deflate/rfc.stet says what a block is: the writer is proved to write one, and the decoder to read any. Most of the lemmas are in deflate/proofs/. Proving from scratch takes about a minute on four cores, and so does `stet add`, since it proves that nothing can panic.
 
 ## What's only tested
 - **Other programs can read a page.** The proofs go by deflate/rfc.stet, which shares the format's constants with the code, so a misreading of the RFC could be in both. Tests decode pages with a slow reader that shares nothing with them, and whole files with zlib.
