@@ -1,6 +1,6 @@
 import ./deflate/model
 import ./deflate/plain
-import ./inputs { Piece, echoes, noise, prose, rows, speckled }
+import ./inputs { Piece, echoes, noise, prose, records, rows, speckled }
 
 test "a sector has to fit in a page" {
   expect Compressor.new(4096, 0) fails BadSizes { page_size: 4096, sector_size: 0 }
@@ -162,4 +162,9 @@ test "a page that's filled and decoded in place doesn't depend on what the buffe
   var output = noise(fill.consumed, junk)
   decode_into(page, edit output)
   expect output == input[..fill.consumed]
+}
+
+test "a table that follows a compressed file fits in the same page" {
+  input = noise(4096, 2) + records(32_768, 16, 4)
+  expect check_pages(input, 16_384, 4096).map(page => page.consumed) == [input.size]
 }

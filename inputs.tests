@@ -77,3 +77,13 @@ pub fn speckled(size: Size, copied: Size, period: Size, seed: Int = 1) -> List<u
 
   input
 }
+
+// Records that each start with a random key, and are otherwise all the same.
+pub fn records(size: Size, record_size: Size, key_size: Size, seed: Int = 1) -> List<u8> {
+  var rng = random.new(seed), table = List<u8>()
+  rest = rng.bytes(record_size - key_size)
+  while table.size < size { table.append(rng.bytes(key_size) + rest) }
+
+  table.truncate(size)
+  table
+}
