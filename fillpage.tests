@@ -1,5 +1,7 @@
 import ./deflate/model
 import ./deflate/plain
+import ./deflate/samples { copy_of, literal_of, plan_for }
+import ./deflate/token { Distance, Token }
 import ./inputs { Piece, echoes, noise, prose, records, rows, speckled }
 
 test "a sector has to fit in a page" {
@@ -167,4 +169,35 @@ test "a page that's filled and decoded in place doesn't depend on what the buffe
 test "a table that follows a compressed file fits in the same page" {
   input = noise(4096, 2) + records(32_768, 16, 4)
   expect check_pages(input, 16_384, 4096).map(page => page.consumed) == [input.size]
+}
+
+// The bytes that the input takes as a block whose copies are all from this far back. It needs no
+// matcher, so it's a size that's known to be enough.
+fn known_size(input: [u8], distance: Distance) -> Size {
+  var tokens = List<Token>(), at = 0
+  while at < input.size {
+    next = input[at..].first_items(258)
+    size = if at < distance { 0 } else { next.common_prefix(input[at - distance..]).size }
+    tokens.append(if size >= 3 { copy_of(size, distance) } else { literal_of(input[at]) })
+    at += if size >= 3 { size } else { 1 }
+  }
+
+  plan_for(tokens).bits.ceil_div(8)
+}
+
+// A page that's a tenth larger than that has to hold all of the input. The margin is for copies
+// that are longer by chance but cost more, which zlib takes too.
+fn check_finds_repeats(input: [u8], distance: Distance) {
+  var compressor = Compressor.new(known_size(input, distance) * 11 / 10, 1)
+  expect compressor.fill(input).consumed == input.size
+}
+
+test "records of any size are found to repeat, wherever the noise before them ends" {
+  record_size = each(8..=64)
+  for noise_size in [0, 500, 2000].list() + List.filled_by(16, i => 4096 + i) {
+    for key_size in [4, record_size / 2, record_size - 4] {
+      table = records(12_000, record_size, key_size, noise_size)
+      check_finds_repeats(noise(noise_size, 9) + table, record_size)
+    }
+  }
 }
