@@ -19,6 +19,9 @@ const good_size = 32
 const misses_per_step = 32
 const max_step = 16
 
+// The golden ratio's fraction, 0.618, of 2^32.
+const golden_fraction: u32 = 0x9e37_79b9
+
 // Positions are promised their links a chunk at a time, before the search is within `good_size` of
 // them. They get them a little later, in whole blocks.
 const chunk_size = 64
@@ -175,9 +178,17 @@ inline fn Cursor.pass(edit self, edit chains: Chains, input: [u8], edit tokens: 
     if best.distance != 0 { return @add_copy(best, edit chains, input, edit tokens) }
   }
 
-  step = min(1 + @misses / misses_per_step, max_step)
-  @add_literals(input, min(step, input.size - @at), edit tokens)
+  @add_literals(input, min(step_after(@misses), input.size - @at), edit tokens)
   @misses += 1
+}
+
+// A fixed step could land on the key of every record in a table, and never on the part that
+// repeats. So the largest is a byte shorter at times, in a pattern that has no short period.
+inline fn step_after(misses: Size) -> Int {
+  claim 1 <= result <= max_step
+
+  is_short = u32.wrap(misses) *% golden_fraction < golden_fraction
+  min(1 + misses / misses_per_step, max_step - Int(is_short))
 }
 
 inline fn Cursor.renew_promise(edit self) {

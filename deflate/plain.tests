@@ -41,7 +41,8 @@ fn Matcher.step(edit self) {
   }
 
   var best = (@search(@at, 3, 8) else @short_match()) else {
-    @add_literals(min(1 + @misses / 32, 16))
+    max_step = if @misses * 0x9e37_79b9 % (1 << 32) < 0x9e37_79b9 { 15 } else { 16 }
+    @add_literals(min(1 + @misses / 32, max_step))
     @misses += 1
     return
   }
