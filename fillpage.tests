@@ -201,3 +201,9 @@ test "records of any size are found to repeat, wherever the noise before them en
     }
   }
 }
+
+test "many copies of one file fit in one page" {
+  var input = List<u8>()
+  for _ in 0..100 { input.extend(prose(16_384)) }
+  expect check_pages(input, 20_480, 4096).map(page => page.consumed) == [input.size]
+}
