@@ -2,7 +2,7 @@ import ./deflate/model
 import ./deflate/plain
 import ./deflate/samples { copy_of, literal_of, plan_for }
 import ./deflate/token { Distance, Token }
-import ./inputs { Piece, echoes, noise, prose, records, rows, speckled }
+import ./inputs { Piece, echoes, noise, prose, records, rows, speckled, versions }
 
 test "a sector has to fit in a page" {
   expect Compressor.new(4096, 0) fails BadSizes { page_size: 4096, sector_size: 0 }
@@ -206,4 +206,11 @@ test "many copies of one file fit in one page" {
   var input = List<u8>()
   for _ in 0..100 { input.extend(prose(16_384)) }
   expect check_pages(input, 20_480, 4096).map(page => page.consumed) == [input.size]
+}
+
+test "a file of any size is found to repeat, whatever it holds and wherever it was changed" {
+  size = each(100, 258, 300, 1000, 3000, 4096, 8192, 20_000, 32_767, 32_768)
+  file =
+    each(prose(size), noise(size), rows(size), prose(size / 2) + List.filled(size - size / 2, 0))
+  check_finds_repeats(versions(600_000, file, each(0, size / 2000)), size)
 }

@@ -87,3 +87,18 @@ pub fn records(size: Size, record_size: Size, key_size: Size, seed: Int = 1) -> 
   table.truncate(size)
   table
 }
+
+// One version of a file after another. Each has a few bytes changed at so many places.
+pub fn versions(size: Size, first: [u8], changes: Size, seed: Int = 1) -> List<u8> {
+  var rng = random.new(seed), file = copy first, all = List<u8>()
+  while all.size < size {
+    all.extend(file)
+    for _ in 0..changes {
+      edit changed = file[rng.below(file.size)..].first_items(1 + rng.below(8))
+      changed.copy_from(rng.bytes(changed.size))
+    }
+  }
+
+  all.truncate(size)
+  all
+}
