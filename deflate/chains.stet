@@ -20,7 +20,7 @@ pub const block_size = 16
 const max_short_distance = 1024
 
 // How many bytes are compared at once.
-const row_size = 32
+pub const row_size = 32
 
 const max_hash_bits = 16
 const short_hash_bits = 12
@@ -338,7 +338,7 @@ pub inline fn Chains.short_match(self, input: [u8], at: Size) -> Match {
 }
 
 // How many bytes are the same at the two positions, up to the limit.
-inline fn common_size(input: [u8], from: Size, at: Size, limit: Size) -> Size {
+pub inline fn common_size(input: [u8], from: Size, at: Size, limit: Size) -> Size {
   require from < at, at + limit <= input.size
   claim result <= limit and rfc.is_copy(input, at, result, at - from)
 

@@ -4,7 +4,8 @@
 must not panic
 
 import ./chains { Chains, Match, block_size, hashed_bytes }
-import ./format { max_copy, min_copy }
+import ./format { max_copy, max_distance, min_copy }
+import ./resume
 import ./rfc
 import ./token { Token }
 
@@ -38,10 +39,11 @@ const max_tokens_per_pass = block_size + good_size + 2
 const end_margin = 64
 
 data Cursor {
-  found: Size = 0,     // How many tokens there are.
-  at: Size = 0,        // Where the next one starts.
-  promised: Size = 0,  // The first position that may yet be skipped.
-  misses: Size = 0,    // How many searches have found nothing since the last copy.
+  found: Size = 0,          // How many tokens there are.
+  at: Size = 0,             // Where the next one starts.
+  promised: Size = 0,       // The first position that may yet be skipped.
+  misses: Size = 0,         // How many searches have found nothing since the last copy.
+  long_distance: Size = 0,  // How far back the last long repeat was, or 0.
 }
 
 // The tokens that it has found stand for the input that it has passed.
@@ -51,9 +53,11 @@ spec fn Cursor.follows(self, input: [u8], tokens: [Token]) -> Bool {
     and rfc.spell_to(tokens[..@found], input, @at)
 }
 
-// Its counters can't run away.
+// Its counters can't run away, and its long distance is within reach.
 spec fn Cursor.is_bounded(self) -> Bool {
-  @misses <= @at and @promised <= @at + good_size + chunk_size
+  @misses <= @at
+    and @promised <= @at + good_size + chunk_size
+    and @long_distance <= min(@at, max_distance)
 }
 
 // It has kept the tokens that it had, and added no more than one for each byte.
@@ -164,6 +168,7 @@ inline fn Cursor.pass(edit self, edit chains: Chains, input: [u8], edit tokens: 
 
   // While the step is one byte, go straight to the next position that may start a copy.
   var flags = chains.flags_from(@at)
+  if @long_distance != 0 { flags |= resume.flags_from(input, @at, @long_distance) }
   if @misses < misses_per_step and @at + block_size < hashable {
     run = (flags | (u32(1) << min(misses_per_step - @misses, block_size))).trailing_zeros()
     @add_literals(input, run, edit tokens)
@@ -175,6 +180,7 @@ inline fn Cursor.pass(edit self, edit chains: Chains, input: [u8], edit tokens: 
   if flags & 1 != 0 {
     var best = chains.search(input, @at, max_tries)
     if best.size < hashed_bytes { best = chains.short_match(input, @at) }
+    if @long_distance != 0 { best = resume.better_of(best, input, @at, @long_distance) }
     if best.distance != 0 { return @add_copy(best, edit chains, input, edit tokens) }
   }
 
@@ -250,6 +256,7 @@ inline fn Cursor.add_copy(
   tokens[@found + 1] = Token.distance(best.distance)
   tokens[@found] = Token.copy_size(best.size)
   proof rfc.add_copy(before, tokens[@found], tokens[@found + 1], input, @at)
+  if resume.is_worth_keeping(best, input, @at) { @long_distance = best.distance }
   (@found, @at, @misses) = (@found + 2, @at + best.size, 0)
 }
 

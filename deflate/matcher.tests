@@ -1,4 +1,4 @@
-import ../inputs { Piece, echoes, noise, prose, rows }
+import ../inputs { Piece, echoes, noise, prose, rows, versions }
 import ./model
 import ./plain
 import ./samples { block_of, copy_of, literal_of }
@@ -103,4 +103,16 @@ test "three bytes are copied from a skipped position, through a link that has wr
   input = concat([window, window, start, "?", start[160..163], "!", noise(99, 2)])
   expect tokens_of(input).has(Token.distance(91))
   check_against_plain(input)
+}
+
+test "the zeros of sparse sectors are seldom copied from an earlier sector" {
+  var input = List<u8>()
+  for sector in 0..100 { input.append(noise(4, sector) + List.filled(508, u8(0))) }
+  expect tokens_of(input).count(each => each.is_distance() and each.value >= 256) < 30
+}
+
+test "versions of a file give the plain matcher's tokens, wherever they end" (seed: u8, cut: u16) {
+  size = 10 + 7 * Int(seed)
+  file = if seed % 2 == 0 { prose(size, seed) } else { noise(size, seed) }
+  check_against_plain(versions(2 * size + Int(cut) % 4000, file, seed % 5, seed))
 }

@@ -17,6 +17,7 @@ pub data Matcher {
   at: Int = 0,
   linked: Int = 0,
   misses: Int = 0,
+  long_distance: Int? = none,
 }
 
 const no_position: u16 = 0x8000
@@ -40,7 +41,7 @@ fn Matcher.step(edit self) {
     @linked = @at + 96
   }
 
-  var best = (@search(@at, 3, 8) else @short_match()) else {
+  var best = @resume(@search(@at, 3, 8) else @short_match()) else {
     max_step = if @misses * 0x9e37_79b9 % (1 << 32) < 0x9e37_79b9 { 15 } else { 16 }
     @add_literals(min(1 + @misses / 32, max_step))
     @misses += 1
@@ -50,6 +51,10 @@ fn Matcher.step(edit self) {
   while best.size < 32 {
     best = @search(@at + 1, best.size, 4) else break
     @add_literals(1)
+  }
+
+  if best.size == 258 and @input[@at + 7..@at + 258].chunks_by(byte => byte).size > 1 {
+    @long_distance = best.distance
   }
 
   @tokens.push(best)
@@ -92,6 +97,14 @@ fn Matcher.short_match(self) -> Token? {
   link = @short_links.get(u16.wrap(@at)) else no_position
   distance = min(Int(u16.wrap(@at) -% link), min(@at, 1024))
   if distance > 0 and @common_size(@at, distance) >= 3 { Token { size: 3, distance } } else { none }
+}
+
+fn Matcher.resume(self, found: Token?) -> Token? {
+  distance = @long_distance else return found
+  size = @common_size(@at, distance)
+  if size < 8 { return found }
+  if found is some(other) and (-other.size, other.distance) <= (-size, distance) { return found }
+  Token { size, distance }
 }
 
 fn Matcher.common_size(self, at: Size, distance: Size) -> Size {
