@@ -1,4 +1,4 @@
-// Times the load in TICKET.md on a drive's image, which make_image.py can make.
+// Times filling and decoding a drive's image, which make_image.py can make.
 import cli
 import fillpage { Compressor }
 import io

@@ -1,5 +1,5 @@
 #!/usr/bin/env python3
-# Makes a drive's image like the one in TICKET.md, from real files in the folders that it's given.
+# Makes a drive's image with data of several kinds, from real files in the folders that it's given.
 import argparse
 import json
 import os

@@ -9,17 +9,20 @@ import masks
 import ./chains { Match, common_size, row_size }
 import ./format { max_copy, max_distance, min_copy }
 
-// A repeat is only resumed where at least this many bytes are the same.
+// A repeat is only resumed where a whole word is the same.
 const min_size = 8
 
-// A copy of the largest size may have more to come. But one that's just a run of one byte, after
-// its first few, isn't kept, since a run costs less to copy from nearby.
+// A copy counts as a run if it has only one byte, over and over, from this far in.
+const run_start = 7
+
+// A copy of the largest size may have more to come. But a run isn't kept, since it costs less to
+// copy from nearby.
 pub inline fn is_worth_keeping(taken: Match, input: [u8], at: Size) -> Bool {
   require at + taken.size <= input.size
 
   if taken.size < max_copy or taken.distance == 1 { return false }
-  rest = max_copy - min_size
-  common_size(input, at + min_size - 1, at + min_size, rest) < rest
+  rest = max_copy - run_start - 1
+  common_size(input, at + run_start, at + run_start + 1, rest) < rest
 }
 
 // Has a bit for this position and the 16 after it. None whose bit is clear resumes the repeat.
@@ -27,6 +30,8 @@ pub inline fn flags_from(input: [u8], at: Size, distance: Size) -> u32 {
   require distance <= at
 
   if at + row_size > input.size { return u32.max_value() }
+
+  // Each bit comes to stand for two bytes in a row, then four, and then eight.
   var same = masks.bitmask_x32(k => input[at + k] == input[at - distance + k])
   same &= same >> 1
   same &= same >> 2
