@@ -1,5 +1,5 @@
 # fillpage
-A compressor for storage with fixed pages. It fills each page with as many of your sectors as will fit, and tells you how much it took.
+A compressor for storage with fixed pages. It fills each page with your sectors until the next doesn't fit, and tells you how much it took.
 
 Add it to a Stet program with `stet add PATH_TO_THIS_FOLDER storage/fillpage`.
 
@@ -54,11 +54,11 @@ To try a file of your own, build with `stet build src/measure/main.stet -o tmp/m
 | Already compressed | 8168 | 500 MB/s | 4.5 GB/s |
 | Zeros | 8 | 3.7 GB/s | 5.3 GB/s |
 
-On source text, manuals and an executable, it took at most 1.5% more pages than zlib at level 6 did when it recompressed in a binary search for each page, at under 10 MB/s.
+On source text, manuals and an executable, it took at most 3% more pages than zlib at level 6 did when it recompressed in a binary search for each page, at under 10 MB/s.
 
 To time a whole drive, make an image of all those kinds with `bench/make_image.py IMAGE FOLDER…`, build with `stet build bench/main.stet -o tmp/bench`, and run `tmp/bench IMAGE`. It fills 4 KiB and 16 KiB pages, and decodes each page three times in shuffled order, which takes about 9 s for 512 MB.
 
-A compressor holds about 320 KB for 4 KiB pages, and 410 KB for 16 KiB pages. Filling also uses up to about 80 KB of stack. `decode_into` uses about 50 KB of stack, and no heap.
+A compressor holds about 320 KB for 4 KiB pages, and 410 KB for 16 KiB pages. Input that compresses very well takes more, since its literals and copies can come to 32 times the page's size. Filling also uses up to about 80 KB of stack. `decode_into` uses about 50 KB of stack, and no heap.
 
 ## What's proved
 These hold for every call of `fill` and `fill_into` that returns a page, whatever the compressor did before:
@@ -66,7 +66,7 @@ These hold for every call of `fill` and `fill_into` that returns a page, whateve
 - It's exactly the page size, and has only zeros after `used`. A compressed page has its whole block, which takes exactly the bits that it was priced at, and has no symbol that DEFLATE forbids.
 - It consumes a whole number of sectors: at least one, and no more than it was given.
 - It holds every sector that plain storage would have held.
-- **It's full,** for one of three reasons. The input has no further sector. Or the block with one more sector, made from the repeats that the matcher found, was priced and is too large. Or that input was judged from its statistics, and then no block that a page can have would fit it, whatever its repeats and codes.
+- **It's full,** for one of three reasons. The input has no further sector. Or the block with one more sector, made from the repeats that the matcher found, was priced and is too large. Or that input was judged from its statistics, and then no block that a page can have would fit it, whatever its repeats and codes. That's about the next sector only. Now and then a page could hold several more although it can't hold one more (NOTES.md has the figures).
 
 Filling fails just when the input has no whole sector. No input can make filling panic or loop forever, and no page, however damaged, can do that to decoding. What `decode` returns has the size that was claimed, and `decode_into` doesn't allocate.
 
@@ -76,7 +76,8 @@ The claims are in fillpage.stet and proved.stet. deflate/rfc.stet says what a bl
 
 ## What's only tested
 - **Other programs can read a page.** The proofs go by deflate/rfc.stet, which shares the format's constants with the code, so a misreading of the RFC could be in both. Tests decode pages with a slow reader that shares nothing with them, and whole files with zlib.
-- **The compression is good.** A matcher that found no repeats, or codes that were longer than they need be, would still give pages that are full in the sense above. Tests compare code lengths with the textbook's, and the number of pages with zlib's. A slower matcher could fit a little more.
+- **The compression is good.** A matcher that found no repeats, or codes that were longer than they need be, would still give pages that are full in the sense above. Tests compare code lengths with the textbook's, and the number of pages with zlib's. They also check that tables and repeated files, which are built to a known size, fit in a page that's a tenth larger. A slower matcher could fit more.
+- **`used` is just where a compressed page's block ends.** The claims of `fill` and `fill_into` say only that zeros follow it.
 - **The matcher's shortcuts change no page.** Tests compare pages byte for byte with those of a plain compressor, in deflate/plain.tests. A change to what a page holds has to be made there too.
 - **The same input gives the same page,** whatever the compressor did before.
 - **Which damaged pages are refused, and why.** The decoder accepts the same ones as the slow reader, and names the same damage as its careful reader does alone.

@@ -63,7 +63,7 @@ pub fn Compressor.new(page_size: Size, sector_size: Size) -> Compressor fails Ba
   Compressor { page_size, sector_size, draft: Draft.new(page_size) }
 }
 
-// Fills a new page with as many whole sectors from the start of the input as will fit.
+// Fills a new page with whole sectors from the start of the input, until the next doesn't fit.
 pub fn Compressor.fill(edit self, input: [u8]) -> Page fails NoWholeSector {
   claim never panics
   claim terminates
