@@ -1,0 +1,47 @@
+// Says which sectors each of a volume's pages holds.
+
+must not panic
+
+// What a page holds. The checksum is the CRC-32 (RFC 1952) of those sectors, and not of the page.
+pub data Entry { first: Size, count: Size, checksum: u32 }
+
+// The first entry that a map can't have. Its number is that of its page.
+pub data BadEntry { number: Size, reason: EntryFault }
+
+pub type EntryFault = gap | overlap | empty | too_large
+
+pub BadEntry is Shown {
+  fn text(self) -> Text {
+    match @reason {
+      :gap => "entry {@number} leaves a gap before its first sector"
+      :overlap => "entry {@number} overlaps the one before it"
+      :empty => "entry {@number} has no sectors"
+      :too_large => "entry {@number} has more sectors than a page can hold"
+    }
+  }
+}
+
+// The sector after the last one that the page holds.
+pub fn Entry.end(self) -> Int { @first + @count }
+
+// The sector after the last one that these pages hold.
+pub fn end_of(entries: [Entry]) -> Int {
+  if entries.is_empty() { 0 } else { entries[entries.size - 1].end() }
+}
+
+// Fails unless the entries run on from sector 0, each with 1 to `max_count` sectors.
+pub fn validate(entries: [Entry], max_count: i128) fails BadEntry {
+  for number, entry in entries {
+    if fault_of(entry, end_of(entries[..number]), max_count) is some(reason) {
+      fail BadEntry { number, reason }
+    }
+  }
+}
+
+fn fault_of(entry: Entry, expected_first: Int, max_count: i128) -> EntryFault? {
+  if entry.first > expected_first { return :gap }
+  if entry.first < expected_first { return :overlap }
+  if entry.count == 0 { return :empty }
+  if entry.count > max_count { return :too_large }
+  none
+}
