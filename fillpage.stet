@@ -13,11 +13,13 @@ must terminate
 
 part volume
 
+import crc
 import ./deflate/draft { Draft }
 import ./deflate/fit
 import ./deflate/inflate
 import ./deflate/rfc
 import ./volume/page_map
+import ./volume/queue { Queue }
 
 // No page holds more than this many times its size, since a copy of 258 bytes takes two bits.
 pub const max_ratio = 1032

@@ -12,15 +12,26 @@ pub type Volume {
   compressor: Compressor,
   pub readonly limit: Size,           // The most sectors that a new page may hold.
   pub readonly entries: List<Entry>,  // One for each page, in order. Save these to reopen it.
+  waiting: Queue,                     // What has been written, and is in no page yet.
 }
+
+// A page for the caller to store under its number.
+pub data NewPage { number: Size, entry: Entry, bytes: List<u8> }
 
 // With this limit, a page would hold less than plain storage does.
 pub data LimitTooLow { limit: Size, least: Size }
+
+// A sector's number has to fit in a Size. In practice, only a made-up map comes near that.
+pub data TooManySectors {}
 
 LimitTooLow is Shown {
   fn text(self) -> Text {
     "a limit of {@limit} is below the {@least} sectors that fit in a page uncompressed"
   }
+}
+
+TooManySectors is Shown {
+  fn text(self) -> Text { "a volume can't number more than 2^56 sectors" }
 }
 
 // Opens an empty volume, in which no page will hold more than `limit` sectors.
@@ -29,7 +40,7 @@ pub fn Volume.new(page_size: Size, sector_size: Size, limit: Size) -> Volume
   compressor = Compressor.new(page_size, sector_size)
   least = page_size / sector_size
   if limit < least { fail LimitTooLow { limit, least } }
-  Volume { compressor, limit, entries: [] }
+  Volume { compressor, limit, entries: [], waiting: Queue.of([]) }
 }
 
 // Opens a volume from its saved entries. The two sizes have to be the ones that it was written
@@ -47,3 +58,53 @@ pub fn Volume.reopen(
 
 pub fn Volume.page_size(self) -> Size { @compressor.page_size }
 pub fn Volume.sector_size(self) -> Size { @compressor.sector_size }
+
+// How many whole sectors there are, in pages or waiting.
+pub fn Volume.sector_count(self) -> Int { @paged_sectors() + @waiting.size() / @sector_size() }
+
+// Adds bytes at the end, and returns a page for each time that the limit's worth was waiting.
+pub fn Volume.write(edit self, bytes: [u8]) -> List<NewPage> fails TooManySectors {
+  if @paged_sectors() + (@waiting.size() + bytes.size) / @sector_size() > Size.largest() {
+    fail TooManySectors {}
+  }
+
+  // The queue is only topped up to the limit, so a large write is never copied whole.
+  var pages = List<NewPage>(), rest = bytes
+  while (@waiting.size() + rest.size) / @sector_size() >= @limit {
+    room = @limit * @sector_size() - @waiting.size()
+    @waiting.add(rest[..room])
+    rest = rest[room..]
+    pages.push(@make_page())
+  }
+
+  @waiting.add(rest)
+  pages
+}
+
+// Returns pages for all the whole sectors that are waiting. Part of a sector keeps waiting.
+pub fn Volume.flush(edit self) -> List<NewPage> {
+  var pages = List<NewPage>()
+  while @waiting.size() >= @sector_size() { pages.push(@make_page()) }
+
+  // This frees the queue's memory, which is a lot if the limit is large.
+  @waiting = Queue.of(@waiting.bytes())
+  pages
+}
+
+// Moves the oldest waiting sectors into a page.
+fn Volume.make_page(edit self) -> NewPage {
+  // Filling mustn't see part of a sector, since that could change which copies it finds.
+  input = @waiting.bytes()[..@waiting.size() / @sector_size() * @sector_size()]
+  page = @compressor.fill(input) catch _ { panic("a whole sector is waiting") }
+  entry = Entry {
+    first: @paged_sectors(),
+    count: page.consumed / @sector_size(),
+    checksum: crc.crc32(0, input[..page.consumed]),
+  }
+
+  @entries.push(entry)
+  @waiting.remove_first(page.consumed)
+  NewPage { number: @entries.size - 1, entry, bytes: page.bytes }
+}
+
+fn Volume.paged_sectors(self) -> Int { page_map.end_of(@entries) }
