@@ -11,7 +11,7 @@ must be proved
 must not panic
 must terminate
 
-part volume
+part volume, volume/read
 
 import crc
 import ./deflate/draft { Draft }

@@ -1,3 +1,5 @@
+import ./inputs { noise, prose }
+
 fn entry(first: Size, count: Size, checksum: u32 = 0) -> Entry { Entry { first, count, checksum } }
 
 test "opening refuses bad sizes, and a limit below what fits uncompressed" {
@@ -104,4 +106,117 @@ test "a write that would run out of sector numbers is refused, and changes nothi
   expect volume.write("abcd") fails TooManySectors {}
   expect volume.write("abc").is_empty()
   expect volume.sector_count() == Size.largest()
+}
+
+// Stores a volume's pages, and records which of them the last read asked for.
+data Drive { pages: List<List<u8>> = [], fetched: List<Size> = [] }
+
+data NoSuchPage {}
+
+fn Drive.store(edit self, pages: [NewPage]) {
+  for page in pages {
+    expect page.number == @pages.size
+    @pages.push(page.bytes)
+  }
+}
+
+fn Drive.read(edit self, volume: Volume, first: Size, count: Size) -> List<u8> {
+  @fetched.clear()
+  volume.read(first, count, number => {
+    @fetched.push(number)
+    @pages.get(number) else fail NoSuchPage {}
+  })
+}
+
+fn written(take volume: Volume, input: [u8]) -> (Volume, Drive) {
+  var drive = Drive {}
+  drive.store(volume.write(input))
+  drive.store(volume.flush())
+  (volume, drive)
+}
+
+test "waiting sectors are read with no fetch, but part of one can't be read" {
+  var volume = Volume.new(16, 4, 6), drive = Drive {}
+  drive.store(volume.write("abcdefghij"))
+  expect drive.read(volume, 0, 2) == "abcdefgh".bytes and drive.fetched.is_empty()
+  expect drive.read(volume, 2, 1) fails OutOfRange { first: 2, count: 1, sector_count: 2 }
+  expect drive.read(volume, 3, 0) fails OutOfRange { first: 3, count: 0, sector_count: 2 }
+  expect drive.read(volume, 2, 0).is_empty()
+}
+
+test "a read runs on from a page into the waiting sectors" {
+  var volume = Volume.new(16, 4, 6), drive = Drive {}
+  for byte in letters.bytes[..each(24, 32)] { drive.store(volume.write([byte])) }
+  expect drive.read(volume, 3, 2) == "mnopqrst".bytes and drive.fetched == [0]
+}
+
+test "a read that's empty or refused fetches nothing" {
+  var (volume, drive) = written(Volume.new(16, 4, 6), letters)
+  expect drive.read(volume, each(0..=8), 0).is_empty() and drive.fetched.is_empty()
+  expect drive.read(volume, each(0, Size.largest()), each(9, Size.largest())) fails OutOfRange {
+    ..,
+  }
+
+  expect drive.fetched.is_empty()
+}
+
+test "a read fetches just its pages, in order, and ignores their padding" {
+  var (volume, drive) = written(Volume.new(4096, 512, 64), zeros(150 * 512))
+  drive.pages[2][4095] = each(0, 255)
+  expect drive.read(volume, 127, 2) == zeros(1024) and drive.fetched == [1, 2]
+}
+
+test "a read says which page is bad and why, and works again with the sound page" {
+  var (volume, drive) = written(Volume.new(16, 4, 6), letters)
+  cases: List<(Text?, PageFault)> = [
+    ("QrstuvwxyzABCDEF", :wrong_checksum),
+    ("abcdefghijklmnop", :wrong_checksum),
+    ("qrstuvwxyzABCDEF\0", :wrong_size),
+    ("qrstuvwxyzABCDE", :wrong_size),
+    (none, :not_supplied),
+  ]
+
+  for (supplied, expected) in cases {
+    expect volume.read(7, 1, _ => (supplied else fail NoSuchPage {}).bytes) fails BadPage {
+      number: 1,
+      reason,
+    } and reason == expected
+
+    expect drive.read(volume, 7, 1) == "CDEF".bytes
+  }
+}
+
+test "a read stops at the first page that doesn't decode" {
+  var (volume, drive) = written(Volume.new(4096, 512, 64), zeros(150 * 512))
+  for number in [1, 2] { drive.pages[number].fill(0) }
+  expect drive.read(volume, 0, 150) fails BadPage { number: 1, reason: :damaged(:bad_header) }
+  expect drive.fetched == [0, 1]
+}
+
+test "no flipped bit gives wrong bytes, in a page of text or of noise" {
+  input = each(prose(2000), noise(2000))
+  var (volume, drive) = written(Volume.new(256, 20, 100), input)
+  count = volume.entries[0].count
+  for bit in 0..8 * 256 {
+    drive.pages[0][bit / 8] ^= 1 << (bit % 8)
+    output = drive.read(volume, 0, count) catch BadPage { number: 0, .. } { [] }
+    expect output.is_empty() or output == input[..count * 20]
+    drive.pages[0][bit / 8] ^= 1 << (bit % 8)
+  }
+}
+
+test "a reopened volume reads the old pages" {
+  var drive = Drive {}
+  drive.store(letter_pages)
+  expect drive.read(reopened(entries_of(letter_pages)), 0, 8) == letters.bytes
+}
+
+test "a reopened volume reads pages that are over its new limit" {
+  var (volume, drive) = written(Volume.new(4096, 512, 64), zeros(150 * 512))
+  expect drive.read(Volume.reopen(4096, 512, 8, volume.entries), 0, 150) == zeros(150 * 512)
+}
+
+test "a map of far more sectors than memory holds fails at its first page" {
+  volume = Volume.reopen(1 << 40, 1, 1 << 40, [entry(0, 1 << 50)])
+  expect volume.read(0, 1 << 50, _ => zeros(16)) fails BadPage { number: 0, reason: :wrong_size }
 }

@@ -45,3 +45,8 @@ fn fault_of(entry: Entry, expected_first: Int, max_count: i128) -> EntryFault? {
   if entry.count > max_count { return :too_large }
   none
 }
+
+// The number of the page that holds a sector.
+pub fn page_with(entries: [Entry], sector: Int) -> Size {
+  entries.partition_point(entry => entry.end() <= sector)
+}
