@@ -1,0 +1,143 @@
+// Compares a volume with a slow one that follows the rules word for word.
+
+import ../fillpage { Compressor, Entry, NewPage, OutOfRange, Volume }
+import ../inputs { Piece, prose }
+
+// It keeps all that was written, of which the first `paged` bytes are in pages.
+data Model {
+  page_size: Size,
+  sector_size: Size,
+  limit: Size,
+  written: List<u8> = [],
+  paged: Size = 0,
+  pages: List<NewPage> = [],
+}
+
+fn Model.waiting_sectors(self) -> Size { (@written.size - @paged) / @sector_size }
+
+// Makes pages for as long as `least` sectors are waiting, each with a new compressor.
+fn Model.make_pages(edit self, least: Size) -> List<NewPage> {
+  before = @pages.size
+  while @waiting_sectors() >= least {
+    input = @written[@paged..][..min(@waiting_sectors(), @limit) * @sector_size]
+    var compressor = Compressor.new(@page_size, @sector_size)
+    page = compressor.fill(input)
+    entry = Entry {
+      first: @paged / @sector_size,
+      count: page.consumed / @sector_size,
+      checksum: slow_crc(input[..page.consumed]),
+    }
+
+    @pages.push(NewPage { number: @pages.size, entry, bytes: page.bytes })
+    @paged += page.consumed
+  }
+
+  copy @pages[before..]
+}
+
+fn slow_crc(bytes: [u8]) -> u32 {
+  var register: u32 = 0xffff_ffff
+  for byte in bytes {
+    register ^= byte
+    for _ in 0..8 { register = (register >> 1) ^ ((register & 1) * 0xedb8_8320) }
+  }
+
+  ~register
+}
+
+fn check_read(volume: Volume, model: Model, first: Size, count: Size) {
+  if (first + count) * model.sector_size > model.written.size {
+    expect volume.read(first, count, _ => panic("a refused read fetched")) fails OutOfRange { .. }
+    return
+  }
+
+  var fetched = List<Size>()
+  output = volume.read(first, count, number => {
+    fetched.push(number)
+    model.pages[number].bytes
+  })
+
+  expect output == model.written[first * model.sector_size..][..count * model.sector_size]
+  holding = model.pages.filter(
+    page => max(first, page.entry.first) < min(first + count, page.entry.first + page.entry.count)
+  )
+  expect fetched == holding.map(page => page.number)
+}
+
+type PageSize = Int where 1 <= it <= 100
+type Step = write(Piece) | flush | reopen(u8) | read(u16, u16)
+type Steps = List<Step> where it.size <= 24
+
+test "any mix of calls agrees with the model" (
+  steps: Steps,
+  page_size: PageSize,
+  sector: u8,
+  spare: u8,
+) {
+  sector_size = 1 + Int(sector) % page_size
+  var model = Model { page_size, sector_size, limit: page_size / sector_size + spare }
+  var volume = Volume.new(page_size, sector_size, model.limit)
+  for step in steps {
+    match step {
+      :write(piece) => {
+        bytes = inputs.joined([piece]).first_items(40 * page_size).list()
+        model.written.extend(bytes)
+        expect volume.write(bytes) == model.make_pages(model.limit)
+      }
+      :flush => expect volume.flush() == model.make_pages(1)
+      :reopen(new_spare) => {
+        model.limit = page_size / sector_size + new_spare
+        model.written.truncate(model.paged)
+        volume = Volume.reopen(page_size, sector_size, model.limit, volume.entries)
+      }
+      :read(a, b) => {
+        ends = [Int(a), Int(b)].map(each => each % (model.written.size / sector_size + 2)).sorted()
+        check_read(volume, model, ends[0], ends[1] - ends[0])
+      }
+    }
+
+    expect volume.entries == model.pages.map(page => page.entry)
+    expect volume.sector_count() == model.written.size / sector_size
+  }
+
+  check_read(volume, model, 0, volume.sector_count())
+}
+
+type Pieces = List<Piece> where it.size <= 12
+
+test "how the data is cut into writes changes no page" (
+  pieces: Pieces,
+  cuts: List<(u8, Bool)>,
+  page_size: PageSize,
+  sector: u8,
+  spare: u8,
+) {
+  input = prose(500) + inputs.joined(pieces)
+  sector_size = 1 + Int(sector) % page_size
+  var whole = Volume.new(page_size, sector_size, page_size / sector_size + spare)
+  var cut = copy whole, pages = List<NewPage>(), flushed = 0, at = 0
+  for (size, should_flush) in cuts {
+    piece = input[at..].first_items(size)
+    pages.append(cut.write(piece))
+    at += piece.size
+    if should_flush {
+      expect pages.take() == whole.write(input[flushed..at])
+      expect cut.flush() == whole.flush()
+      flushed = at
+    }
+  }
+
+  for byte in input[at..] { pages.append(cut.write([byte])) }
+  expect pages == whole.write(input[flushed..])
+  expect cut.flush() == whole.flush()
+}
+
+test "part of a sector has no effect on the pages of a flush" {
+  input = prose(1000)
+  for size in 400..1000 by 3 {
+    var model = Model { page_size: 400, sector_size: 8, limit: 200, written: input[..size] }
+    var volume = Volume.new(400, 8, 200)
+    expect volume.write(model.written).is_empty()
+    expect volume.flush() == model.make_pages(1)
+  }
+}
