@@ -14,6 +14,11 @@ pub type Volume {
   pub readonly entries: List<Entry>,  // One for each page, in order. Save these to reopen it.
   waiting: Queue,                     // What has been written, and is in no page yet.
 }
+  claim is_sound_map(@entries, @compressor.page_size, @compressor.sector_size)
+  claim @limit >= @compressor.page_size / @compressor.sector_size
+  claim @waiting.size() <= @limit * @compressor.sector_size
+  claim @waiting.size() == 0
+    or page_map.end_of(@entries) + @waiting.size() / @compressor.sector_size <= Size.largest()
 
 // A page for the caller to store under its number.
 pub data NewPage { number: Size, entry: Entry, bytes: List<u8> }
@@ -34,9 +39,16 @@ TooManySectors is Shown {
   fn text(self) -> Text { "a volume can't number more than 2^56 sectors" }
 }
 
+// The entries run on from sector 0, each with at least one sector and no more than a page can hold.
+pub spec fn is_sound_map(entries: [Entry], page_size: Int, sector_size: Int) -> Bool {
+  sector_size >= 1 and page_map.is_sound(entries, page_size * max_ratio / sector_size)
+}
+
 // Opens an empty volume, in which no page will hold more than `limit` sectors.
 pub fn Volume.new(page_size: Size, sector_size: Size, limit: Size) -> Volume
     fails BadSizes | LimitTooLow {
+  claim succeeds == (1 <= sector_size <= page_size and limit >= page_size / sector_size)
+
   compressor = Compressor.new(page_size, sector_size)
   least = page_size / sector_size
   if limit < least { fail LimitTooLow { limit, least } }
@@ -51,6 +63,10 @@ pub fn Volume.reopen(
   limit: Size,
   take entries: List<Entry>,
 ) -> Volume fails BadSizes | LimitTooLow | BadEntry {
+  claim succeeds
+    == (Volume.new(page_size, sector_size, limit) succeeds
+      and is_sound_map(entries, page_size, sector_size))
+
   empty = Volume.new(page_size, sector_size, limit)
   page_map.validate(entries, i128(page_size) * max_ratio / sector_size)
   Volume { ..empty, entries }
@@ -71,6 +87,9 @@ pub fn Volume.write(edit self, bytes: [u8]) -> List<NewPage> fails TooManySector
   // The queue is only topped up to the limit, so a large write is never copied whole.
   var pages = List<NewPage>(), rest = bytes
   while (@waiting.size() + rest.size) / @sector_size() >= @limit {
+    invariant @paged_sectors() + (@waiting.size() + rest.size) / @sector_size() <= Size.largest()
+    decreases @waiting.size() + rest.size
+
     room = @limit * @sector_size() - @waiting.size()
     @waiting.add(rest[..room])
     rest = rest[room..]
@@ -84,7 +103,11 @@ pub fn Volume.write(edit self, bytes: [u8]) -> List<NewPage> fails TooManySector
 // Returns pages for all the whole sectors that are waiting. Part of a sector keeps waiting.
 pub fn Volume.flush(edit self) -> List<NewPage> {
   var pages = List<NewPage>()
-  while @waiting.size() >= @sector_size() { pages.push(@make_page()) }
+  while @waiting.size() >= @sector_size() {
+    decreases @waiting.size()
+
+    pages.push(@make_page())
+  }
 
   // This frees the queue's memory, which is a lot if the limit is large.
   @waiting = Queue.of(@waiting.bytes())
@@ -93,6 +116,13 @@ pub fn Volume.flush(edit self) -> List<NewPage> {
 
 // Moves the oldest waiting sectors into a page.
 fn Volume.make_page(edit self) -> NewPage {
+  require @waiting.size() >= @sector_size()
+
+  claim @has_sizes_of(old self)
+  claim @entries == old @entries + [result.entry] and result.number == old @entries.size
+  claim result.entry.first == (old self).paged_sectors() and result.entry.count >= 1
+  claim @waiting.size() == old @waiting.size() - result.entry.count * @sector_size()
+
   // Filling mustn't see part of a sector, since that could change which copies it finds.
   input = @waiting.bytes()[..@waiting.size() / @sector_size() * @sector_size()]
   page = @compressor.fill(input) catch _ { panic("a whole sector is waiting") }
@@ -105,6 +135,12 @@ fn Volume.make_page(edit self) -> NewPage {
   @entries.push(entry)
   @waiting.remove_first(page.consumed)
   NewPage { number: @entries.size - 1, entry, bytes: page.bytes }
+}
+
+pub spec fn Volume.has_sizes_of(self, other: Volume) -> Bool {
+  @page_size() == other.page_size()
+    and @sector_size() == other.sector_size()
+    and @limit == other.limit
 }
 
 fn Volume.paged_sectors(self) -> Int { page_map.end_of(@entries) }

@@ -3,6 +3,8 @@
 import fillpage { Volume }
 import random
 
+data NoSuchPage {}
+
 fn main() {
   check_volume(page_size: 16, sector_size: 16, limit: 1, pages: 1 << 20)
   for limit in [1 << 17, 1 << 40] {
@@ -14,20 +16,22 @@ fn main() {
 fn check_volume(page_size: Size, sector_size: Size, limit: Size, pages: Size) {
   var rng = random.new(1)
   input = rng.bytes(pages * page_size)
-  var volume = Volume.new(page_size, sector_size, limit), drive = List<u8>()
+  var volume = Volume.new(page_size, sector_size, limit), drive = List<List<u8>>()
   for piece in input.chunks(512) {
-    for page in volume.write(piece) { drive.extend(page.bytes) }
+    for page in volume.write(piece) { drive.push(page.bytes) }
   }
 
-  for page in volume.flush() { drive.extend(page.bytes) }
+  for page in volume.flush() { drive.push(page.bytes) }
   if volume.entries.size != pages { panic("noise should fill each page as it is") }
 
   volume = Volume.reopen(page_size, sector_size, limit, volume.entries)
   for sector in 0..volume.sector_count() {
-    output = volume.read(sector, 1, number => drive.chunk(number, page_size))
+    output = volume.read(sector, 1, number => fetch(drive, number))
     if output != input.chunk(sector, sector_size) { panic("a sector didn't read back") }
   }
 
-  whole = volume.read(0, volume.sector_count(), number => drive.chunk(number, page_size))
+  whole = volume.read(0, volume.sector_count(), number => fetch(drive, number))
   if whole != input { panic("the volume didn't read back") }
 }
+
+fn fetch(drive: [List<u8>], number: Size) -> List<u8> { drive.get(number) else fail NoSuchPage {} }

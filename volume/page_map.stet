@@ -29,9 +29,26 @@ pub fn end_of(entries: [Entry]) -> Int {
   if entries.is_empty() { 0 } else { entries[entries.size - 1].end() }
 }
 
-// Fails unless the entries run on from sector 0, each with 1 to `max_count` sectors.
+// The entries run on from sector 0, each with 1 to `max_count` sectors.
+pub spec fn is_sound(entries: [Entry], max_count: Int) -> Bool {
+  every number, entry in entries {
+    entry.first
+        == (if number == 0 { 0 } else { entries[number - 1].first + entries[number - 1].count })
+      and 1 <= entry.count <= max_count
+  }
+}
+
 pub fn validate(entries: [Entry], max_count: i128) fails BadEntry {
+  claim succeeds == is_sound(entries, max_count)
+  claim if fails BadEntry { number, .. } {
+    number < entries.size
+      and is_sound(entries[..number], max_count)
+      and not is_sound(entries[..number + 1], max_count)
+  }
+
   for number, entry in entries {
+    invariant is_sound(entries[..number], max_count)
+
     if fault_of(entry, end_of(entries[..number]), max_count) is some(reason) {
       fail BadEntry { number, reason }
     }
@@ -48,5 +65,9 @@ fn fault_of(entry: Entry, expected_first: Int, max_count: i128) -> EntryFault? {
 
 // The number of the page that holds a sector.
 pub fn page_with(entries: [Entry], sector: Int) -> Size {
+  proved require 0 <= sector < end_of(entries)
+  claim result < entries.size and sector < entries[result].end()
+  claim result == 0 or entries[result - 1].end() <= sector
+
   entries.partition_point(entry => entry.end() <= sector)
 }

@@ -69,6 +69,10 @@ fn fetch_page<E>(number: Size, fetch: fn(Size) -> List<u8> fails E) -> List<u8> 
 
 // Returns all that a page holds, if that matches its entry.
 fn Volume.unpack(self, number: Size, page: [u8]) -> List<u8> fails BadPage {
+  require number < @entries.size
+
+  claim if succeeds { result.size == @entries[number].count * @sector_size() }
+
   entry = @entries[number]
   if page.size != @page_size() { fail BadPage { number, reason: :wrong_size } }
 
@@ -79,5 +83,7 @@ fn Volume.unpack(self, number: Size, page: [u8]) -> List<u8> fails BadPage {
 }
 
 fn Volume.sectors_of(self, bytes: [u8], first: Int, end: Int) -> [u8] {
+  proved require 0 <= first <= end and end * @sector_size() <= bytes.size
+
   bytes[first * @sector_size()..end * @sector_size()]
 }
