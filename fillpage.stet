@@ -11,7 +11,7 @@ must be proved
 must not panic
 must terminate
 
-part volume, volume/read
+part volume, volume/history, volume/proofs, volume/read
 
 import crc
 import ./deflate/draft { Draft }

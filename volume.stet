@@ -80,37 +80,64 @@ pub fn Volume.sector_count(self) -> Int { @paged_sectors() + @waiting.size() / @
 
 // Adds bytes at the end, and returns a page for each time that the limit's worth was waiting.
 pub fn Volume.write(edit self, bytes: [u8]) -> List<NewPage> fails TooManySectors {
+  claim fails == (((old self).byte_count() + bytes.size) / @sector_size() > 1 << 56)
+  claim if fails { identical(self, old self) }
+  claim if succeeds {
+    @continues(old self, bytes, result) and @waiting.size() / @sector_size() < @limit
+  }
+
   if @paged_sectors() + (@waiting.size() + bytes.size) / @sector_size() > Size.largest() {
     fail TooManySectors {}
   }
 
   // The queue is only topped up to the limit, so a large write is never copied whole.
   var pages = List<NewPage>(), rest = bytes
+  spec var done = bytes[..0]
+  proof waiting_continues(self, self, [])
   while (@waiting.size() + rest.size) / @sector_size() >= @limit {
+    invariant bytes == done + rest and @continues(old self, done, pages)
     invariant @paged_sectors() + (@waiting.size() + rest.size) / @sector_size() <= Size.largest()
     decreases @waiting.size() + rest.size
 
     room = @limit * @sector_size() - @waiting.size()
+    spec before = self
     @waiting.add(rest[..room])
+    proof adding_continues(old self, before, self, done, pages, rest[..room])
+    spec done = done + rest[..room]
     rest = rest[room..]
-    pages.push(@make_page())
+
+    spec topped_up = self
+    page = @make_page()
+    proof changes_join(old self, topped_up, self, done, pages, [], [page])
+    pages.push(page)
   }
 
+  spec before = self
   @waiting.add(rest)
+  proof adding_continues(old self, before, self, done, pages, rest)
   pages
 }
 
 // Returns pages for all the whole sectors that are waiting. Part of a sector keeps waiting.
 pub fn Volume.flush(edit self) -> List<NewPage> {
+  claim @continues(old self, [], result) and @waiting.size() < @sector_size()
+
   var pages = List<NewPage>()
+  proof waiting_continues(self, self, [])
   while @waiting.size() >= @sector_size() {
+    invariant @continues(old self, [], pages)
     decreases @waiting.size()
 
-    pages.push(@make_page())
+    spec before = self
+    page = @make_page()
+    proof changes_join(old self, before, self, [], pages, [], [page])
+    pages.push(page)
   }
 
   // This frees the queue's memory, which is a lot if the limit is large.
+  spec drained = self
   @waiting = Queue.of(@waiting.bytes())
+  proof adding_continues(old self, drained, self, [], pages, [])
   pages
 }
 
@@ -118,29 +145,25 @@ pub fn Volume.flush(edit self) -> List<NewPage> {
 fn Volume.make_page(edit self) -> NewPage {
   require @waiting.size() >= @sector_size()
 
-  claim @has_sizes_of(old self)
-  claim @entries == old @entries + [result.entry] and result.number == old @entries.size
-  claim result.entry.first == (old self).paged_sectors() and result.entry.count >= 1
+  claim @continues(old self, [], [result])
+  claim @paged_sectors() == (old self).paged_sectors() + result.entry.count
+    and result.entry.count >= 1
   claim @waiting.size() == old @waiting.size() - result.entry.count * @sector_size()
 
   // Filling mustn't see part of a sector, since that could change which copies it finds.
   input = @waiting.bytes()[..@waiting.size() / @sector_size() * @sector_size()]
-  page = @compressor.fill(input) catch _ { panic("a whole sector is waiting") }
+  filled = @compressor.fill(input) catch _ { panic("a whole sector is waiting") }
   entry = Entry {
     first: @paged_sectors(),
-    count: page.consumed / @sector_size(),
-    checksum: crc.crc32(0, input[..page.consumed]),
+    count: filled.consumed / @sector_size(),
+    checksum: crc.crc32(0, input[..filled.consumed]),
   }
 
+  page = NewPage { number: @entries.size, entry, bytes: filled.bytes }
   @entries.push(entry)
-  @waiting.remove_first(page.consumed)
-  NewPage { number: @entries.size - 1, entry, bytes: page.bytes }
-}
-
-pub spec fn Volume.has_sizes_of(self, other: Volume) -> Bool {
-  @page_size() == other.page_size()
-    and @sector_size() == other.sector_size()
-    and @limit == other.limit
+  @waiting.remove_first(filled.consumed)
+  proof page_continues(old self, self, page, entry.count * @sector_size())
+  page
 }
 
 fn Volume.paged_sectors(self) -> Int { page_map.end_of(@entries) }

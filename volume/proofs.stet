@@ -1,0 +1,95 @@
+// How each change to a volume continues its history.
+
+part of fillpage
+
+proof fn page_outlasts_write(
+  page: [u8],
+  entry: Entry,
+  written: [u8],
+  bytes: [u8],
+  sector_size: Int,
+) {
+  claim if is_page_of(page, entry, written, sector_size) {
+    is_page_of(page, entry, written + bytes, sector_size)
+  }
+}
+
+proof fn waiting_continues(before: Volume, after: Volume, bytes: [u8]) {
+  require after.has_sizes_of(before), after.entries == before.entries
+  require after.waiting.bytes() == before.waiting.bytes() + bytes
+  claim after.continues(before, bytes, [])
+
+  prove every history: History {
+    if before.has_history(history) { after.has_history(history.then(bytes, [])) }
+  } by {
+    prove every number, entry in before.entries {
+      is_page_of(history.pages[number], entry, history.written + bytes, before.sector_size())
+    } by {
+      page_outlasts_write(
+        history.pages[number],
+        entry,
+        history.written,
+        bytes,
+        before.sector_size(),
+      )
+    }
+  }
+}
+
+proof fn page_continues(before: Volume, after: Volume, page: NewPage, consumed: Int) {
+  require after.has_sizes_of(before), after.entries == before.entries + [page.entry]
+  require page.number == before.entries.size, page.bytes.size == before.page_size()
+  require consumed == page.entry.count * before.sector_size(),
+    0 <= consumed <= before.waiting.size()
+  require after.waiting.bytes() == before.waiting.bytes()[consumed..]
+  require holds(page.bytes, before.waiting.bytes()[..consumed])
+  require page.entry.checksum == crc.crc32_of(0, before.waiting.bytes()[..consumed])
+  claim after.continues(before, [], [page])
+
+  start = before.paged_sectors() * before.sector_size()
+  prove after.entries[page.number] == page.entry
+  prove page.entry.first == before.paged_sectors()
+  prove after.paged_sectors() * before.sector_size() == start + consumed
+  prove every history: History {
+    if before.has_history(history) { after.has_history(history.then([], [page])) }
+  } by {
+    prove history.written[start..start + consumed] == before.waiting.bytes()[..consumed]
+    prove is_page_of(page.bytes, page.entry, history.written, before.sector_size())
+    prove history.then([], [page]).written == history.written
+  }
+}
+
+proof fn changes_join(
+  first: Volume,
+  middle: Volume,
+  last: Volume,
+  bytes: [u8],
+  made: [NewPage],
+  more_bytes: [u8],
+  more_made: [NewPage],
+) {
+  require middle.continues(first, bytes, made), last.continues(middle, more_bytes, more_made)
+  claim last.continues(first, bytes + more_bytes, made + more_made)
+
+  prove every history: History {
+    history.then(bytes, made).then(more_bytes, more_made)
+      == history.then(bytes + more_bytes, made + more_made)
+  }
+}
+
+proof fn adding_continues(
+  first: Volume,
+  before: Volume,
+  after: Volume,
+  bytes: [u8],
+  made: [NewPage],
+  more_bytes: [u8],
+) {
+  require before.continues(first, bytes, made)
+  require after.has_sizes_of(before), after.entries == before.entries
+  require after.waiting.bytes() == before.waiting.bytes() + more_bytes
+  claim after.continues(first, bytes + more_bytes, made)
+
+  waiting_continues(before, after, more_bytes)
+  changes_join(first, before, after, bytes, made, more_bytes, [])
+}
