@@ -71,3 +71,11 @@ pub fn page_with(entries: [Entry], sector: Int) -> Size {
 
   entries.partition_point(entry => entry.end() <= sector)
 }
+
+pub proof fn entries_rise(entries: [Entry], max_count: Int, number: Int) {
+  require is_sound(entries, max_count), 0 <= number < entries.size
+  claim every later in number..entries.size { entries[number].end() <= entries[later].end() }
+  decreases entries.size - number
+
+  if number + 1 < entries.size { entries_rise(entries, max_count, number + 1) }
+}

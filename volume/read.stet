@@ -39,6 +39,36 @@ pub fn Volume.read<E>(
   count: Size,
   fetch: fn(Size) -> List<u8> fails E,
 ) -> List<u8> fails OutOfRange | BadPage {
+  spec start = first * @sector_size()
+  spec size = count * @sector_size()
+  spec is_in_range = first + count <= @sector_count()
+
+  claim if succeeds { result.size == size }
+  claim (fails OutOfRange) == not is_in_range
+
+  // With its pages intact, it gives just what was written.
+  claim every history: History {
+    if is_in_range and @has_history(history) and was_supplied_from(history.pages) {
+      succeeds and result == history.written[start..start + size]
+    }
+  }
+
+  // Whatever is supplied, it gives no byte from a page that doesn't match its entry.
+  claim if succeeds {
+    every i, byte in result {
+      start + i >= @paged_sectors() * @sector_size() or @was_checked(start + i, byte)
+    }
+  }
+
+  // It only fetches pages that hold some of the range, once each and in order.
+  claim before fetch_page(number, _) {
+    is_in_range
+      and number < @entries.size
+      and max(first, @entries[number].first) < min(first + count, @entries[number].end())
+      and fetch_page never failed
+      and every fetch_page(earlier, _) returned _ { earlier < number }
+  }
+
   end = first + count
   if end > @sector_count() {
     fail OutOfRange { first, count, sector_count: @sector_count() }
@@ -48,8 +78,22 @@ pub fn Volume.read<E>(
   var output = List<u8>(), at: Int = first
   paged = @paged_sectors()
   while at < min(end, paged) {
+    invariant first <= at <= end and output.size == (at - first) * @sector_size()
+    invariant fetch_page never failed
+    invariant every fetch_page(earlier, _) returned _ {
+      earlier < @entries.size and min(end, @entries[earlier].end()) <= at
+    }
+
+    invariant every i, byte in output { @was_checked(start + i, byte) }
+    invariant every history: History {
+      if @has_history(history) and was_supplied_from(history.pages) {
+        appears_at(history.written, output, start)
+      }
+    }
+
     number = page_map.page_with(@entries, at)
     entry = @entries[number]
+    proof page_map.entries_rise(@entries, @page_size() * max_ratio / @sector_size(), number)
     held = @unpack(number, fetch_page(number, fetch))
     stop = min(end, entry.end())
     output.extend(@sectors_of(held, at - entry.first, stop - entry.first))
@@ -63,6 +107,23 @@ pub fn Volume.read<E>(
   output
 }
 
+// Each fetch so far has given the page that it was asked for.
+spec fn was_supplied_from(pages: [List<u8>]) -> Bool {
+  fetch_page never failed
+    and every fetch_page(number, _) returned page { number < pages.size and page == pages[number] }
+}
+
+// This byte was found at this offset of the volume, in data that has its entry's size and checksum.
+spec fn Volume.was_checked(self, offset: Int, byte: u8) -> Bool {
+  any Volume.unpack(_, number, _) returned held {
+    @entries.get(number) is some(entry)
+      and held.size == entry.count * @sector_size()
+      and crc.crc32_of(0, held) == entry.checksum
+      and held.get(offset - entry.first * @sector_size()) == byte
+  }
+}
+
+// Claims can't name a closure's calls, so every fetch has to go through this.
 fn fetch_page<E>(number: Size, fetch: fn(Size) -> List<u8> fails E) -> List<u8> fails BadPage {
   fetch(number) catch _ { fail BadPage { number, reason: :not_supplied } }
 }
@@ -71,10 +132,32 @@ fn fetch_page<E>(number: Size, fetch: fn(Size) -> List<u8> fails E) -> List<u8> 
 fn Volume.unpack(self, number: Size, page: [u8]) -> List<u8> fails BadPage {
   require number < @entries.size
 
-  claim if succeeds { result.size == @entries[number].count * @sector_size() }
+  claim if succeeds {
+    page.size == @page_size()
+      and result.size == @entries[number].count * @sector_size()
+      and crc.crc32_of(0, result) == @entries[number].checksum
+  }
+
+  claim every history: History {
+    if @has_history(history) and page == history.pages[number] {
+      succeeds and appears_at(history.written, result, @entries[number].first * @sector_size())
+    }
+  }
 
   entry = @entries[number]
   if page.size != @page_size() { fail BadPage { number, reason: :wrong_size } }
+
+  spec start = entry.first * @sector_size()
+  spec end = entry.end() * @sector_size()
+  prove every history: History {
+    if @has_history(history) and page == history.pages[number] {
+      end <= history.written.size
+        and holds(page, history.written[start..end])
+        and entry.checksum == crc.crc32_of(0, history.written[start..end])
+    }
+  } by {
+    prove is_page_of(page, entry, history.written, @sector_size())
+  }
 
   var held = List.filled(entry.count * @sector_size(), u8(0))
   decode_into(page, edit held) catch damage { fail BadPage { number, reason: :damaged(damage) } }
