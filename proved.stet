@@ -1,6 +1,6 @@
 // Rules about several calls, which are proved on the functions that callers use.
 
-import ./fillpage { Compressor }
+import ./fillpage { Compressor, History, NewPage, Volume }
 
 // Whatever a compressor has done before, and whatever the two buffers held, a page that's filled in
 // place decodes in place to exactly the input that it consumed.
@@ -16,4 +16,69 @@ pub fn page_reads_back(
   consumed = compressor.fill_into(input, edit page).consumed
   fillpage.decode_into(page, edit output[..consumed])
   output[..consumed] == input[..consumed]
+}
+
+// Reopening takes the new limit.
+pub type Call = write(List<u8>) | flush | reopen(Size)
+
+pub data NoPage {}
+
+// After any mix of calls on an empty volume, any of its sectors read back as they were written.
+pub fn volume_reads_back(take volume: Volume, calls: [Call], first: Size, count: Size) -> Bool {
+  proved require volume.is_opened_with(volume.page_size(), volume.sector_size(), volume.limit, [])
+  claim succeeds and result
+
+  sector_size = volume.sector_size()
+  var written = List<u8>(), pages = List<List<u8>>()
+  for call in calls {
+    invariant volume.sector_size() == sector_size and volume.has_history(History { written, pages })
+
+    make_call(edit volume, call, edit written, edit pages)
+  }
+
+  if first + count > written.size / sector_size { return true }
+  prove volume.sector_count() == written.size / sector_size
+  prove volume.has_history(History { written, pages })
+  output = volume.read(first, count, number => pages.get(number) else fail NoPage {})
+  prove (first + count) * sector_size == first * sector_size + count * sector_size
+  prove output
+    == written[
+      first * volume.sector_size()..first * volume.sector_size() + count * volume.sector_size()
+    ]
+  output == written[first * sector_size..(first + count) * sector_size]
+}
+
+// Records what was written and the pages that came back. A call that's refused adds nothing.
+fn make_call(edit volume: Volume, call: Call, edit written: List<u8>, edit pages: List<List<u8>>) {
+  proved require volume.has_history(History { written, pages })
+  claim volume.has_history(History { written, pages })
+  claim volume.sector_size() == (old volume).sector_size()
+
+  match call {
+    :write(bytes) => {
+      made = volume.write(bytes) catch _ { return }
+      written.extend(bytes)
+      pages.append(made.map(page => page.bytes))
+    }
+    :flush => pages.append(volume.flush().map(page => page.bytes))
+    :reopen(limit) => {
+      saved = copy volume.entries
+      volume = Volume.reopen(volume.page_size(), volume.sector_size(), limit, saved) catch _ {
+        return
+      }
+
+      // A restart loses what was waiting.
+      written.truncate(volume.sector_count() * volume.sector_size())
+    }
+  }
+}
+
+// This has the claims of `read` proved for any fetch, and not just for those in this package.
+pub fn read_with_any_fetch(
+  volume: Volume,
+  first: Size,
+  count: Size,
+  fetch: fn(Size) -> List<u8> fails NoPage,
+) -> List<u8> {
+  volume.read(first, count, fetch)
 }

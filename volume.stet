@@ -48,6 +48,7 @@ pub spec fn is_sound_map(entries: [Entry], page_size: Int, sector_size: Int) -> 
 pub fn Volume.new(page_size: Size, sector_size: Size, limit: Size) -> Volume
     fails BadSizes | LimitTooLow {
   claim succeeds == (1 <= sector_size <= page_size and limit >= page_size / sector_size)
+  claim if succeeds { result.is_opened_with(page_size, sector_size, limit, []) }
 
   compressor = Compressor.new(page_size, sector_size)
   least = page_size / sector_size
@@ -66,6 +67,9 @@ pub fn Volume.reopen(
   claim succeeds
     == (Volume.new(page_size, sector_size, limit) succeeds
       and is_sound_map(entries, page_size, sector_size))
+  claim if succeeds {
+    result.is_opened_with(page_size, sector_size, limit, entries)
+  }
 
   empty = Volume.new(page_size, sector_size, limit)
   page_map.validate(entries, i128(page_size) * max_ratio / sector_size)

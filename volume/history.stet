@@ -50,5 +50,19 @@ pub spec fn Volume.has_sizes_of(self, other: Volume) -> Bool {
     and @limit == other.limit
 }
 
+pub spec fn Volume.is_opened_with(
+  self,
+  page_size: Int,
+  sector_size: Int,
+  limit: Int,
+  entries: [Entry],
+) -> Bool {
+  @page_size() == page_size
+    and @sector_size() == sector_size
+    and @limit == limit
+    and @entries == entries
+    and @waiting.size() == 0
+}
+
 // How many bytes there are, in pages or waiting.
 pub spec fn Volume.byte_count(self) -> Int { @paged_sectors() * @sector_size() + @waiting.size() }

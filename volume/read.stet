@@ -53,6 +53,13 @@ pub fn Volume.read<E>(
     }
   }
 
+  // The same again, in terms that a caller's proof can use.
+  claim every history: History {
+    if is_in_range and @has_history(history) and @is_served_from(history.pages, fetch) {
+      succeeds and result == history.written[start..start + size]
+    }
+  }
+
   // Whatever is supplied, it gives no byte from a page that doesn't match its entry.
   claim if succeeds {
     every i, byte in result {
@@ -80,6 +87,12 @@ pub fn Volume.read<E>(
   while at < min(end, paged) {
     invariant first <= at <= end and output.size == (at - first) * @sector_size()
     invariant fetch_page never failed
+    invariant every history: History {
+      if @has_history(history) and @is_served_from(history.pages, fetch) {
+        appears_at(history.written, output, start)
+      }
+    }
+
     invariant every fetch_page(earlier, _) returned _ {
       earlier < @entries.size and min(end, @entries[earlier].end()) <= at
     }
@@ -111,6 +124,16 @@ pub fn Volume.read<E>(
 spec fn was_supplied_from(pages: [List<u8>]) -> Bool {
   fetch_page never failed
     and every fetch_page(number, _) returned page { number < pages.size and page == pages[number] }
+}
+
+// The fetch would give each of these pages. This only describes a fetch that has no effects.
+pub spec fn Volume.is_served_from<E>(
+  self,
+  pages: [List<u8>],
+  fetch: fn(Size) -> List<u8> fails E,
+) -> Bool {
+  pages.size == @entries.size
+    and every number, page in pages { fetch(number) returns supplied and supplied == page }
 }
 
 // This byte was found at this offset of the volume, in data that has its entry's size and checksum.
