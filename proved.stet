@@ -1,6 +1,6 @@
 // Rules about several calls, which are proved on the functions that callers use.
 
-import ./fillpage { Compressor, History, NewPage, Volume }
+import ./fillpage { Compressor, History, Volume }
 
 // Whatever a compressor has done before, and whatever the two buffers held, a page that's filled in
 // place decodes in place to exactly the input that it consumed.
@@ -31,6 +31,7 @@ pub fn volume_reads_back(take volume: Volume, calls: [Call], first: Size, count:
   sector_size = volume.sector_size()
   var written = List<u8>(), pages = List<List<u8>>()
   for call in calls {
+    // Every call keeps this, and it's all that a read needs.
     invariant volume.sector_size() == sector_size and volume.has_history(History { written, pages })
 
     make_call(edit volume, call, edit written, edit pages)
@@ -38,13 +39,7 @@ pub fn volume_reads_back(take volume: Volume, calls: [Call], first: Size, count:
 
   if first + count > written.size / sector_size { return true }
   prove volume.sector_count() == written.size / sector_size
-  prove volume.has_history(History { written, pages })
   output = volume.read(first, count, number => pages.get(number) else fail NoPage {})
-  prove (first + count) * sector_size == first * sector_size + count * sector_size
-  prove output
-    == written[
-      first * volume.sector_size()..first * volume.sector_size() + count * volume.sector_size()
-    ]
   output == written[first * sector_size..(first + count) * sector_size]
 }
 

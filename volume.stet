@@ -104,9 +104,7 @@ pub fn Volume.write(edit self, bytes: [u8]) -> List<NewPage> fails TooManySector
     decreases @waiting.size() + rest.size
 
     room = @limit * @sector_size() - @waiting.size()
-    spec before = self
     @waiting.add(rest[..room])
-    proof adding_continues(old self, before, self, done, pages, rest[..room])
     spec done = done + rest[..room]
     rest = rest[room..]
 
@@ -127,9 +125,7 @@ pub fn Volume.flush(edit self) -> List<NewPage> {
   claim @continues(old self, [], result) and @waiting.size() < @sector_size()
 
   var pages = List<NewPage>()
-  proof waiting_continues(self, self, [])
   while @waiting.size() >= @sector_size() {
-    invariant @continues(old self, [], pages)
     decreases @waiting.size()
 
     spec before = self
@@ -139,9 +135,7 @@ pub fn Volume.flush(edit self) -> List<NewPage> {
   }
 
   // This frees the queue's memory, which is a lot if the limit is large.
-  spec drained = self
   @waiting = Queue.of(@waiting.bytes())
-  proof adding_continues(old self, drained, self, [], pages, [])
   pages
 }
 

@@ -47,8 +47,6 @@ pub fn validate(entries: [Entry], max_count: i128) fails BadEntry {
   }
 
   for number, entry in entries {
-    invariant is_sound(entries[..number], max_count)
-
     if fault_of(entry, end_of(entries[..number]), max_count) is some(reason) {
       fail BadEntry { number, reason }
     }
@@ -72,6 +70,7 @@ pub fn page_with(entries: [Entry], sector: Int) -> Size {
   entries.partition_point(entry => entry.end() <= sector)
 }
 
+// No page ends after a later one does.
 pub proof fn entries_rise(entries: [Entry], max_count: Int, number: Int) {
   require is_sound(entries, max_count), 0 <= number < entries.size
   claim every later in number..entries.size { entries[number].end() <= entries[later].end() }

@@ -2,18 +2,6 @@
 
 part of fillpage
 
-proof fn page_outlasts_write(
-  page: [u8],
-  entry: Entry,
-  written: [u8],
-  bytes: [u8],
-  sector_size: Int,
-) {
-  claim if is_page_of(page, entry, written, sector_size) {
-    is_page_of(page, entry, written + bytes, sector_size)
-  }
-}
-
 proof fn waiting_continues(before: Volume, after: Volume, bytes: [u8]) {
   require after.has_sizes_of(before), after.entries == before.entries
   require after.waiting.bytes() == before.waiting.bytes() + bytes
@@ -21,18 +9,6 @@ proof fn waiting_continues(before: Volume, after: Volume, bytes: [u8]) {
 
   prove every history: History {
     if before.has_history(history) { after.has_history(history.then(bytes, [])) }
-  } by {
-    prove every number, entry in before.entries {
-      is_page_of(history.pages[number], entry, history.written + bytes, before.sector_size())
-    } by {
-      page_outlasts_write(
-        history.pages[number],
-        entry,
-        history.written,
-        bytes,
-        before.sector_size(),
-      )
-    }
   }
 }
 
@@ -47,16 +23,7 @@ proof fn page_continues(before: Volume, after: Volume, page: NewPage, consumed: 
   claim after.continues(before, [], [page])
 
   start = before.paged_sectors() * before.sector_size()
-  prove after.entries[page.number] == page.entry
-  prove page.entry.first == before.paged_sectors()
   prove after.paged_sectors() * before.sector_size() == start + consumed
-  prove every history: History {
-    if before.has_history(history) { after.has_history(history.then([], [page])) }
-  } by {
-    prove history.written[start..start + consumed] == before.waiting.bytes()[..consumed]
-    prove is_page_of(page.bytes, page.entry, history.written, before.sector_size())
-    prove history.then([], [page]).written == history.written
-  }
 }
 
 proof fn changes_join(
@@ -91,5 +58,4 @@ proof fn adding_continues(
   claim after.continues(first, bytes + more_bytes, made)
 
   waiting_continues(before, after, more_bytes)
-  changes_join(first, before, after, bytes, made, more_bytes, [])
 }

@@ -178,8 +178,6 @@ fn Volume.unpack(self, number: Size, page: [u8]) -> List<u8> fails BadPage {
         and holds(page, history.written[start..end])
         and entry.checksum == crc.crc32_of(0, history.written[start..end])
     }
-  } by {
-    prove is_page_of(page, entry, history.written, @sector_size())
   }
 
   var held = List.filled(entry.count * @sector_size(), u8(0))
