@@ -1,5 +1,5 @@
 # fillpage
-A compressor for storage with fixed pages. It fills each page with your sectors until the next doesn't fit, and tells you how much it took.
+A compressor for storage with fixed pages. It fills each page with your sectors until the next doesn't fit, and tells you how much it took. A [volume](#a-volume) also gathers small writes into pages, keeps their map and checksums, and reads any sector back.
 
 Add it to a Stet program with `stet add PATH_TO_THIS_FOLDER storage/fillpage`.
 
@@ -30,12 +30,68 @@ fn main() {
 | `decode(page, consumed)` | Returns the input that the page holds, or fails with `Damaged`. |
 | `compressor.fill_into(input, edit page)`, `decode_into(page, edit output)` | The same, with your own buffers. |
 
-If you stream, and a page takes every sector that you gave it, it may have had room for more. No page takes more than `max_ratio` (1032) times its size.
+If you stream, and a page takes every sector that you gave it, it may have had room for more. A volume waits for more. No page takes more than `max_ratio` (1032) times its size.
 
 demo/main.stet is a tiny drive, which reads one sector back from one page.
 
+## A volume
+A volume only grows at its end. It hands you each page once, and you store it, along with its entry.
+
+```stet
+import storage/fillpage { Entry, NewPage, Volume }
+
+// This stands for your storage.
+data Drive { pages: Map<Size, List<u8>> = Map(), entries: List<Entry> = [] }
+data NoSuchPage {}
+
+// Each page is stored before its entry, so that a crash can't leave an entry with no page.
+fn Drive.store(edit self, pages: [NewPage]) {
+  for page in pages {
+    @pages[page.number] = page.bytes
+    @entries.push(page.entry)
+  }
+}
+
+fn main() {
+  var drive = Drive {}
+  var volume = Volume.new(page_size: 4096, sector_size: 512, limit: 2048), size = 0
+  for n in 0..5000 {
+    line = "line {n} of the log\n"
+    drive.store(volume.write(line))
+    size += line.size
+  }
+
+  // A flush leaves part of a sector waiting, and a restart would lose that. So pad it first.
+  drive.store(volume.write(List.filled(size.round_up(512) - size, u8(0))))
+  drive.store(volume.flush())
+
+  // After a restart, the saved entries are all that it needs.
+  reopened = Volume.reopen(page_size: 4096, sector_size: 512, limit: 2048, entries: drive.entries)
+  bytes = reopened.read(100, 2, number => drive.pages.get(number) else fail NoSuchPage {})
+  Console.print("sectors 100 and 101 hold: {bytes.utf8_lossy()}")
+}
+```
+
+| Call | What it does |
+|-|-|
+| `Volume.new(page_size, sector_size, limit)` | Opens an empty volume. `limit` is the most sectors that a new page may hold, and can't be below the number that fit uncompressed. |
+| `volume.write(bytes)` | Adds the bytes to those that are waiting, and makes pages for as long as `limit` whole sectors are. Each has its `number`, `entry` and `bytes`. |
+| `volume.flush()` | Makes pages until no whole sector is waiting. The last may have had room for more. |
+| `volume.entries` | Each page's `first` sector, its `count` of sectors, and their CRC-32 as `checksum`. |
+| `volume.sector_count()` | How many whole sectors there are, in pages or waiting. |
+| `volume.read(first, count, fetch)` | Returns those sectors, whether they're in pages or waiting. It calls `fetch(number)` for each page that it needs. It fails with `OutOfRange`, or with a `BadPage` that has the page's `number` and a `reason`: `not_supplied` if your fetch failed, `wrong_size`, `damaged` or `wrong_checksum`. |
+| `Volume.reopen(page_size, sector_size, limit, entries)` | Carries on from your saved entries, or names the first bad one. Give it the same two sizes as before. The limit may differ. |
+
+Up to `limit` sectors wait in memory, and a restart loses them. Reading one sector decodes its whole page, which may hold that many too.
+
+**What a checksum can miss.** It covers the input that a page holds, and a read checks all of that, even for one sector.
+- About one in four billion damaged pages that still decode will match by chance. One changed byte of data is always caught in an uncompressed page. In a compressed page it can change many, so there's no such promise.
+- It's no defense against tampering, since anyone can make data that has a given CRC-32.
+- It doesn't notice a change that leaves the data as it was, such as one in the padding, or damage to your bytes before you wrote them.
+- It doesn't cover the map. If your last entries are lost, the rest open as a shorter volume, and a wrong page passes if it comes with its own checksum.
+
 ## A page
-A page has no header, so data that doesn't compress loses nothing. If `consumed` is at most the page's size, the page has those bytes as they are. Otherwise it has one block of raw DEFLATE (RFC 1951), which zlib can read too. Zeros fill the rest. There's no checksum, so a damaged page, or the wrong `consumed`, may give wrong bytes and not a failure.
+A page has no header, so data that doesn't compress loses nothing. If `consumed` is at most the page's size, the page has those bytes as they are. Otherwise it has one block of raw DEFLATE (RFC 1951), which zlib can read too. Zeros fill the rest. Only a volume's entries have a checksum, so with `decode` a damaged page, or the wrong `consumed`, may give wrong bytes and not a failure.
 
 The input is matched once, into literals and copies. A count of their symbols gives the block's exact size in bits, code table included, without writing it. The compressor moves the end of the block forward or back from one sector boundary to another, trimming the copy that crosses it, until it has one that fits while the next doesn't. On text with 512-byte sectors, that takes up to about four prices, and only the block that it settles on is written. Input that's already compressed is usually shown not to fit from its statistics, and isn't matched at all.
 
@@ -60,6 +116,15 @@ To time a whole drive, make an image of all those kinds with `bench/make_image.p
 
 A compressor holds about 320 KB for 4 KiB pages, and 410 KB for 16 KiB pages. Input that compresses very well takes more, since its literals and copies can come to 32 times the page's size. Filling also uses up to about 80 KB of stack. `decode_into` uses about 50 KB of stack, and no heap.
 
+A volume also copies each byte as it arrives, and moves it at most once more on average. To time that, build with `stet build bench/volume.stet -o tmp/volume`, and run `tmp/volume FILE --limit 2048`. With the sizes above, writing 512 bytes at a time took this many times as long as filling and checksumming it all at once:
+
+| Limit | JSON logs | Already compressed | Zeros |
+|-|-:|-:|-:|
+| 2048 (1 MiB) | 1.05 | 1.2 | 1.3 |
+| 131,072 (64 MiB), or 2^40 | 1.1 | 1.4 | 2.2 |
+
+With a large limit, the waiting bytes don't fit in the cache, and they need new memory. When the system was slow to supply that, zeros took 4 times as long. Besides its compressor, a volume holds its entries, and up to twice the limit's worth of bytes, which a flush frees. With a million pages, a read finds its page in about a microsecond.
+
 ## What's proved
 These hold for every call of `fill` and `fill_into` that returns a page, whatever the compressor did before:
 - **The page decodes to exactly the input that it consumed,** by `decode` or `decode_into`, whatever your buffers held.
@@ -70,9 +135,17 @@ These hold for every call of `fill` and `fill_into` that returns a page, whateve
 
 Filling fails just when the input has no whole sector. No input can make filling panic or loop forever, and no page, however damaged, can do that to decoding. What `decode` returns has the size that was claimed, and `decode_into` doesn't allocate.
 
+These hold for a volume:
+- **With its pages intact, a read gives exactly what you wrote,** after any mix of writes, flushes and reopenings. Reopening drops what was waiting.
+- **Whatever your fetch supplies,** each byte that a read gives from a page is from the right place in data that has its entry's size and checksum.
+- A read fetches only pages that hold some of its sectors, once each and in order. It's refused just when it ends past the last whole sector, and then it fetches nothing.
+- New pages are numbered in order, and hold no more than the limit. A write leaves less than the limit's worth waiting, and a flush less than a sector.
+- Opening and reopening succeed just when the sizes, the limit and the entries are sound, and a volume's own entries always are. A write fails only if it would pass 2^56 sectors, and then it changes nothing.
+- No call can panic or loop forever, unless your fetch does.
+
 The proofs suppose that memory doesn't run out, and rely on the claims of Stet's own libraries. `fill_into` checks on each call that your page has the compressor's page size, and panics if it hasn't.
 
-The claims are in fillpage.stet and proved.stet. deflate/rfc.stet says what a block is: the writer is proved to write one, and the decoder to read any. Most of the lemmas are in deflate/proofs/. Proving from scratch takes about a minute on four cores, and so does `stet add`, since it proves that nothing can panic.
+The claims are in fillpage.stet, volume.stet, volume/read.stet and proved.stet, and volume/history.stet has the terms for a volume's. deflate/rfc.stet says what a block is: the writer is proved to write one, and the decoder to read any. Most of the lemmas are in deflate/proofs/. Proving from scratch takes about a minute on four cores, and so does `stet add`, since it proves that nothing can panic.
 
 ## What's only tested
 - **Other programs can read a page.** The proofs go by deflate/rfc.stet, which shares the format's constants with the code, so a misreading of the RFC could be in both. Tests decode pages with a slow reader that shares nothing with them, and whole files with zlib.
@@ -81,3 +154,5 @@ The claims are in fillpage.stet and proved.stet. deflate/rfc.stet says what a bl
 - **The matcher's shortcuts change no page.** Tests compare pages byte for byte with those of a plain compressor, in deflate/plain.tests. A change to what a page holds has to be made there too.
 - **The same input gives the same page,** whatever the compressor did before.
 - **Which damaged pages are refused, and why.** The decoder accepts the same ones as the slow reader, and names the same damage as its careful reader does alone.
+- **A volume's pages are the ones that `fill` makes, however you cut your data into writes.** Tests compare them with those of a slow volume, in volume/model.tests, and with those of other cuts.
+- **Which page or entry a volume's failure names, and its reason.**
