@@ -1,14 +1,14 @@
 # Notes
 
 ## Open questions about the spec
-None.
+- **May a page hold less than it would uncompressed, to end where a block starts?** The ticket on blocks doesn't name rule 4, so the rule is kept, and such a page isn't shortened. At 4096/512 with blocks of 8, after a flush at sector 50, random bytes give pages of (50, 8), (58, 8) and so on, and each block takes two fetches until a page compresses enough or a flush ends on a block. The alternative is one page of (50, 6), which would put the rest in step.
 
 ## Rules that must always hold
 1. My output never spills over the page.
 2. Each page gives me back exactly the input that it said it took, with no help from any other page.
 3. A page never ends in the middle of one of my sectors.
 4. A page never holds less than it would have held uncompressed.
-5. A page is full: it stops only where the input ends, or where the next sector doesn't fit, even if a later boundary would. A volume's page may also stop at its limit or a flush.
+5. A page is full: it stops only where the input ends, or where the next sector doesn't fit, even if a later boundary would. A volume's page may also stop at its limit or a flush, or at the start of the block that it would otherwise end partway through.
 6. A damaged page can't crash or hang my program.
 7. With its pages intact, a read gives exactly what I wrote to those sectors, after any mix of writes, flushes and reopenings.
 8. I get the same pages and entries however I cut my data into writes, given flushes at the same places.
@@ -22,8 +22,10 @@ None.
 - The decoder ignores what follows the block, so padding needn't read back as zeros.
 - The decoder reads only what a page can have, which is one block with fixed or dynamic codes. It refuses other DEFLATE streams.
 - A volume's limit can't be below the number of sectors that fit in a page uncompressed.
+- A volume's block size is from 1 sector, which is the default, to the number that fit in a page uncompressed. Blocks are counted from sector 0. The size isn't saved, and old pages are accepted wherever they end.
 - A write makes a page whenever the limit's worth of whole sectors is waiting, from just those sectors. A flush makes pages from the whole sectors that are left, and part of a sector has no effect on them.
+- A page that would end partway through a block ends at that block's start, and the sectors that it gives up begin the next page. It's left as it is if it takes a flush's last whole sector, if rule 4 would be broken, or if the fewer sectors compress to more than a page.
 - A read fetches just the pages that hold its sectors, once each and in order, and stops at the first bad one. A range that ends past the last whole sector is refused before any fetch.
 - However a fetch fails, its page counts as not supplied. The fetch's own failure isn't passed on.
-- Reopening refuses the first entry that leaves a gap, overlaps, has no sector, or has more than 1032 times the page's size in bytes. It checks the sizes first, then the limit, and then the entries.
+- Reopening refuses the first entry that leaves a gap, overlaps, has no sector, or has more than 1032 times the page's size in bytes. It checks the sizes first, then the limit, then the block size, and then the entries.
 - A sector's number is a `Size`, so a write that would take a volume past 2^56 sectors is refused, and changes nothing.
