@@ -18,14 +18,20 @@ pub fn page_reads_back(
   output[..consumed] == input[..consumed]
 }
 
-// Reopening takes the new limit.
-pub type Call = write(List<u8>) | flush | reopen(Size)
+// Reopening takes the new limit and block size.
+pub type Call = write(List<u8>) | flush | reopen(Size, Size)
 
 pub data NoPage {}
 
 // After any mix of calls on an empty volume, any of its sectors read back as they were written.
 pub fn volume_reads_back(take volume: Volume, calls: [Call], first: Size, count: Size) -> Bool {
-  proved require volume.is_opened_with(volume.page_size(), volume.sector_size(), volume.limit, [])
+  proved require volume.is_opened_with(
+    volume.page_size(),
+    volume.sector_size(),
+    volume.limit,
+    [],
+    volume.block_size,
+  )
   claim succeeds and result
 
   sector_size = volume.sector_size()
@@ -56,9 +62,15 @@ fn make_call(edit volume: Volume, call: Call, edit written: List<u8>, edit pages
       pages.append(made.map(page => page.bytes))
     }
     :flush => pages.append(volume.flush().map(page => page.bytes))
-    :reopen(limit) => {
+    :reopen(limit, block_size) => {
       saved = copy volume.entries
-      volume = Volume.reopen(volume.page_size(), volume.sector_size(), limit, saved) catch _ {
+      volume = Volume.reopen(
+        volume.page_size(),
+        volume.sector_size(),
+        limit,
+        saved,
+        block_size,
+      ) catch _ {
         return
       }
 

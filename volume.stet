@@ -11,11 +11,13 @@ pub type EntryFault = page_map.EntryFault
 pub type Volume {
   compressor: Compressor,
   pub readonly limit: Size,           // The most sectors that a new page may hold.
+  pub readonly block_size: Size,      // New pages try to end at multiples of this many sectors.
   pub readonly entries: List<Entry>,  // One for each page, in order. Save these to reopen it.
   waiting: Queue,                     // What has been written, and is in no page yet.
 }
   claim is_sound_map(@entries, @compressor.page_size, @compressor.sector_size)
   claim @limit >= @compressor.page_size / @compressor.sector_size
+  claim 1 <= @block_size <= @compressor.page_size / @compressor.sector_size
   claim @waiting.size() <= @limit * @compressor.sector_size
   claim @waiting.size() == 0
     or page_map.end_of(@entries) + @waiting.size() / @compressor.sector_size <= Size.largest()
@@ -26,12 +28,21 @@ pub data NewPage { number: Size, entry: Entry, bytes: List<u8> }
 // With this limit, a page would hold less than plain storage does.
 pub data LimitTooLow { limit: Size, least: Size }
 
+// A block has to have at least one sector, and fit in a page even if it doesn't compress.
+pub data BadBlockSize { block_size: Size, most: Size }
+
 // A sector's number has to fit in a Size. In practice, only a made-up map comes near that.
 pub data TooManySectors {}
 
 LimitTooLow is Shown {
   fn text(self) -> Text {
     "a limit of {@limit} is below the {@least} sectors that fit in a page uncompressed"
+  }
+}
+
+BadBlockSize is Shown {
+  fn text(self) -> Text {
+    "a block of {@block_size} sectors isn't from 1 to the {@most} that fit in a page uncompressed"
   }
 }
 
@@ -44,34 +55,43 @@ pub spec fn is_sound_map(entries: [Entry], page_size: Int, sector_size: Int) -> 
   sector_size >= 1 and page_map.is_sound(entries, page_size * max_ratio / sector_size)
 }
 
-// Opens an empty volume, in which no page will hold more than `limit` sectors.
-pub fn Volume.new(page_size: Size, sector_size: Size, limit: Size) -> Volume
-    fails BadSizes | LimitTooLow {
-  claim succeeds == (1 <= sector_size <= page_size and limit >= page_size / sector_size)
-  claim if succeeds { result.is_opened_with(page_size, sector_size, limit, []) }
+// Opens an empty volume, in which no page will hold more than `limit` sectors. Where they can,
+// its pages end between blocks of `block_size` sectors, which are counted from sector 0.
+pub fn Volume.new(page_size: Size, sector_size: Size, limit: Size, block_size: Size = 1) -> Volume
+    fails BadSizes | LimitTooLow | BadBlockSize {
+  claim succeeds
+    == (1 <= sector_size <= page_size and 1 <= block_size <= page_size / sector_size <= limit)
+  claim if succeeds {
+    result.is_opened_with(page_size, sector_size, limit, [], block_size)
+  }
 
   compressor = Compressor.new(page_size, sector_size)
-  least = page_size / sector_size
-  if limit < least { fail LimitTooLow { limit, least } }
-  Volume { compressor, limit, entries: [], waiting: Queue.of([]) }
+  plain_sectors = page_size / sector_size
+  if limit < plain_sectors { fail LimitTooLow { limit, least: plain_sectors } }
+  if not (1 <= block_size <= plain_sectors) {
+    fail BadBlockSize { block_size, most: plain_sectors }
+  }
+
+  Volume { compressor, limit, block_size, entries: [], waiting: Queue.of([]) }
 }
 
 // Opens a volume from its saved entries. The two sizes have to be the ones that it was written
-// with, but the limit may differ.
+// with, but the limit and the block size may differ.
 pub fn Volume.reopen(
   page_size: Size,
   sector_size: Size,
   limit: Size,
   take entries: List<Entry>,
-) -> Volume fails BadSizes | LimitTooLow | BadEntry {
+  block_size: Size = 1,
+) -> Volume fails BadSizes | LimitTooLow | BadBlockSize | BadEntry {
   claim succeeds
-    == (Volume.new(page_size, sector_size, limit) succeeds
+    == (Volume.new(page_size, sector_size, limit, block_size) succeeds
       and is_sound_map(entries, page_size, sector_size))
   claim if succeeds {
-    result.is_opened_with(page_size, sector_size, limit, entries)
+    result.is_opened_with(page_size, sector_size, limit, entries, block_size)
   }
 
-  empty = Volume.new(page_size, sector_size, limit)
+  empty = Volume.new(page_size, sector_size, limit, block_size)
   page_map.validate(entries, i128(page_size) * max_ratio / sector_size)
   Volume { ..empty, entries }
 }

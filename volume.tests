@@ -16,6 +16,26 @@ test "reopening checks the sizes and the limit before the entries" {
   expect Volume.reopen(4096, 512, 7, [entry(4, 4)]) fails LimitTooLow { .. }
 }
 
+test "a block has from 1 sector to as many as fit in a page uncompressed" {
+  (sector_size, fitting) = each((512, 8), (520, 7))
+  for good in [1, fitting] {
+    expect Volume.new(4096, sector_size, 20, good).block_size == good
+    expect Volume.reopen(4096, sector_size, 20, [], good).block_size == good
+  }
+
+  for bad in [0, fitting + 1, Size.largest()] {
+    expect Volume.new(4096, sector_size, 20, bad) fails BadBlockSize { block_size, most }
+      and (block_size, most) == (bad, fitting)
+    expect Volume.reopen(4096, sector_size, 20, [], bad) fails BadBlockSize { .. }
+  }
+}
+
+test "the block size is checked after the limit, and before the entries" {
+  expect Volume.new(4096, 512, 7, block_size: 9) fails LimitTooLow { .. }
+  expect Volume.reopen(4096, 512, 7, [], block_size: 9) fails LimitTooLow { .. }
+  expect Volume.reopen(4096, 512, 20, [entry(4, 4)], block_size: 9) fails BadBlockSize { .. }
+}
+
 fn reopened(take entries: List<Entry>) -> Volume { Volume.reopen(16, 4, 6, entries) }
 
 test "reopening names the first bad entry" {

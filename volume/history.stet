@@ -48,6 +48,7 @@ pub spec fn Volume.has_sizes_of(self, other: Volume) -> Bool {
   @page_size() == other.page_size()
     and @sector_size() == other.sector_size()
     and @limit == other.limit
+    and @block_size == other.block_size
 }
 
 pub spec fn Volume.is_opened_with(
@@ -56,10 +57,12 @@ pub spec fn Volume.is_opened_with(
   sector_size: Int,
   limit: Int,
   entries: [Entry],
+  block_size: Int,
 ) -> Bool {
   @page_size() == page_size
     and @sector_size() == sector_size
     and @limit == limit
+    and @block_size == block_size
     and @entries == entries
     and @waiting.size() == 0
 }
