@@ -123,6 +123,22 @@ pub fn Compressor.fill_into(edit self, input: [u8], edit page: [u8]) -> Fill fai
   Fill { consumed: plain_size, used: plain_size }
 }
 
+// Cuts the page that was just filled from this input down to its first `size` bytes, without
+// matching them again. Fewer bytes can take more bits, and if they don't fit, it's left as it is.
+fn Compressor.shorten(edit self, input: [u8], size: Size, edit page: Page) {
+  if size <= @page_size {
+    page.bytes[..size].copy_from(input[..size])
+    page.bytes[size..].fill(0)
+    page.used = size
+  } else {
+    plan = @draft.plan(input, size)
+    if plan.bits > 8 * @page_size { return }
+    page.used = @draft.write(input, size, plan, edit page.bytes)
+  }
+
+  page.consumed = size
+}
+
 // What's proved of every page.
 pub spec fn is_well_filled(page: [u8], consumed: Int, used: Int, input: [u8], sector: Int) -> Bool {
   // It takes whole sectors, and at least one.

@@ -129,7 +129,7 @@ pub fn Volume.write(edit self, bytes: [u8]) -> List<NewPage> fails TooManySector
     rest = rest[room..]
 
     spec topped_up = self
-    page = @make_page()
+    page = @make_page(is_flushing: false)
     proof changes_join(old self, topped_up, self, done, pages, [], [page])
     pages.push(page)
   }
@@ -149,7 +149,7 @@ pub fn Volume.flush(edit self) -> List<NewPage> {
     decreases @waiting.size()
 
     spec before = self
-    page = @make_page()
+    page = @make_page(is_flushing: true)
     proof changes_join(old self, before, self, [], pages, [], [page])
     pages.push(page)
   }
@@ -160,7 +160,7 @@ pub fn Volume.flush(edit self) -> List<NewPage> {
 }
 
 // Moves the oldest waiting sectors into a page.
-fn Volume.make_page(edit self) -> NewPage {
+fn Volume.make_page(edit self, is_flushing: Bool) -> NewPage {
   require @waiting.size() >= @sector_size()
 
   claim @continues(old self, [], [result])
@@ -170,7 +170,12 @@ fn Volume.make_page(edit self) -> NewPage {
 
   // Filling mustn't see part of a sector, since that could change which copies it finds.
   input = @waiting.bytes()[..@waiting.size() / @sector_size() * @sector_size()]
-  filled = @compressor.fill(input) catch _ { panic("a whole sector is waiting") }
+  var filled = @compressor.fill(input) catch _ { panic("a whole sector is waiting") }
+  ends_flush = is_flushing and filled.consumed == input.size
+  if not ends_flush and @shortened_count(filled.consumed / @sector_size()) is some(count) {
+    @compressor.shorten(input, count * @sector_size(), edit filled)
+  }
+
   entry = Entry {
     first: @paged_sectors(),
     count: filled.consumed / @sector_size(),
@@ -182,6 +187,13 @@ fn Volume.make_page(edit self) -> NewPage {
   @waiting.remove_first(filled.consumed)
   proof page_continues(old self, self, page, entry.count * @sector_size())
   page
+}
+
+// If `count` sectors would end the next page partway through a block, returns how many of them come
+// before that block, unless the page would then hold less than plain storage does.
+fn Volume.shortened_count(self, count: Size) -> Size? {
+  kept = count - (@paged_sectors() + count) % @block_size
+  if @page_size() / @sector_size() <= kept < count { kept } else { none }
 }
 
 fn Volume.paged_sectors(self) -> Int { page_map.end_of(@entries) }

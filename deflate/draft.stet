@@ -97,14 +97,13 @@ pub fn Draft.plan(edit self, input: [u8], size: Size) -> Plan {
   plan
 }
 
-// Writes the block that `plan` priced for this size, and returns the bytes that it takes. The draft
-// has to be restarted afterward.
+// Writes the block that `plan` priced for this size, and returns the bytes that it takes.
 pub fn Draft.write(edit self, input: [u8], size: Size, plan: Plan, edit page: [u8]) -> Size {
   require size <= input.size, plan.bits <= 8 * page.size
   proved require @follows(input) and @has_plan(input, size, plan)
   claim result <= page.size and every i in result..page.size { page[i] == 0 }
   claim result == plan.bits.ceil_div(8) and rfc.holds(page, input[..size])
-  claim @keeps_plans(old self, input)
+  claim @follows(input) and @keeps_plans(old self, input)
 
   @move_to(input, size)
   (tail, tail_size) = @tail(input, size)
