@@ -313,9 +313,20 @@ pub fn fill(input: [u8], page_size: Size, sector_size: Size) -> Page {
     if spare >= 0 { (fitting, best) = (sectors, block) } else { too_many = sectors }
   }
 
-  consumed = fitting * sector_size
+  page_with(best, input, fitting * sector_size, page_size)
+}
+
+// The page that holds just the input's first `size` bytes, if they fit.
+pub fn fill_exactly(input: [u8], size: Size, page_size: Size) -> Page? {
+  if size <= page_size { return page_with(none, input, size, page_size) }
+  var matcher = Matcher.new(input, page_size)
+  (block, _) = matcher.block(size)
+  if block.bits <= 8 * page_size { page_with(block, input, size, page_size) } else { none }
+}
+
+fn page_with(compressed: Block?, input: [u8], consumed: Size, page_size: Size) -> Page {
   var bytes = List.filled(page_size, u8(0)), at = 0
-  block = best else {
+  block = compressed else {
     bytes[..consumed].copy_from(input[..consumed])
     return Page { bytes, consumed, used: consumed }
   }
