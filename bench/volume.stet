@@ -1,7 +1,7 @@
 // Times small writes to a volume against filling and checksumming a whole file at once.
 import cli
 import crc
-import fillpage { Compressor, Volume }
+import fillpage { Compressor, Entry, Volume }
 import io
 
 const page_size = 4096
@@ -11,6 +11,7 @@ const sector_size = 512
 data Options {
   file: cli.File,
   limit: Size = 2048,  // the most sectors in a page
+  block: Size = 1,     // the sectors in a block
 }
 
 Options is cli.Cli { file as "FILE" }
@@ -19,16 +20,26 @@ fn main() -> u8 {
   options = cli.read<Options>("volume") catch e { return cli.report(e) }
   input = io.read(options.file.path())
   expected = timed("at once", () => fill_at_once(input, options.limit))
-  checksums = timed("in writes", () => write_in_pieces(input, options.limit))
-  if checksums != expected { panic("the two ways gave different pages") }
+  entries = timed("in writes", () => write_in_pieces(input, options.limit, 1))
+  if entries.map(entry => entry.checksum) != expected { panic("the two ways gave different pages") }
+  if options.block != 1 {
+    aligned = timed("with blocks", () => write_in_pieces(input, options.limit, options.block))
+    (before, after) = (split_blocks(entries, options.block), split_blocks(aligned, options.block))
+    Console.print("blocks that take two fetches: {after}, against {before} with no block size")
+  }
+
   0
 }
 
-fn timed<E>(name: Str, run: fn() -> List<u32> fails E) -> List<u32> {
+fn split_blocks(entries: [Entry], block_size: Size) -> Size {
+  entries.count(entry => entry.first % block_size != 0)
+}
+
+fn timed<T: Owned, E>(name: Str, run: fn() -> List<T> fails E) -> List<T> {
   start = Clock.monotonic()
-  checksums = run()
-  Console.print("{name}: {checksums.size} pages in {(Clock.monotonic() - start).ms()} ms")
-  checksums
+  pages = run()
+  Console.print("{name}: {pages.size} pages in {(Clock.monotonic() - start).ms()} ms")
+  pages
 }
 
 fn fill_at_once(input: [u8], limit: Size) -> List<u32> {
@@ -42,9 +53,9 @@ fn fill_at_once(input: [u8], limit: Size) -> List<u32> {
   checksums
 }
 
-fn write_in_pieces(input: [u8], limit: Size) -> List<u32> {
-  var volume = Volume.new(page_size, sector_size, limit)
+fn write_in_pieces(input: [u8], limit: Size, block_size: Size) -> List<Entry> {
+  var volume = Volume.new(page_size, sector_size, limit, block_size)
   for piece in input.chunks(sector_size) { _ = volume.write(piece) }
   _ = volume.flush()
-  volume.entries.map(entry => entry.checksum)
+  volume.entries
 }
