@@ -78,6 +78,7 @@ pub fn Compressor.fill(edit self, input: [u8]) -> Page fails NoWholeSector {
     result.bytes.size == @page_size
       and is_well_filled(result.bytes, result.consumed, result.used, input, @sector_size)
       and @is_full(input, result.consumed)
+      and @can_shorten(input, result.consumed)
   }
 
   claim if succeeds {
@@ -100,6 +101,7 @@ pub fn Compressor.fill_into(edit self, input: [u8], edit page: [u8]) -> Fill fai
   claim if succeeds {
     is_well_filled(page, result.consumed, result.used, input, @sector_size)
       and @is_full(input, result.consumed)
+      and @can_shorten(input, result.consumed)
   } else {
     page == old page
   }
@@ -126,6 +128,19 @@ pub fn Compressor.fill_into(edit self, input: [u8], edit page: [u8]) -> Fill fai
 // Cuts the page that was just filled from this input down to its first `size` bytes, without
 // matching them again. Fewer bytes can take more bits, and if they don't fit, it's left as it is.
 fn Compressor.shorten(edit self, input: [u8], size: Size, edit page: Page) {
+  proved require page.bytes.size == @page_size and size < page.consumed <= input.size
+  proved require @can_shorten(input, page.consumed)
+  claim @page_size == old @page_size and @sector_size == old @sector_size
+  claim @draft.keeps_plans(old @draft, input)
+  claim if page.consumed == size {
+    page.bytes.size == @page_size
+      and holds(page.bytes, input[..size])
+      and page.used <= @page_size
+      and every i in page.used..@page_size { page.bytes[i] == 0 }
+  } else {
+    page == old page and size > @page_size and @draft.overflows(input, size, 8 * @page_size)
+  }
+
   if size <= @page_size {
     page.bytes[..size].copy_from(input[..size])
     page.bytes[size..].fill(0)
@@ -163,6 +178,12 @@ pub spec fn holds(page: [u8], data: [u8]) -> Bool {
 // The page that was just filled couldn't take another sector.
 pub spec fn Compressor.is_full(self, input: [u8], consumed: Size) -> Bool {
   fit.is_full(@draft, input, consumed + @sector_size, @page_size)
+}
+
+// If the page that was just filled is compressed, the repeats that were found for it are still
+// known.
+pub spec fn Compressor.can_shorten(self, input: [u8], consumed: Size) -> Bool {
+  consumed <= @page_size or @draft.follows(input)
 }
 
 // Returns the input that a page holds, given the `consumed` that came with it.

@@ -55,6 +55,34 @@ pub spec fn is_sound_map(entries: [Entry], page_size: Int, sector_size: Int) -> 
   sector_size >= 1 and page_map.is_sound(entries, page_size * max_ratio / sector_size)
 }
 
+spec fn Volume.waiting_sectors(self) -> [u8] {
+  @waiting.bytes()[..@waiting.size() / @sector_size() * @sector_size()]
+}
+
+// Each page holds at least as many sectors as fit in it uncompressed.
+pub spec fn Volume.none_below_plain(self, pages: [NewPage]) -> Bool {
+  every page in pages { page.entry.count >= @page_size() / @sector_size() }
+}
+
+// The page that was just made ends where a block starts, unless its sectors before that block are
+// fewer than plain storage holds, or were priced and are too large for a page.
+spec fn Volume.avoids_splitting(self, input: [u8], entry: Entry) -> Bool {
+  before_block = entry.end() / @block_size * @block_size - entry.first
+  size = before_block * @sector_size()
+  before_block == entry.count
+    or before_block < @page_size() / @sector_size()
+    or (size > @page_size() and @compressor.draft.overflows(input, size, 8 * @page_size()))
+}
+
+// The page that was just made is full, or it ends where a block starts, and would be full with less
+// than a block more.
+spec fn Volume.is_full_to_a_block(self, input: [u8], entry: Entry) -> Bool {
+  any full_count in entry.count..entry.count + @block_size {
+    (full_count == entry.count or entry.end() % @block_size == 0)
+      and fit.is_full(@compressor.draft, input, (full_count + 1) * @sector_size(), @page_size())
+  }
+}
+
 // Opens an empty volume, in which no page will hold more than `limit` sectors. Where they can,
 // its pages end between blocks of `block_size` sectors, which are counted from sector 0.
 pub fn Volume.new(page_size: Size, sector_size: Size, limit: Size, block_size: Size = 1) -> Volume
@@ -110,6 +138,8 @@ pub fn Volume.write(edit self, bytes: [u8]) -> List<NewPage> fails TooManySector
     @continues(old self, bytes, result) and @waiting.size() / @sector_size() < @limit
   }
 
+  claim if succeeds { @none_below_plain(result) }
+
   if @paged_sectors() + (@waiting.size() + bytes.size) / @sector_size() > Size.largest() {
     fail TooManySectors {}
   }
@@ -121,6 +151,7 @@ pub fn Volume.write(edit self, bytes: [u8]) -> List<NewPage> fails TooManySector
   while (@waiting.size() + rest.size) / @sector_size() >= @limit {
     invariant bytes == done + rest and @continues(old self, done, pages)
     invariant @paged_sectors() + (@waiting.size() + rest.size) / @sector_size() <= Size.largest()
+    invariant @none_below_plain(pages)
     decreases @waiting.size() + rest.size
 
     room = @limit * @sector_size() - @waiting.size()
@@ -143,9 +174,12 @@ pub fn Volume.write(edit self, bytes: [u8]) -> List<NewPage> fails TooManySector
 // Returns pages for all the whole sectors that are waiting. Part of a sector keeps waiting.
 pub fn Volume.flush(edit self) -> List<NewPage> {
   claim @continues(old self, [], result) and @waiting.size() < @sector_size()
+  claim result.is_empty() or @none_below_plain(result[..result.size - 1])
 
   var pages = List<NewPage>()
   while @waiting.size() >= @sector_size() {
+    invariant pages.is_empty() or @none_below_plain(pages[..pages.size - 1])
+    invariant @waiting.size() < @sector_size() or @none_below_plain(pages)
     decreases @waiting.size()
 
     spec before = self
@@ -162,17 +196,23 @@ pub fn Volume.flush(edit self) -> List<NewPage> {
 // Moves the oldest waiting sectors into a page.
 fn Volume.make_page(edit self, is_flushing: Bool) -> NewPage {
   require @waiting.size() >= @sector_size()
+  proved require is_flushing or @waiting.size() == @limit * @sector_size()
 
   claim @continues(old self, [], [result])
   claim @paged_sectors() == (old self).paged_sectors() + result.entry.count
     and result.entry.count >= 1
   claim @waiting.size() == old @waiting.size() - result.entry.count * @sector_size()
+  spec offered = (old self).waiting_sectors()
+  claim (is_flushing and @waiting.size() < @sector_size())
+    or (@none_below_plain([result]) and @avoids_splitting(offered, result.entry))
+  claim @is_full_to_a_block(offered, result.entry)
 
   // Filling mustn't see part of a sector, since that could change which copies it finds.
   input = @waiting.bytes()[..@waiting.size() / @sector_size() * @sector_size()]
   var filled = @compressor.fill(input) catch _ { panic("a whole sector is waiting") }
+  full_count = filled.consumed / @sector_size()
   ends_flush = is_flushing and filled.consumed == input.size
-  if not ends_flush and @shortened_count(filled.consumed / @sector_size()) is some(count) {
+  if not ends_flush and @shortened_count(full_count) is some(count) {
     @compressor.shorten(input, count * @sector_size(), edit filled)
   }
 
@@ -181,6 +221,10 @@ fn Volume.make_page(edit self, is_flushing: Bool) -> NewPage {
     count: filled.consumed / @sector_size(),
     checksum: crc.crc32(0, input[..filled.consumed]),
   }
+
+  prove fit.is_full(@compressor.draft, input, (full_count + 1) * @sector_size(), @page_size())
+  prove entry.count == full_count or entry.end() % @block_size == 0
+  prove @is_full_to_a_block(input, entry)
 
   page = NewPage { number: @entries.size, entry, bytes: filled.bytes }
   @entries.push(entry)
