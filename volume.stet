@@ -147,11 +147,9 @@ pub fn Volume.write(edit self, bytes: [u8]) -> List<NewPage> fails TooManySector
   // The queue is only topped up to the limit, so a large write is never copied whole.
   var pages = List<NewPage>(), rest = bytes
   spec var done = bytes[..0]
-  proof waiting_continues(self, self, [])
   while (@waiting.size() + rest.size) / @sector_size() >= @limit {
     invariant bytes == done + rest and @continues(old self, done, pages)
     invariant @paged_sectors() + (@waiting.size() + rest.size) / @sector_size() <= Size.largest()
-    invariant @none_below_plain(pages)
     decreases @waiting.size() + rest.size
 
     room = @limit * @sector_size() - @waiting.size()
@@ -178,7 +176,6 @@ pub fn Volume.flush(edit self) -> List<NewPage> {
 
   var pages = List<NewPage>()
   while @waiting.size() >= @sector_size() {
-    invariant pages.is_empty() or @none_below_plain(pages[..pages.size - 1])
     invariant @waiting.size() < @sector_size() or @none_below_plain(pages)
     decreases @waiting.size()
 
