@@ -74,13 +74,13 @@ fn main() {
 
 | Call | What it does |
 |-|-|
-| `Volume.new(page_size, sector_size, limit)` | Opens an empty volume. `limit` is the most sectors that a new page may hold, and can't be below the number that fit uncompressed. |
+| `Volume.new(page_size, sector_size, limit, block_size)` | Opens an empty volume. `limit` is the most sectors that a new page may hold, and can't be below the number that fit uncompressed. You can leave out [`block_size`](#blocks). |
 | `volume.write(bytes)` | Adds the bytes to those that are waiting, and makes pages for as long as `limit` whole sectors are. Each has its `number`, `entry` and `bytes`. |
 | `volume.flush()` | Makes pages until no whole sector is waiting. The last may have had room for more. |
 | `volume.entries` | Each page's `first` sector, its `count` of sectors, and their CRC-32 as `checksum`. |
 | `volume.sector_count()` | How many whole sectors there are, in pages or waiting. |
 | `volume.read(first, count, fetch)` | Returns those sectors, whether they're in pages or waiting. It calls `fetch(number)` for each page that it needs. It fails with `OutOfRange`, or with a `BadPage` that has the page's `number` and a `reason`: `not_supplied` if your fetch failed, `wrong_size`, `damaged` or `wrong_checksum`. |
-| `Volume.reopen(page_size, sector_size, limit, entries)` | Carries on from your saved entries, or names the first bad one. Give it the same two sizes as before. The limit may differ. |
+| `Volume.reopen(page_size, sector_size, limit, entries, block_size)` | Carries on from your saved entries, or names the first bad one. Give it the same two sizes as before. The limit and the block size may differ. |
 
 Up to `limit` sectors wait in memory, and a restart loses them. Reading one sector decodes its whole page, which may hold that many too.
 
@@ -89,6 +89,36 @@ Up to `limit` sectors wait in memory, and a restart loses them. Reading one sect
 - It's no defense against tampering, since anyone can make data that has a given CRC-32.
 - It doesn't notice a change that leaves the data as it was, such as one in the padding, or damage to your bytes before you wrote them.
 - It doesn't cover the map. If your last entries are lost, the rest open as a shorter volume, and a wrong page passes if it comes with its own checksum.
+
+### Blocks
+If you read in blocks of several sectors, a block that lies across two pages takes two fetches and two decodes. To avoid that, give the size of your blocks, in sectors:
+
+```stet
+var volume = Volume.new(page_size: 4096, sector_size: 512, limit: 2048, block_size: 8)
+
+// The entries don't have the block size, so give it again. It's 1 if you don't.
+reopened = Volume.reopen(4096, 512, 2048, volume.entries, block_size: 8)
+```
+
+Both fail with `BadBlockSize` unless it's from 1 to the number of sectors that fit in a page uncompressed. Blocks are always counted from the volume's sector 0. A page that would end partway through one ends at its start instead, and the sectors that it gives up wait for the next page.
+
+**What it costs.** A page gives up less than a block, so the cost is highest where a page has room for just under two. Data that compresses that far saves nothing, and takes nearly twice the pages that it would without blocks. These are for 32 MB of each kind, with the sizes above:
+
+| Input | Pages with blocks of 1 | With blocks of 8 | More pages | Of 8192 blocks, those across two pages |
+|-|-:|-:|-:|-:|
+| Source text | 1937 | 2199 | 14% | 1686 → 0 |
+| JSON logs | 1565 | 1639 | 5% | 1359 → 0 |
+| Database pages | 4707 | 7929 | 68% | 3993 → 0 |
+| Executables | 3306 | 4512 | 36% | 2865 → 0 |
+| Already compressed | 8186 | 8192 | 0.1% | 6467 → 0 |
+
+Writing took about 1.2 times as long for text and logs, and 1.9 times for the database. To try a file of your own, build with `stet build bench/volume.stet -o tmp/volume`, and run `tmp/volume FILE --block 8`.
+
+**When a block can still take two fetches.**
+- You flushed partway through it. A flush leaves no whole sector waiting, so its last page isn't shortened. Each further flush within the block can add a fetch.
+- Ending at its start would have left the page with less than it holds uncompressed, which no page does. So after a flush at sector 50, random bytes give pages that end at 58, 66 and so on. Every block is then split, until a page has room to reach the next block's start, or you flush at one. To make that rare, flush between blocks, choose a block size that divides the number of sectors that fit uncompressed, and keep the limit at least a block above that number.
+- The page's sectors before it don't fit by themselves. That's rare, but fewer sectors can compress to a few more bits.
+- It was written with another block size. Old pages are read wherever they end.
 
 ## A page
 A page has no header, so data that doesn't compress loses nothing. If `consumed` is at most the page's size, the page has those bytes as they are. Otherwise it has one block of raw DEFLATE (RFC 1951), which zlib can read too. Zeros fill the rest. Only a volume's entries have a checksum, so with `decode` a damaged page, or the wrong `consumed`, may give wrong bytes and not a failure.
@@ -135,17 +165,19 @@ These hold for every call of `fill` and `fill_into` that returns a page, whateve
 
 Filling fails just when the input has no whole sector. No input can make filling panic or loop forever, and no page, however damaged, can do that to decoding. What `decode` returns has the size that was claimed, and `decode_into` doesn't allocate.
 
-These hold for a volume:
+These hold for a volume, with any block size:
 - **With its pages intact, a read gives exactly what you wrote,** after any mix of writes, flushes and reopenings. Reopening drops what was waiting.
 - **Whatever your fetch supplies,** each byte that a read gives from a page is from the right place in data that has its entry's size and checksum.
 - A read fetches only pages that hold some of its sectors, once each and in order. It's refused just when it ends past the last whole sector, and then it fetches nothing.
 - New pages are numbered in order, and hold no more than the limit. A write leaves less than the limit's worth waiting, and a flush less than a sector.
-- Opening and reopening succeed just when the sizes, the limit and the entries are sound, and a volume's own entries always are. A write fails only if it would pass 2^56 sectors, and then it changes nothing.
+- Every page but a flush's last holds at least as many sectors as fit uncompressed. Such a page also ends where a block starts, unless its sectors before that block are fewer than that, or were priced and are too large.
+- A page is full, in the sense above, from the sectors that were waiting. Or else it ends where a block starts, and would be full with less than a block more. So with blocks of 1, every page is full.
+- Opening and reopening succeed just when the sizes, the limit, the block size and the entries are sound, and a volume's own entries always are. A write fails only if it would pass 2^56 sectors, and then it changes nothing.
 - No call can panic or loop forever, unless your fetch does.
 
 The proofs suppose that memory doesn't run out, and rely on the claims of Stet's own libraries. `fill_into` checks on each call that your page has the compressor's page size, and panics if it hasn't.
 
-The claims are in fillpage.stet, volume.stet, volume/read.stet and proved.stet, and volume/history.stet has the terms for a volume's. deflate/rfc.stet says what a block is: the writer is proved to write one, and the decoder to read any. Most of the lemmas are in deflate/proofs/. Proving from scratch takes about a minute on four cores, and so does `stet add`, since it proves that nothing can panic.
+The claims are in fillpage.stet, volume.stet, volume/read.stet and proved.stet, and volume/history.stet has the terms for a volume's. deflate/rfc.stet says what a block of DEFLATE is: the writer is proved to write one, and the decoder to read any. Most of the lemmas are in deflate/proofs/. Proving from scratch takes about a minute on four cores, and so does `stet add`, since it proves that nothing can panic.
 
 ## What's only tested
 - **Other programs can read a page.** The proofs go by deflate/rfc.stet, which shares the format's constants with the code, so a misreading of the RFC could be in both. Tests decode pages with a slow reader that shares nothing with them, and whole files with zlib.
@@ -154,5 +186,5 @@ The claims are in fillpage.stet, volume.stet, volume/read.stet and proved.stet, 
 - **The matcher's shortcuts change no page.** Tests compare pages byte for byte with those of a plain compressor, in deflate/plain.tests. A change to what a page holds has to be made there too.
 - **The same input gives the same page,** whatever the compressor did before.
 - **Which damaged pages are refused, and why.** The decoder accepts the same ones as the slow reader, and names the same damage as its careful reader does alone.
-- **A volume's pages are the ones that `fill` makes, however you cut your data into writes.** Tests compare them with those of a slow volume, in volume/model.tests, and with those of other cuts.
-- **Which page or entry a volume's failure names, and its reason.**
+- **A volume's pages are the ones that `fill` makes, or those cut back to a block's start, however you cut your data into writes.** With blocks of 1 they're just `fill`'s, and so is the page that can take a flush's last whole sector. Tests compare them with those of a slow volume, in volume/model.tests, and with those of other cuts.
+- **Which page or entry a volume's failure names, and its reason,** and the order in which opening checks its arguments.
