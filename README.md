@@ -112,7 +112,7 @@ Both fail with `BadBlockSize` unless it's from 1 to the number of sectors that f
 | Executables | 3306 | 4512 | 36% | 2865 → 0 |
 | Already compressed | 8186 | 8192 | 0.1% | 6467 → 0 |
 
-Writing took about 1.2 times as long for text and logs, and 1.9 times for the database. To try a file of your own, build with `stet build bench/volume.stet -o tmp/volume`, and run `tmp/volume FILE --block 8`.
+Writing took about 1.2 times as long for text and logs, and 1.6 to 1.9 times for the database. To try a file of your own, build with `stet build bench/volume.stet -o tmp/volume`, and run `tmp/volume FILE --block 8`.
 
 **When a block can still take two fetches.**
 - You flushed partway through it. A flush leaves no whole sector waiting, so its last page isn't shortened. Each further flush within the block can add a fetch.
@@ -161,7 +161,7 @@ These hold for every call of `fill` and `fill_into` that returns a page, whateve
 - It's exactly the page size, and has only zeros after `used`. A compressed page has its whole block, which takes exactly the bits that it was priced at, and has no symbol that DEFLATE forbids.
 - It consumes a whole number of sectors: at least one, and no more than it was given.
 - It holds every sector that plain storage would have held.
-- **It's full,** for one of three reasons. The input has no further sector. Or the block with one more sector, made from the repeats that the matcher found, was priced and is too large. Or that input was judged from its statistics, and then no block that a page can have would fit it, whatever its repeats and codes. That's about the next sector only. Now and then a page could hold several more although it can't hold one more (NOTES.md has the figures).
+- **It's full,** for one of three reasons. The input has no further sector. Or the block with one more sector, made from the repeats that the matcher found, was priced and is too large. Or that input was judged from its statistics, and then no block that a page can have would fit it, whatever its repeats and codes. That's about the next sector only. Now and then a page could hold several more although it can't hold one more.
 
 Filling fails just when the input has no whole sector. No input can make filling panic or loop forever, and no page, however damaged, can do that to decoding. What `decode` returns has the size that was claimed, and `decode_into` doesn't allocate.
 
