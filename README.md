@@ -86,6 +86,7 @@ Up to `limit` sectors wait in memory, and a restart loses them. Reading one sect
 
 **What a checksum can miss.** It covers the input that a page holds, and a read checks all of that, even for one sector.
 - About one in four billion damaged pages that still decode will match by chance. One changed byte of data is always caught in an uncompressed page. In a compressed page it can change many, so there's no such promise.
+- If each of your sectors or blocks ends in its own CRC-32, all pages that hold the same number of whole ones have the same checksum. A read then won't notice if you supply one of those pages in place of another.
 - It's no defense against tampering, since anyone can make data that has a given CRC-32.
 - It doesn't notice a change that leaves the data as it was, such as one in the padding, or damage to your bytes before you wrote them.
 - It doesn't cover the map. If your last entries are lost, the rest open as a shorter volume, and a wrong page passes if it comes with its own checksum.
@@ -158,21 +159,23 @@ With a large limit, the waiting bytes don't fit in the cache, and they need new 
 ## What's proved
 These hold for every call of `fill` and `fill_into` that returns a page, whatever the compressor did before:
 - **The page decodes to exactly the input that it consumed,** by `decode` or `decode_into`, whatever your buffers held.
-- It's exactly the page size, and has only zeros after `used`. A compressed page has its whole block, which takes exactly the bits that it was priced at, and has no symbol that DEFLATE forbids.
+- It's exactly the page size, and has only zeros after `used`. A compressed page has a whole block of DEFLATE, with no symbol that the format forbids.
 - It consumes a whole number of sectors: at least one, and no more than it was given.
 - It holds every sector that plain storage would have held.
-- **It's full,** for one of three reasons. The input has no further sector. Or the block with one more sector, made from the repeats that the matcher found, was priced and is too large. Or that input was judged from its statistics, and then no block that a page can have would fit it, whatever its repeats and codes. That's about the next sector only. Now and then a page could hold several more although it can't hold one more.
+- **It's full:** the input has no further sector, or the page has no room for the next one, compressed as this package does it. How well it compresses is only tested. Now and then a page could hold several more sectors, although it can't hold one more.
 
 Filling fails just when the input has no whole sector. No input can make filling panic or loop forever, and no page, however damaged, can do that to decoding. What `decode` returns has the size that was claimed, and `decode_into` doesn't allocate.
 
 These hold for a volume, with any block size:
-- **With its pages intact, a read gives exactly what you wrote,** after any mix of writes, flushes and reopenings. Reopening drops what was waiting.
-- **Whatever your fetch supplies,** each byte that a read gives from a page is from the right place in data that has its entry's size and checksum.
+- **With its pages intact, a read gives exactly what you wrote,** after any mix of writes, flushes and reopenings. You have to reopen with the same page and sector sizes and all the entries, and what was waiting is lost.
+- **Whatever your fetch supplies,** a read gives bytes from a page only if its data has its entry's size and checksum, and takes them from the right place in that data. Wrong data can still match: see "What a checksum can miss", above.
 - A read fetches only pages that hold some of its sectors, once each and in order. It's refused just when it ends past the last whole sector, and then it fetches nothing.
 - New pages are numbered in order, and hold no more than the limit. A write leaves less than the limit's worth waiting, and a flush less than a sector.
-- Every page but a flush's last holds at least as many sectors as fit uncompressed. Such a page also ends where a block starts, unless its sectors before that block are fewer than that, or were priced and are too large.
-- A page is full, in the sense above, from the sectors that were waiting. Or else it ends where a block starts, and would be full with less than a block more. So with blocks of 1, every page is full.
-- Opening and reopening succeed just when the sizes, the limit, the block size and the entries are sound, and a volume's own entries always are. A write fails only if it would pass 2^56 sectors, and then it changes nothing.
+- Every page but a flush's last holds at least as many sectors as fit uncompressed.
+- A page ends where one of your blocks starts, unless it's a flush's last, or ending there would leave it with fewer sectors than fit uncompressed, or with sectors that compress to more than a page. That's proved of the step that makes each page. That a write never treats its page as a flush's last is only tested.
+- A page takes all the whole sectors that are waiting, up to the limit, or is full in the sense above. It may then give up less than a block, to end where one starts.
+- Opening and reopening succeed just when the sizes, the limit and the block size are allowed, and the entries run on from sector 0, with none empty or too large for any page. A volume's own entries always pass. Nothing checks that the sizes are the ones that it was written with.
+- A write fails only if it would pass 2^56 sectors, and then it changes nothing.
 - No call can panic or loop forever, unless your fetch does.
 
 The proofs suppose that memory doesn't run out, and rely on the claims of Stet's own libraries. `fill_into` checks on each call that your page has the compressor's page size, and panics if it hasn't.
