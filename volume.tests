@@ -1,3 +1,4 @@
+import crc
 import ./inputs { noise, prose }
 
 fn entry(first: Size, count: Size, checksum: u32 = 0) -> Entry { Entry { first, count, checksum } }
@@ -341,4 +342,28 @@ test "a page ends at a block's start that fits, even if an earlier sector's does
   var (volume, drive) = written(Volume.new(512, 64, 400, block_size: 8), input)
   expect volume.spans() == [(0, 272), (272, 128)]
   expect drive.read(volume, 0, 400) == input
+}
+
+// Each record is `account n`, zeros, and then a checksum of those.
+fn accounts(count: Size, size: Size, checksum_of: fn([u8]) -> List<u8>) -> List<u8> {
+  var all = List<u8>()
+  for n in 0..count {
+    var record = concat(["account {n}"])
+    record.grow_to(size - checksum_of([]).size, 0)
+    all.append(record + checksum_of(record))
+  }
+
+  all
+}
+
+fn own_crc32(bytes: [u8]) -> List<u8> { crc.crc32(0, bytes).le_bytes().list() }
+
+test "a read refuses another page, although its blocks end in their own CRC-32" {
+  input = accounts(4, 4096, own_crc32)
+  var (first, drive) = written(Volume.new(4096, 512, 16, block_size: 8), input)
+  expect first.entries == [entry(0, 16, 0xccce_3aa5), entry(16, 16, 0xccce_3aa5)]
+
+  volume = each(first, Volume.reopen(4096, 512, 16, first.entries, block_size: 8))
+  expect volume.read(0, 8, _ => drive.pages[1]) fails BadPage { number: 0, reason: :wrong_checksum }
+  expect drive.read(volume, 0, 8) == input[..4096]
 }
