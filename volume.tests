@@ -367,3 +367,60 @@ test "a read refuses another page, although its blocks end in their own CRC-32" 
   expect volume.read(0, 8, _ => drive.pages[1]) fails BadPage { number: 0, reason: :wrong_checksum }
   expect drive.read(volume, 0, 8) == input[..4096]
 }
+
+// Each page reads as itself, and is refused in place of any other.
+fn check_pages_are_told_apart(volume: Volume, drive: Drive, input: [u8]) {
+  for number, own in volume.entries {
+    for supplied, page in drive.pages {
+      if supplied == number {
+        expect volume.read(own.first, 1, _ => page) == input.chunk(own.first, volume.sector_size())
+      } else {
+        expect volume.read(own.first, 1, _ => page) fails BadPage(bad)
+          and bad == BadPage { number, reason: :wrong_checksum }
+      }
+    }
+  }
+}
+
+test "uncompressed pages are told apart, although their sectors end in a common CRC" {
+  input = each(
+    accounts(16, 512, own_crc32),
+    accounts(16, 512, bytes => crc.crc32c(0, bytes).le_bytes().list()),
+    accounts(16, 512, bytes => crc.crc64(0, bytes).le_bytes().list()),
+  )
+
+  (volume, drive) = written(Volume.new(4096, 512, 8), input)
+  expect drive.pages == [input[..4096].list(), input[4096..].list()]
+  if input == accounts(16, 512, own_crc32) {
+    expect volume.entries == [entry(0, 8, 0x3eaa_b82b), entry(8, 8, 0x3eaa_b82b)]
+  }
+
+  check_pages_are_told_apart(volume, drive, input)
+}
+
+test "pages are told apart, although their sectors cancel CRC-32 and any other CRC at once" (
+  polynomial: u64,
+  is_compressed: Bool,
+) {
+  // What ends in its own CRC is a multiple of that CRC's polynomial, and so is a product with it.
+  other = crc.Crc64.of(polynomial)
+  with_other = concat([[1], other.update_raw(0, [1]).le_bytes()])
+  records = accounts(12, 55, own_crc32)
+  input = records.chunks(55).list().flat_map(record => carryless_product(record, with_other))
+  expect input.chunks(64).all(sector => other.update_raw(0, sector) == 0)
+
+  (volume, drive) = written(Volume.new(256, 64, if is_compressed { 6 } else { 4 }), input)
+  expect volume.entries.all(each => each.checksum == volume.entries[0].checksum)
+  check_pages_are_told_apart(volume, drive, input)
+}
+
+fn carryless_product(a: [u8], b: [u8]) -> List<u8> {
+  var product = zeros(a.size + b.size)
+  for i in 0..8 * a.size {
+    for j in 0..8 * b.size {
+      product[(i + j) / 8] ^= ((a[i / 8] >> (i % 8)) & (b[j / 8] >> (j % 8)) & 1) << ((i + j) % 8)
+    }
+  }
+
+  product
+}
