@@ -12,7 +12,7 @@
 6. A damaged page can't crash or hang my program.
 7. With its pages intact, a read gives exactly what I wrote to those sectors, after any mix of writes, flushes and reopenings.
 8. I get the same pages and entries however I cut my data into writes, given flushes at the same places.
-9. A read never gives me bytes from a page that doesn't match its entry.
+9. A read never gives me bytes from a page that doesn't match its entry: its CRC-32 and, if the entry is new, its hash too.
 
 ## Other rules
 - A sector can't be larger than a page, since a sector that didn't compress would fit nowhere.

@@ -13,7 +13,6 @@ must terminate
 
 part volume, volume/history, volume/proofs, volume/read
 
-import crc
 import ./deflate/draft { Draft }
 import ./deflate/fit
 import ./deflate/inflate

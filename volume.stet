@@ -213,12 +213,7 @@ fn Volume.make_page(edit self, is_flushing: Bool) -> NewPage {
     @compressor.shorten(input, count * @sector_size(), edit filled)
   }
 
-  entry = Entry {
-    first: @paged_sectors(),
-    count: filled.consumed / @sector_size(),
-    checksum: crc.crc32(0, input[..filled.consumed]),
-  }
-
+  entry = page_map.entry_for(@paged_sectors(), input[..filled.consumed], @sector_size())
   prove fit.is_full(@compressor.draft, input, (full_count + 1) * @sector_size(), @page_size())
   prove entry.count == full_count or entry.end() % @block_size == 0
   prove @is_full_to_a_block(input, entry)

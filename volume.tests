@@ -3,6 +3,10 @@ import ./inputs { noise, prose }
 
 fn entry(first: Size, count: Size, checksum: u32 = 0) -> Entry { Entry { first, count, checksum } }
 
+// Most cases give just the numbers that old entries have too. The slow model checks the rest.
+fn three_numbers(whole: Entry) -> Entry { entry(whole.first, whole.count, whole.checksum) }
+fn as_old(entries: [Entry]) -> List<Entry> { entries.map(three_numbers) }
+
 test "opening refuses bad sizes, and a limit below what fits uncompressed" {
   expect Volume.new(4096, 512, 7) fails LimitTooLow { limit: 7, least: 8 }
   expect Volume.new(4096, 520, 6) fails LimitTooLow { limit: 6, least: 7 }
@@ -76,50 +80,54 @@ fn small_page(number: Size, held: [u8], its_entry: Entry) -> NewPage {
   NewPage { number, entry: its_entry, bytes: concat([held, zeros(16 - held.size)]) }
 }
 
-fn entries_of(pages: [NewPage]) -> List<Entry> { pages.map(page => page.entry) }
+fn old_entries_of(pages: [NewPage]) -> List<Entry> { pages.map(page => three_numbers(page.entry)) }
+
+fn with_old_entries(pages: [NewPage]) -> List<NewPage> {
+  pages.map(page => NewPage { ..page, entry: three_numbers(page.entry) })
+}
 
 test "a flush leaves part of a sector for a later write to complete" {
   var volume = Volume.new(16, 4, 6)
   expect volume.write("abcdefghij").is_empty()
-  expect volume.flush() == [small_page(0, "abcdefgh", entry(0, 2, 0xaeef_2a50))]
+  expect with_old_entries(volume.flush()) == [small_page(0, "abcdefgh", entry(0, 2, 0xaeef_2a50))]
   expect volume.flush().is_empty()
   expect volume.write("kl").is_empty()
-  expect volume.flush() == [small_page(1, "ijkl", entry(2, 1, 0xe027_b67c))]
+  expect with_old_entries(volume.flush()) == [small_page(1, "ijkl", entry(2, 1, 0xe027_b67c))]
 }
 
 test "a page comes with the byte that completes the limit's worth" {
   var volume = Volume.new(16, 4, 6)
   for at, byte in letters.bytes {
-    expect volume.write([byte]) == letter_pages[..if at == 23 { 1 } else { 0 }]
+    expect with_old_entries(volume.write([byte])) == letter_pages[..if at == 23 { 1 } else { 0 }]
   }
 
-  expect volume.flush() == letter_pages[1..]
-  expect volume.entries == entries_of(letter_pages)
+  expect with_old_entries(volume.flush()) == letter_pages[1..]
+  expect as_old(volume.entries) == old_entries_of(letter_pages)
 }
 
 test "one write gives the same pages as a byte at a time" {
   var volume = Volume.new(16, 4, 6)
-  expect volume.write(letters) == letter_pages[..1]
-  expect volume.flush() == letter_pages[1..]
+  expect with_old_entries(volume.write(letters)) == letter_pages[..1]
+  expect with_old_entries(volume.flush()) == letter_pages[1..]
 }
 
 test "a page stops at the limit" {
   var volume = Volume.new(4096, 512, 64)
-  expect entries_of(volume.write(zeros(150 * 512)))
+  expect old_entries_of(volume.write(zeros(150 * 512)))
     == [entry(0, 64, 0x011f_fca6), entry(64, 64, 0x011f_fca6)]
-  expect entries_of(volume.flush()) == [entry(128, 22, 0xe32b_3905)]
+  expect old_entries_of(volume.flush()) == [entry(128, 22, 0xe32b_3905)]
 }
 
 test "with a huge limit, only a flush makes a page" {
   var volume = Volume.new(4096, 512, each(1 << 40, Size.largest()))
   expect volume.write(zeros(10 * 512)).is_empty()
-  expect entries_of(volume.flush()) == [entry(0, 10, 0x6b3c_ce6a)]
+  expect old_entries_of(volume.flush()) == [entry(0, 10, 0x6b3c_ce6a)]
 }
 
 test "numbering carries on after reopening" {
-  var volume = reopened(entries_of(letter_pages))
+  var volume = reopened(old_entries_of(letter_pages))
   expect volume.write("ijkl").is_empty()
-  expect volume.flush() == [small_page(2, "ijkl", entry(8, 1, 0xe027_b67c))]
+  expect with_old_entries(volume.flush()) == [small_page(2, "ijkl", entry(8, 1, 0xe027_b67c))]
 }
 
 test "a write that would run out of sector numbers is refused, and changes nothing" {
@@ -229,7 +237,7 @@ test "no flipped bit gives wrong bytes, in a page of text or of noise" {
 test "a reopened volume reads the old pages" {
   var drive = Drive {}
   drive.store(letter_pages)
-  expect drive.read(reopened(entries_of(letter_pages)), 0, 8) == letters.bytes
+  expect drive.read(reopened(old_entries_of(letter_pages)), 0, 8) == letters.bytes
 }
 
 test "a reopened volume reads pages that are over its new limit" {
@@ -245,16 +253,16 @@ test "a map of far more sectors than memory holds fails at its first page" {
 test "pages end where blocks start, counting from sector 0 after a flush too" {
   var volume = Volume.new(4096, 512, 20, block_size: 8), drive = Drive {}
   drive.store(volume.write(zeros(50 * 512)))
-  expect volume.entries == [entry(0, 16, 0xd8f4_9994), entry(16, 16, 0xd8f4_9994)]
+  expect as_old(volume.entries) == [entry(0, 16, 0xd8f4_9994), entry(16, 16, 0xd8f4_9994)]
   drive.store(volume.flush())
-  expect volume.entries[2..] == [entry(32, 18, 0xcbf8_6111)]
+  expect as_old(volume.entries[2..]) == [entry(32, 18, 0xcbf8_6111)]
   expect drive.read(volume, 16, 8) == zeros(4096) and drive.fetched == [1]
 
   drive.store(volume.write(zeros(20 * 512)))
-  expect volume.entries[3..] == [entry(50, 14, 0x3091_37d4)]
+  expect as_old(volume.entries[3..]) == [entry(50, 14, 0x3091_37d4)]
   expect drive.read(volume, 64, 6) == zeros(3072) and drive.fetched.is_empty()
   drive.store(volume.flush())
-  expect volume.entries[4..] == [entry(64, 6, 0x67e6_c984)]
+  expect as_old(volume.entries[4..]) == [entry(64, 6, 0x67e6_c984)]
   expect drive.read(volume, 48, 8) == zeros(4096) and drive.fetched == [2, 3]
 }
 
@@ -279,9 +287,9 @@ test "with blocks of 1, or none given, no page is shortened" {
   )
   var volume = copy empty, drive = Drive {}
   drive.store(volume.write(zeros(50 * 512)))
-  expect volume.entries == unaligned_entries[..2]
+  expect as_old(volume.entries) == unaligned_entries[..2]
   drive.store(volume.flush())
-  expect volume.entries == unaligned_entries
+  expect as_old(volume.entries) == unaligned_entries
   expect drive.read(volume, 16, 8) == zeros(4096) and drive.fetched == [0, 1]
 }
 
@@ -290,7 +298,7 @@ test "a volume can be reopened with another block size" {
   var volume = Volume.reopen(4096, 512, 20, unaligned_entries, block_size: 4)
   expect drive.read(volume, 0, 50) == zeros(50 * 512)
   drive.store(volume.write(zeros(20 * 512)))
-  expect volume.entries[3..] == [entry(50, 18, 0xcbf8_6111)]
+  expect as_old(volume.entries[3..]) == [entry(50, 18, 0xcbf8_6111)]
 }
 
 fn Volume.spans(self) -> List<(Size, Size)> { @entries.map(each => (each.first, each.count)) }
@@ -361,7 +369,7 @@ fn own_crc32(bytes: [u8]) -> List<u8> { crc.crc32(0, bytes).le_bytes().list() }
 test "a read refuses another page, although its blocks end in their own CRC-32" {
   input = accounts(4, 4096, own_crc32)
   var (first, drive) = written(Volume.new(4096, 512, 16, block_size: 8), input)
-  expect first.entries == [entry(0, 16, 0xccce_3aa5), entry(16, 16, 0xccce_3aa5)]
+  expect as_old(first.entries) == [entry(0, 16, 0xccce_3aa5), entry(16, 16, 0xccce_3aa5)]
 
   volume = each(first, Volume.reopen(4096, 512, 16, first.entries, block_size: 8))
   expect volume.read(0, 8, _ => drive.pages[1]) fails BadPage { number: 0, reason: :wrong_checksum }
@@ -392,7 +400,7 @@ test "uncompressed pages are told apart, although their sectors end in a common 
   (volume, drive) = written(Volume.new(4096, 512, 8), input)
   expect drive.pages == [input[..4096].list(), input[4096..].list()]
   if input == accounts(16, 512, own_crc32) {
-    expect volume.entries == [entry(0, 8, 0x3eaa_b82b), entry(8, 8, 0x3eaa_b82b)]
+    expect as_old(volume.entries) == [entry(0, 8, 0x3eaa_b82b), entry(8, 8, 0x3eaa_b82b)]
   }
 
   check_pages_are_told_apart(volume, drive, input)

@@ -21,7 +21,7 @@ pub spec fn Volume.has_history(self, history: History) -> Bool {
     }
 }
 
-// The page holds the entry's sectors of what was written, and the entry has their checksum.
+// The page holds the entry's sectors of what was written, and they pass its checks.
 pub spec fn is_page_of(page: [u8], entry: Entry, written: [u8], sector_size: Int) -> Bool {
   opaque
 
@@ -29,7 +29,7 @@ pub spec fn is_page_of(page: [u8], entry: Entry, written: [u8], sector_size: Int
   end = (entry.first + entry.count) * sector_size
   0 <= start <= end <= written.size
     and holds(page, written[start..end])
-    and entry.checksum == crc.crc32_of(0, written[start..end])
+    and entry.describes(written[start..end])
 }
 
 // Whatever history the volume had before, it now has that with these bytes and pages added.

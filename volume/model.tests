@@ -1,5 +1,6 @@
 // Compares a volume with a slow one that follows the rules word for word.
 
+import xxh
 import ../deflate/plain
 import ../fillpage { Compressor, Entry, NewPage, OutOfRange, Volume }
 import ../inputs { Piece, noise, prose, rows }
@@ -50,6 +51,7 @@ fn Model.add_page(edit self, bytes: [u8], consumed: Size) {
     first: @paged / @sector_size,
     count: consumed / @sector_size,
     checksum: slow_crc(@written[@paged..][..consumed]),
+    data_hash: xxh.xxh64(@written[@paged..][..consumed], 0),
   }
 
   @pages.push(NewPage { number: @pages.size, entry, bytes })

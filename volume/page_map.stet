@@ -2,8 +2,16 @@
 
 must not panic
 
-// What a page holds. The checksum is the CRC-32 (RFC 1952) of those sectors, and not of the page.
-pub data Entry { first: Size, count: Size, checksum: u32 }
+import crc
+import xxh
+
+// What a page holds. Its checks are of those sectors, and not of the page.
+pub data Entry {
+  first: Size,
+  count: Size,
+  checksum: u32,           // The CRC-32 (RFC 1952), which a CRC-32 within the sectors can cancel.
+  data_hash: u64? = none,  // The XXH64, which no CRC can. An old entry hasn't one.
+}
 
 // The first entry that a map can't have. Its number is that of its page.
 pub data BadEntry { number: Size, reason: EntryFault }
@@ -19,6 +27,34 @@ pub BadEntry is Shown {
       :too_large => "entry {@number} has more sectors than a page can hold"
     }
   }
+}
+
+// The entry for a page that holds these sectors.
+pub fn entry_for(first: Size, sectors: [u8], sector_size: Size) -> Entry {
+  proved require sector_size >= 1
+  claim result.first == first and result.count == sectors.size / sector_size
+  claim result.data_hash is not none and result.describes(sectors)
+
+  Entry {
+    first,
+    count: sectors.size / sector_size,
+    checksum: crc.crc32(0, sectors),
+    data_hash: xxh.xxh64(sectors),
+  }
+}
+
+// The sectors pass every check that the entry has for them.
+pub spec fn Entry.describes(self, sectors: [u8]) -> Bool {
+  opaque
+
+  @checksum == crc.crc32_of(0, sectors)
+    and (@data_hash is none or @data_hash == xxh.xxh64_spec(sectors, 0))
+}
+
+pub fn Entry.matches(self, sectors: [u8]) -> Bool {
+  claim result == @describes(sectors)
+
+  @checksum == crc.crc32(0, sectors) and (@data_hash is none or @data_hash == xxh.xxh64(sectors))
 }
 
 // The sector after the last one that the page holds.

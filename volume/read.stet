@@ -136,12 +136,12 @@ pub spec fn Volume.is_served_from<E>(
     and every number, page in pages { fetch(number) returns supplied and supplied == page }
 }
 
-// This byte was found at this offset of the volume, in data that has its entry's size and checksum.
+// This byte was found at this offset of the volume, in data that matches its entry.
 spec fn Volume.was_checked(self, offset: Int, byte: u8) -> Bool {
   any Volume.unpack(_, number, _) returned held {
     @entries.get(number) is some(entry)
       and held.size == entry.count * @sector_size()
-      and crc.crc32_of(0, held) == entry.checksum
+      and entry.describes(held)
       and held.get(offset - entry.first * @sector_size()) == byte
   }
 }
@@ -158,7 +158,7 @@ fn Volume.unpack(self, number: Size, page: [u8]) -> List<u8> fails BadPage {
   claim if succeeds {
     page.size == @page_size()
       and result.size == @entries[number].count * @sector_size()
-      and crc.crc32_of(0, result) == @entries[number].checksum
+      and @entries[number].describes(result)
   }
 
   claim every history: History {
@@ -176,13 +176,13 @@ fn Volume.unpack(self, number: Size, page: [u8]) -> List<u8> fails BadPage {
     if @has_history(history) and page == history.pages[number] {
       end <= history.written.size
         and holds(page, history.written[start..end])
-        and entry.checksum == crc.crc32_of(0, history.written[start..end])
+        and entry.describes(history.written[start..end])
     }
   }
 
   var held = List.filled(entry.count * @sector_size(), u8(0))
   decode_into(page, edit held) catch damage { fail BadPage { number, reason: :damaged(damage) } }
-  if crc.crc32(0, held) != entry.checksum { fail BadPage { number, reason: :wrong_checksum } }
+  if not entry.matches(held) { fail BadPage { number, reason: :wrong_checksum } }
   held
 }
 
