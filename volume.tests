@@ -432,3 +432,21 @@ fn carryless_product(a: [u8], b: [u8]) -> List<u8> {
 
   product
 }
+
+fn fifty_zeros() -> (Volume, Drive) { written(Volume.new(4096, 512, 20), zeros(50 * 512)) }
+
+test "reopening refuses entries that were made with other sizes" {
+  saved = fifty_zeros().0.entries
+  (page_size, sector_size) = each((4096, 1024), (8192, 512))
+  expect Volume.reopen(page_size, sector_size, 20, saved) fails BadEntry { number: 0, .. }
+}
+
+test "reopening refuses a changed count or checksum" {
+  var saved = fifty_zeros().0.entries
+  saved[2].count = each(9, 11)
+  expect Volume.reopen(4096, 512, 20, saved) fails BadEntry { number: 2, .. }
+  saved[2].count = 0
+  expect Volume.reopen(4096, 512, 20, saved) fails BadEntry { number: 2, reason: :empty }
+  saved[1].checksum ^= 1
+  expect Volume.reopen(4096, 512, 20, saved) fails BadEntry { number: 1, .. }
+}
