@@ -450,3 +450,48 @@ test "reopening refuses a changed count or checksum" {
   saved[1].checksum ^= 1
   expect Volume.reopen(4096, 512, 20, saved) fails BadEntry { number: 1, .. }
 }
+
+// Flips some bits of one of an entry's numbers.
+type Damage = first(Size) | count(Size) | checksum(u32) | data_hash(u64)
+
+fn damaged(take saved: Entry, damages: [Damage]) -> Entry {
+  for damage in damages {
+    match damage {
+      :first(bits) => saved.first ^= bits % Size.largest()
+      :count(bits) => saved.count ^= bits % Size.largest()
+      :checksum(bits) => saved.checksum ^= bits
+      :data_hash(bits) => saved.data_hash = saved.data_hash.map(hash => hash ^ bits)
+    }
+  }
+
+  saved
+}
+
+test "reopening names an entry just when something in it has changed" (
+  damages: List<Damage>,
+  choice: Size,
+) {
+  sound = written(Volume.new(64, 8, 20), prose(300) + zeros(300)).0.entries
+  number = each(choice % sound.size, sound.size - 1)
+  var saved = copy sound
+  saved[number] = damaged(sound[number], damages)
+  if saved == sound {
+    expect Volume.reopen(64, 8, 20, saved) succeeds
+  } else {
+    expect Volume.reopen(64, 8, 20, saved) fails BadEntry(bad) and bad.number == number
+  }
+}
+
+test "a volume's entries reopen at its own sizes, and at no others" {
+  own = each((16, 4), (16, 16), (17, 1), (32, 8))
+  saved = written(Volume.new(own.0, own.1, 40), letters).0.entries
+  for page_size in 1..=33 {
+    for sector_size in 1..=page_size {
+      if (page_size, sector_size) == own {
+        expect Volume.reopen(page_size, sector_size, 40, saved) succeeds
+      } else {
+        expect Volume.reopen(page_size, sector_size, 40, saved) fails BadEntry { number: 0, .. }
+      }
+    }
+  }
+}
