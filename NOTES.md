@@ -13,6 +13,8 @@
 7. With its pages intact, a read gives exactly what I wrote to those sectors, after any mix of writes, flushes and reopenings.
 8. I get the same pages and entries however I cut my data into writes, given flushes at the same places.
 9. A read never gives me bytes from a page that doesn't match its entry: its CRC-32 and, if the entry is new, its hash too.
+10. Reopening never accepts a new entry that fails its own hash, which covers its other numbers and the page and sector sizes.
+11. A volume's own entries always reopen at its own sizes, and every page and entry that I've already stored still reads exactly.
 
 ## Other rules
 - A sector can't be larger than a page, since a sector that didn't compress would fit nowhere.
@@ -27,5 +29,5 @@
 - A page that would end partway through a block ends at that block's start, and the sectors that it gives up begin the next page. It's left as it is if it takes a flush's last whole sector, if rule 4 would be broken, or if the fewer sectors compress to more than a page.
 - A read fetches just the pages that hold its sectors, once each and in order, and stops at the first bad one. A range that ends past the last whole sector is refused before any fetch.
 - However a fetch fails, its page counts as not supplied. The fetch's own failure isn't passed on.
-- Reopening refuses the first entry that leaves a gap, overlaps, has no sector, or has more than 1032 times the page's size in bytes. It checks the sizes first, then the limit, then the block size, and then the entries.
+- Reopening refuses the first entry that leaves a gap, overlaps, has no sector, has more than 1032 times the page's size in bytes, or fails its own hash, and gives the first of those reasons that applies. It checks the sizes first, then the limit, then the block size, and then the entries.
 - A sector's number is a `Size`, so a write that would take a volume past 2^56 sectors is refused, and changes nothing.

@@ -4,6 +4,7 @@
 part of fillpage
 
 pub type Entry = page_map.Entry
+pub type Hashes = page_map.Hashes
 pub type BadEntry = page_map.BadEntry
 pub type EntryFault = page_map.EntryFault
 
@@ -51,8 +52,10 @@ TooManySectors is Shown {
 }
 
 // The entries run on from sector 0, each with at least one sector and no more than a page can hold.
-pub spec fn is_sound_map(entries: [Entry], page_size: Int, sector_size: Int) -> Bool {
-  sector_size >= 1 and page_map.is_sound(entries, page_size * max_ratio / sector_size)
+// Each new one has the hash that its numbers and these sizes give.
+pub spec fn is_sound_map(entries: [Entry], page_size: Size, sector_size: Size) -> Bool {
+  sector_size >= 1
+    and page_map.is_sound(entries, page_size, sector_size, page_size * max_ratio / sector_size)
 }
 
 spec fn Volume.waiting_sectors(self) -> [u8] {
@@ -120,7 +123,7 @@ pub fn Volume.reopen(
   }
 
   empty = Volume.new(page_size, sector_size, limit, block_size)
-  page_map.validate(entries, i128(page_size) * max_ratio / sector_size)
+  page_map.validate(entries, page_size, sector_size, i128(page_size) * max_ratio / sector_size)
   Volume { ..empty, entries }
 }
 
@@ -213,7 +216,8 @@ fn Volume.make_page(edit self, is_flushing: Bool) -> NewPage {
     @compressor.shorten(input, count * @sector_size(), edit filled)
   }
 
-  entry = page_map.entry_for(@paged_sectors(), input[..filled.consumed], @sector_size())
+  entry =
+    page_map.entry_for(@paged_sectors(), input[..filled.consumed], @page_size(), @sector_size())
   prove fit.is_full(@compressor.draft, input, (full_count + 1) * @sector_size(), @page_size())
   prove entry.count == full_count or entry.end() % @block_size == 0
   prove @is_full_to_a_block(input, entry)

@@ -438,21 +438,24 @@ fn fifty_zeros() -> (Volume, Drive) { written(Volume.new(4096, 512, 20), zeros(5
 test "reopening refuses entries that were made with other sizes" {
   saved = fifty_zeros().0.entries
   (page_size, sector_size) = each((4096, 1024), (8192, 512))
-  expect Volume.reopen(page_size, sector_size, 20, saved) fails BadEntry { number: 0, .. }
+  expect Volume.reopen(page_size, sector_size, 20, saved) fails BadEntry {
+    number: 0,
+    reason: :wrong_hash,
+  }
 }
 
 test "reopening refuses a changed count or checksum" {
   var saved = fifty_zeros().0.entries
   saved[2].count = each(9, 11)
-  expect Volume.reopen(4096, 512, 20, saved) fails BadEntry { number: 2, .. }
+  expect Volume.reopen(4096, 512, 20, saved) fails BadEntry { number: 2, reason: :wrong_hash }
   saved[2].count = 0
   expect Volume.reopen(4096, 512, 20, saved) fails BadEntry { number: 2, reason: :empty }
   saved[1].checksum ^= 1
-  expect Volume.reopen(4096, 512, 20, saved) fails BadEntry { number: 1, .. }
+  expect Volume.reopen(4096, 512, 20, saved) fails BadEntry { number: 1, reason: :wrong_hash }
 }
 
 // Flips some bits of one of an entry's numbers.
-type Damage = first(Size) | count(Size) | checksum(u32) | data_hash(u64)
+type Damage = first(Size) | count(Size) | checksum(u32) | of_data(u64) | of_entry(u64)
 
 fn damaged(take saved: Entry, damages: [Damage]) -> Entry {
   for damage in damages {
@@ -460,7 +463,8 @@ fn damaged(take saved: Entry, damages: [Damage]) -> Entry {
       :first(bits) => saved.first ^= bits % Size.largest()
       :count(bits) => saved.count ^= bits % Size.largest()
       :checksum(bits) => saved.checksum ^= bits
-      :data_hash(bits) => saved.data_hash = saved.data_hash.map(hash => hash ^ bits)
+      :of_data(bits) => if edit saved.hashes is some(hashes) { hashes.of_data ^= bits }
+      :of_entry(bits) => if edit saved.hashes is some(hashes) { hashes.of_entry ^= bits }
     }
   }
 

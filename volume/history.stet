@@ -37,7 +37,9 @@ pub spec fn Volume.continues(self, before: Volume, bytes: [u8], made: [NewPage])
   @has_sizes_of(before)
     and @entries == before.entries + made.map(page => page.entry)
     and (every i, page in made {
-      page.number == before.entries.size + i and page.entry.count <= @limit
+      page.number == before.entries.size + i
+        and page.entry.count <= @limit
+        and page.entry.hashes is not none
     })
     and every history: History {
       if before.has_history(history) { @has_history(history.then(bytes, made)) }

@@ -2,7 +2,7 @@
 
 import xxh
 import ../deflate/plain
-import ../fillpage { Compressor, Entry, NewPage, OutOfRange, Volume }
+import ../fillpage { Compressor, Entry, Hashes, NewPage, OutOfRange, Volume }
 import ../inputs { Piece, noise, prose, rows }
 
 // It keeps all that was written, of which the first `paged` bytes are in pages.
@@ -47,13 +47,19 @@ fn Model.stopped_at_block(self, input: [u8], consumed: Size) -> plain.Page? {
 }
 
 fn Model.add_page(edit self, bytes: [u8], consumed: Size) {
-  entry = Entry {
-    first: @paged / @sector_size,
-    count: consumed / @sector_size,
-    checksum: slow_crc(@written[@paged..][..consumed]),
-    data_hash: xxh.xxh64(@written[@paged..][..consumed], 0),
+  (first, count) = (@paged / @sector_size, consumed / @sector_size)
+  held = @written[@paged..][..consumed]
+  (checksum, of_data) = (slow_crc(held), xxh.xxh64(held, 0))
+
+  var numbers = List<u8>()
+  for number in [@page_size, @sector_size, first, count, Int(checksum)] {
+    numbers.put_le64(u64(number))
   }
 
+  numbers.put_le64(of_data)
+
+  hashes = Hashes { of_data, of_entry: xxh.xxh64(numbers, 0) }
+  entry = Entry { first, count, checksum, hashes }
   @pages.push(NewPage { number: @pages.size, entry, bytes })
   @paged += consumed
 }

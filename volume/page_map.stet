@@ -5,18 +5,20 @@ must not panic
 import crc
 import xxh
 
-// What a page holds. Its checks are of those sectors, and not of the page.
-pub data Entry {
-  first: Size,
-  count: Size,
-  checksum: u32,           // The CRC-32 (RFC 1952), which a CRC-32 within the sectors can cancel.
-  data_hash: u64? = none,  // The XXH64, which no CRC can. An old entry hasn't one.
+// What a page holds. The checksum is the CRC-32 (RFC 1952) of those sectors, and not of the page.
+// An old entry has no hashes.
+pub data Entry { first: Size, count: Size, checksum: u32, hashes: Hashes? = none }
+
+// Callers save these, so how they're worked out must never change.
+pub data Hashes {
+  of_data: u64,   // The XXH64 of the sectors, which no CRC within them can cancel.
+  of_entry: u64,  // The XXH64 of the volume's two sizes and the entry's other numbers.
 }
 
 // The first entry that a map can't have. Its number is that of its page.
 pub data BadEntry { number: Size, reason: EntryFault }
 
-pub type EntryFault = gap | overlap | empty | too_large
+pub type EntryFault = gap | overlap | empty | too_large | wrong_hash
 
 pub BadEntry is Shown {
   fn text(self) -> Text {
@@ -25,22 +27,46 @@ pub BadEntry is Shown {
       :overlap => "entry {@number} overlaps the one before it"
       :empty => "entry {@number} has no sectors"
       :too_large => "entry {@number} has more sectors than a page can hold"
+      :wrong_hash => "entry {@number} has changed, or was made with another page or sector size"
     }
   }
 }
 
 // The entry for a page that holds these sectors.
-pub fn entry_for(first: Size, sectors: [u8], sector_size: Size) -> Entry {
+pub fn entry_for(first: Size, sectors: [u8], page_size: Size, sector_size: Size) -> Entry {
   proved require sector_size >= 1
   claim result.first == first and result.count == sectors.size / sector_size
-  claim result.data_hash is not none and result.describes(sectors)
+  claim result.hashes is not none
+  claim result.describes(sectors) and result.is_intact(page_size, sector_size)
 
-  Entry {
-    first,
-    count: sectors.size / sector_size,
-    checksum: crc.crc32(0, sectors),
-    data_hash: xxh.xxh64(sectors),
+  count = sectors.size / sector_size
+  checksum = crc.crc32(0, sectors)
+  of_data = xxh.xxh64(sectors)
+  of_entry = own_hash(page_size, sector_size, first, count, checksum, of_data)
+  Entry { first, count, checksum, hashes: Hashes { of_data, of_entry } }
+}
+
+fn own_hash(
+  page_size: Size,
+  sector_size: Size,
+  first: Size,
+  count: Size,
+  checksum: u32,
+  of_data: u64,
+) -> u64 {
+  var bytes = [u8(0); 48]
+  for i, number in [
+    u64(page_size),
+    u64(sector_size),
+    u64(first),
+    u64(count),
+    u64(checksum),
+    of_data,
+  ] {
+    bytes.store_le64(8 * i, number)
   }
+
+  xxh.xxh64(bytes)
 }
 
 // The sectors pass every check that the entry has for them.
@@ -48,13 +74,20 @@ pub spec fn Entry.describes(self, sectors: [u8]) -> Bool {
   opaque
 
   @checksum == crc.crc32_of(0, sectors)
-    and (@data_hash is none or @data_hash == xxh.xxh64_spec(sectors, 0))
+    and if @hashes is some(hashes) { hashes.of_data == xxh.xxh64_spec(sectors, 0) }
 }
 
 pub fn Entry.matches(self, sectors: [u8]) -> Bool {
   claim result == @describes(sectors)
 
-  @checksum == crc.crc32(0, sectors) and (@data_hash is none or @data_hash == xxh.xxh64(sectors))
+  if @hashes is some(hashes) and hashes.of_data != xxh.xxh64(sectors) { return false }
+  @checksum == crc.crc32(0, sectors)
+}
+
+// The entry passes its own check at these sizes. An old one has none to fail.
+pub fn Entry.is_intact(self, page_size: Size, sector_size: Size) -> Bool {
+  hashes = @hashes else return true
+  hashes.of_entry == own_hash(page_size, sector_size, @first, @count, @checksum, hashes.of_data)
 }
 
 // The sector after the last one that the page holds.
@@ -65,27 +98,31 @@ pub fn end_of(entries: [Entry]) -> Int {
   if entries.is_empty() { 0 } else { entries[entries.size - 1].end() }
 }
 
-// The entries run on from sector 0, each with 1 to `max_count` sectors.
-pub spec fn is_sound(entries: [Entry], max_count: Int) -> Bool {
+// The entries run on from sector 0, and each is intact and has 1 to `max_count` sectors.
+pub spec fn is_sound(entries: [Entry], page_size: Size, sector_size: Size, max_count: Int) -> Bool {
   every number, entry in entries {
     entry.first
         == (if number == 0 { 0 } else { entries[number - 1].first + entries[number - 1].count })
       and 1 <= entry.count <= max_count
+      and entry.is_intact(page_size, sector_size)
   }
 }
 
-pub fn validate(entries: [Entry], max_count: i128) fails BadEntry {
-  claim succeeds == is_sound(entries, max_count)
+pub fn validate(entries: [Entry], page_size: Size, sector_size: Size, max_count: i128)
+    fails BadEntry {
+  claim succeeds == is_sound(entries, page_size, sector_size, max_count)
   claim if fails BadEntry { number, .. } {
     number < entries.size
-      and is_sound(entries[..number], max_count)
-      and not is_sound(entries[..number + 1], max_count)
+      and is_sound(entries[..number], page_size, sector_size, max_count)
+      and not is_sound(entries[..number + 1], page_size, sector_size, max_count)
   }
 
   for number, entry in entries {
     if fault_of(entry, end_of(entries[..number]), max_count) is some(reason) {
       fail BadEntry { number, reason }
     }
+
+    if not entry.is_intact(page_size, sector_size) { fail BadEntry { number, reason: :wrong_hash } }
   }
 }
 
@@ -107,10 +144,18 @@ pub fn page_with(entries: [Entry], sector: Int) -> Size {
 }
 
 // No page ends after a later one does.
-pub proof fn entries_rise(entries: [Entry], max_count: Int, number: Int) {
-  require is_sound(entries, max_count), 0 <= number < entries.size
+pub proof fn entries_rise(
+  entries: [Entry],
+  page_size: Size,
+  sector_size: Size,
+  max_count: Int,
+  number: Int,
+) {
+  require is_sound(entries, page_size, sector_size, max_count), 0 <= number < entries.size
   claim every later in number..entries.size { entries[number].end() <= entries[later].end() }
   decreases entries.size - number
 
-  if number + 1 < entries.size { entries_rise(entries, max_count, number + 1) }
+  if number + 1 < entries.size {
+    entries_rise(entries, page_size, sector_size, max_count, number + 1)
+  }
 }

@@ -19,7 +19,7 @@ proof fn page_continues(before: Volume, after: Volume, page: NewPage, consumed: 
     0 <= consumed <= before.waiting.size()
   require after.waiting.bytes() == before.waiting.bytes()[consumed..]
   require holds(page.bytes, before.waiting.bytes()[..consumed])
-  require page.entry.describes(before.waiting.bytes()[..consumed])
+  require page.entry.hashes is not none, page.entry.describes(before.waiting.bytes()[..consumed])
   claim after.continues(before, [], [page])
 
   start = before.paged_sectors() * before.sector_size()
