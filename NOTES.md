@@ -2,6 +2,7 @@
 
 ## Open questions about the spec
 - **May a page hold less than it would uncompressed, to end where a block starts?** The ticket on blocks doesn't name rule 4, so the rule is kept, and such a page isn't shortened. At 4096/512 with blocks of 8, after a flush at sector 50, random bytes give pages of (50, 8), (58, 8) and so on, and each block takes two fetches until a page compresses enough or a flush ends on a block. The alternative is one page of (50, 6), which would put the rest in step.
+- **May an old entry follow a new one?** The ticket only says that new ones may follow old. It's accepted, with an old entry's checks, so a volume that an older program has added to still opens. Refusing it would catch a new entry that has lost both its hashes, unless it's the first new one.
 
 ## Rules that must always hold
 1. My output never spills over the page.
@@ -18,7 +19,7 @@
 
 ## Other rules
 - A sector can't be larger than a page, since a sector that didn't compress would fit nowhere.
-- The count of consumed bytes is kept outside the page, and a checksum only in a volume's entries.
+- The count of consumed bytes is kept outside the page, and checks of the data only in a volume's entries.
 - Part of a sector is never consumed. Input with no whole sector is refused, so a loop that fills pages can't spin without moving.
 - Input whose whole sectors all fit in one page as they are is stored uncompressed, even if it would compress.
 - The decoder ignores what follows the block, so padding needn't read back as zeros.

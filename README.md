@@ -77,19 +77,48 @@ fn main() {
 | `Volume.new(page_size, sector_size, limit, block_size)` | Opens an empty volume. `limit` is the most sectors that a new page may hold, and can't be below the number that fit uncompressed. You can leave out [`block_size`](#blocks). |
 | `volume.write(bytes)` | Adds the bytes to those that are waiting, and makes pages for as long as `limit` whole sectors are. Each has its `number`, `entry` and `bytes`. |
 | `volume.flush()` | Makes pages until no whole sector is waiting. The last may have had room for more. |
-| `volume.entries` | Each page's `first` sector, its `count` of sectors, and their CRC-32 as `checksum`. |
+| `volume.entries` | Each page's `first` sector, its `count` of sectors, their CRC-32 as `checksum`, and two `hashes`. See [What you save](#what-you-save). |
 | `volume.sector_count()` | How many whole sectors there are, in pages or waiting. |
 | `volume.read(first, count, fetch)` | Returns those sectors, whether they're in pages or waiting. It calls `fetch(number)` for each page that it needs. It fails with `OutOfRange`, or with a `BadPage` that has the page's `number` and a `reason`: `not_supplied` if your fetch failed, `wrong_size`, `damaged` or `wrong_checksum`. |
-| `Volume.reopen(page_size, sector_size, limit, entries, block_size)` | Carries on from your saved entries, or names the first bad one. Give it the same two sizes as before. The limit and the block size may differ. |
+| `Volume.reopen(page_size, sector_size, limit, entries, block_size)` | Carries on from your saved entries, and fetches nothing. Give it the same two sizes as before. The limit and the block size may differ. It fails with a `BadEntry` that has the first bad one's `number` and a `reason`: `gap`, `overlap`, `empty`, `too_large`, or else `wrong_hash` if it has changed or was made with other sizes. |
 
 Up to `limit` sectors wait in memory, and a restart loses them. Reading one sector decodes its whole page, which may hold that many too.
 
-**What a checksum can miss.** It covers the input that a page holds, and a read checks all of that, even for one sector.
-- About one in four billion damaged pages that still decode will match by chance. One changed byte of data is always caught in an uncompressed page. In a compressed page it can change many, so there's no such promise.
+**Flushing every sector takes a page for each,** since a flush leaves no whole sector waiting. At 4096/512, that's eight times the pages of plain storage.
+
+### What you save
+For each page, save its bytes and then the five numbers of its entry. They're worked out in the same way on every machine and in every run.
+
+| Field | Type | What it is |
+|-|-|-|
+| `first` | `Size` | The number of the page's first sector. |
+| `count` | `Size` | How many sectors it holds. |
+| `checksum` | `u32` | The CRC-32 (RFC 1952) of those sectors, as you wrote them. |
+| `hashes.of_data` | `u64` | The XXH64 of the same bytes, with a seed of 0. It isn't a CRC, so no CRC in your data can cancel it. |
+| `hashes.of_entry` | `u64` | The XXH64, with a seed of 0, of 48 bytes: the page size, the sector size, `first`, `count`, `checksum` and `hashes.of_data`, each as 8 bytes, low byte first. |
+
+A read checks `checksum` and `of_data` against all that a page holds, even for one sector, and fails with `wrong_checksum` if either differs. Reopening checks `of_entry`. The two sizes can't be worked out from it, so keep those too. This is the entry for 20 sectors of zeros at 4096/512:
+
+```stet
+hashes = fillpage.Hashes { of_data: 0x5ded_cf1a_d67e_bdbc, of_entry: 0xcf62_0e94_33b9_4d29 }
+entry = fillpage.Entry { first: 0, count: 20, checksum: 0x271d_de9a, hashes }
+```
+
+**Old entries,** which have just three numbers, still open and read, and new ones may follow them. Load one with no `hashes`. A new entry that you save or load without its hashes counts as old, with no warning. An old entry misses these:
 - If each of your sectors or blocks ends in its own CRC-32, all pages that hold the same number of whole ones have the same checksum. A read then won't notice if you supply one of those pages in place of another.
-- It's no defense against tampering, since anyone can make data that has a given CRC-32.
+- Reopening can't tell that it was made with other sizes, or that its checksum has changed. If it's the last entry, its count can change unnoticed too, which renumbers every later sector.
+
+**What a new entry can miss.**
+- A wrong page or a changed entry can match by chance. Each hash has 64 bits, so that's far rarer than once in four billion.
+- It's no defense against tampering, since anyone can make data that has a given CRC-32 and XXH64.
 - It doesn't notice a change that leaves the data as it was, such as one in the padding, or damage to your bytes before you wrote them.
-- It doesn't cover the map. If your last entries are lost, the rest open as a shorter volume, and a wrong page passes if it comes with its own checksum.
+- Lost last entries look like a crash before they were saved, so the rest open as a shorter volume.
+- It doesn't say which volume it's from. A page from another of the same sizes passes if it comes with its own entry, and that has the right sectors.
+
+### If storing a page fails
+**A page counts as written once it's handed out.** The volume doesn't know whether you stored it, so if you just write its data again, that lands at later sectors. Say that at 4096/512, with a limit of 8, you've stored page 0, which has 4096 bytes of `a`. Writing 4096 of `b` gives page 1, for sectors 8 to 15, and storing that fails. You can recover in either of two ways:
+- **Keep the page,** and store it and its entry before any later one. All 16 sectors then read back.
+- **Reopen from the entries that you saved,** here just entry 0, and write the `b`s again. You get the same page 1 and entry. Reopening loses what was waiting too, so write all of your data again from the reopened volume's `sector_count()` on.
 
 ### Blocks
 If you read in blocks of several sectors, a block that lies across two pages takes two fetches and two decodes. To avoid that, give the size of your blocks, in sectors:

@@ -1,4 +1,6 @@
+import codec
 import crc
+import xxh
 import ./inputs { noise, prose }
 
 fn entry(first: Size, count: Size, checksum: u32 = 0) -> Entry { Entry { first, count, checksum } }
@@ -498,4 +500,84 @@ test "a volume's entries reopen at its own sizes, and at no others" {
       }
     }
   }
+}
+
+// The hashes are from the xxHash library for C.
+test "what a new entry has is just what README.md says" {
+  (twenty, ten): (u64, u64) = (0x5ded_cf1a_d67e_bdbc, 0xd339_b6bf_5af4_3c87)
+  expect fifty_zeros().0.entries.filter_map(each => each.hashes) == [
+    Hashes { of_data: twenty, of_entry: 0xcf62_0e94_33b9_4d29 },
+    Hashes { of_data: twenty, of_entry: 0xca08_2c84_1fd3_2c7a },
+    Hashes { of_data: ten, of_entry: 0x6812_6ce8_aeb2_be02 },
+  ]
+}
+
+test "new entries reopen with another limit and block size, and without the last of them" {
+  saved = fifty_zeros().0.entries
+  expect Volume.reopen(4096, 512, 64, saved, block_size: 4).sector_count() == 50
+  expect Volume.reopen(4096, 512, 20, saved[..1]).sector_count() == 20
+}
+
+test "a new entry's other faults are named before its hash" {
+  var saved = fifty_zeros().0.entries
+  (first, count, reason) =
+    each((21, 20, EntryFault.gap), (19, 20, :overlap), (20, 9000, :too_large))
+  saved[1] = Entry { ..saved[1], first, count }
+  expect Volume.reopen(4096, 512, 20, saved) fails BadEntry(bad)
+    and bad == BadEntry { number: 1, reason }
+}
+
+test "old pages and entries still read, and new ones may follow them" {
+  // These were stored before entries had hashes.
+  twenty = "edc1010d000000c220fba736c7376000000000000000000040ce01"
+  ten = "edc1010d000000c220fba7b6c7070c00000000c83a"
+  var drive = Drive {}
+  for hex in [twenty, twenty, ten] {
+    block = codec.from_hex(hex) else panic("it's hex")
+    drive.pages.push(block + zeros(4096 - block.size))
+  }
+
+  var volume = Volume.reopen(4096, 512, 20, unaligned_entries)
+  expect drive.read(volume, 0, 50) == zeros(50 * 512)
+  drive.store(volume.write(zeros(20 * 512)))
+  expect volume.entries[..3] == unaligned_entries
+  expect as_old(volume.entries[3..]) == [entry(50, 20, 0x271d_de9a)]
+
+  expect drive.read(Volume.reopen(4096, 512, 20, volume.entries), 0, 70) == zeros(70 * 512)
+  expect Volume.reopen(4096, 1024, 20, volume.entries) fails BadEntry {
+    number: 3,
+    reason: :wrong_hash,
+  }
+}
+
+test "a read refuses a page that fails its CRC-32, with an old entry or a right hash" {
+  held = letters.bytes[..16]
+  var wrong = entry(0, 4, 0x943a_c092)
+  if each(false, true) {
+    of_data = xxh.xxh64(held)
+    numbers = [16, 4, 0, 4, u64(wrong.checksum), of_data].flat_map(each => each.le_bytes().list())
+    wrong.hashes = Hashes { of_data, of_entry: xxh.xxh64(numbers) }
+  }
+
+  expect reopened([wrong]).read(0, 1, _ => held) fails BadPage {
+    number: 0,
+    reason: :wrong_checksum,
+  }
+}
+
+test "a page that wasn't stored can be kept and stored later, or made again after reopening" {
+  (a, b) = (List.filled(4096, u8('a')), List.filled(4096, u8('b')))
+  var (volume, drive) = written(Volume.new(4096, 512, 8), a)
+  saved = copy volume.entries
+  unstored = volume.write(b)
+  expect as_old(volume.entries) == [entry(0, 8, 0x9c99_dc73), entry(8, 8, 0x41a6_f66b)]
+
+  drive.store(unstored)
+  expect drive.read(volume, 0, 16) == a + b
+
+  var again = Volume.reopen(4096, 512, 8, saved)
+  expect again.write(b) == unstored
+
+  // Without reopening, the same data lands at later sectors.
+  expect old_entries_of(volume.write(b)) == [entry(16, 8, 0x41a6_f66b)]
 }
