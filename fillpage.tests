@@ -107,6 +107,14 @@ test "a compressed page refuses the wrong size" {
   expect decode(page.bytes, wrong) fails :wrong_size
 }
 
+test "a compressed page with more of the drive after it is refused" {
+  input = List.filled(8192, u8('a'))
+  var compressor = Compressor.new(4096, 512)
+  drive = compressor.fill(input).bytes + List.filled(4096, u8(0))
+  expect decode(drive[..each(8192, 4097, 4095)], 8192) fails
+  expect decode(drive[..4096], 8192) == input
+}
+
 fn check_against_plain(input: [u8], page_size: Size, sector_size: Size) {
   var compressor = Compressor.new(page_size, sector_size), at = 0
   while input.size - at >= sector_size {
