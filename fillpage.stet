@@ -41,6 +41,9 @@ pub data BadSizes { page_size: Int, sector_size: Int }
 // The input is shorter than a sector, so a page could take none of it.
 pub data NoWholeSector { input_size: Size, sector_size: Size }
 
+// The buffer that was given to be decoded isn't exactly one page.
+pub data WrongPageSize { buffer_size: Size, page_size: Size }
+
 // Why a page can't be decoded. There's no checksum, so some damage just gives the wrong bytes.
 pub type Damaged = inflate.Damaged
 
@@ -53,6 +56,12 @@ BadSizes is Shown {
 NoWholeSector is Shown {
   fn text(self) -> Text {
     "the input has {@input_size} bytes, which is less than a sector of {@sector_size}"
+  }
+}
+
+WrongPageSize is Shown {
+  fn text(self) -> Text {
+    "a buffer of {@buffer_size} bytes isn't a page of {@page_size}"
   }
 }
 
@@ -81,7 +90,7 @@ pub fn Compressor.fill(edit self, input: [u8]) -> Page fails NoWholeSector {
   }
 
   claim if succeeds {
-    decode(result.bytes, result.consumed) == input[..result.consumed]
+    decode(@page_size, result.bytes, result.consumed) == input[..result.consumed]
   }
 
   var bytes = List.filled(@page_size, u8(0))
@@ -105,7 +114,9 @@ pub fn Compressor.fill_into(edit self, input: [u8], edit page: [u8]) -> Fill fai
     page == old page
   }
 
-  claim if succeeds { decode(page, result.consumed) == input[..result.consumed] }
+  claim if succeeds {
+    decode(@page_size, page, result.consumed) == input[..result.consumed]
+  }
 
   if input.size < @sector_size {
     fail NoWholeSector { input_size: input.size, sector_size: @sector_size }
@@ -185,14 +196,22 @@ pub spec fn Compressor.can_shorten(self, input: [u8], consumed: Size) -> Bool {
   consumed <= @page_size or @draft.follows(input)
 }
 
-// Returns the input that a page holds, given the `consumed` that came with it.
-pub fn decode(page: [u8], consumed: Size) -> List<u8> fails Damaged {
+// Returns the input that a page holds, given the `consumed` that came with it. The buffer has to
+// be just the page, since a page's size decides whether it's compressed.
+pub fn decode(page_size: Size, page: [u8], consumed: Size) -> List<u8>
+    fails WrongPageSize | Damaged {
   claim never panics
   claim terminates
+  claim (fails WrongPageSize) == (page.size != page_size)
   claim if succeeds { result.size == consumed }
-  claim if consumed <= page.size { succeeds and result == page[..consumed] }
+  claim if consumed <= page_size and page.size == page_size {
+    succeeds and result == page[..consumed]
+  }
+
   claim every data: List<u8> {
-    if data.size == consumed and holds(page, data) { succeeds and result == data }
+    if page.size == page_size and data.size == consumed and holds(page, data) {
+      succeeds and result == data
+    }
   }
 
   prove every data: List<u8> {
@@ -204,19 +223,26 @@ pub fn decode(page: [u8], consumed: Size) -> List<u8> fails Damaged {
   // A wrong number mustn't make this allocate more than any page could hold.
   if consumed.ceil_div(max_ratio) > page.size { fail :wrong_size }
   var output = List.filled(consumed, u8(0))
-  decode_into(page, edit output)
+  decode_into(page_size, page, edit output)
   output
 }
 
-// Does the same as `decode`, into a buffer whose size is the page's `consumed`. If it fails, the
-// buffer may have been partly overwritten.
-pub fn decode_into(page: [u8], edit output: [u8]) fails Damaged {
+// Does the same as `decode`, into a buffer whose size is the page's `consumed`. If the page is
+// damaged, that buffer may have been partly overwritten.
+pub fn decode_into(page_size: Size, page: [u8], edit output: [u8]) fails WrongPageSize | Damaged {
   claim never panics
   claim never allocates
   claim terminates
-  claim if output.size <= page.size { succeeds and output == page[..output.size] }
+  claim (fails WrongPageSize) == (page.size != page_size)
+  claim if page.size != page_size { output == old output }
+  claim if output.size <= page_size and page.size == page_size {
+    succeeds and output == page[..output.size]
+  }
+
   claim every data: List<u8> {
-    if data.size == output.size and holds(page, data) { succeeds and output == data }
+    if page.size == page_size and data.size == output.size and holds(page, data) {
+      succeeds and output == data
+    }
   }
 
   if output.size <= page.size {

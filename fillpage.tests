@@ -16,7 +16,7 @@ test "random bytes fill a page just as plain storage would" {
   var compressor = Compressor.new(4096, each(1, 512, 4096))
   page = compressor.fill(input)
   expect page == Page { bytes: copy input[..4096], consumed: 4096, used: 4096 }
-  expect decode(page.bytes, page.consumed) == input[..4096]
+  expect decode(4096, page.bytes, page.consumed) == input[..4096]
 }
 
 test "sectors that don't divide the page leave zeros at its end" {
@@ -46,7 +46,7 @@ fn check_pages(input: [u8], page_size: Size, sector_size: Size) -> List<Page> {
     expect page.consumed + sector_size > min(page_size, input.size - at)
 
     held = input[at..at + page.consumed]
-    expect decode(page.bytes, page.consumed) == held
+    expect decode(page_size, page.bytes, page.consumed) == held
     if page.consumed > page_size {
       block = model.inflate(page.bytes)
       expect block.output == held and block.bits.ceil_div(8) == page.used
@@ -104,15 +104,15 @@ test "a compressed page refuses the wrong size" {
   var compressor = Compressor.new(512, 1)
   page = compressor.fill(prose(5000))
   wrong = each(513, page.consumed - 1, page.consumed + 1, 512 * max_ratio + 1, 1 << 55)
-  expect decode(page.bytes, wrong) fails :wrong_size
+  expect decode(512, page.bytes, wrong) fails :wrong_size
 }
 
 test "a compressed page with more of the drive after it is refused" {
   input = List.filled(8192, u8('a'))
   var compressor = Compressor.new(4096, 512)
   drive = compressor.fill(input).bytes + List.filled(4096, u8(0))
-  expect decode(drive[..each(8192, 4097, 4095)], 8192) fails
-  expect decode(drive[..4096], 8192) == input
+  expect decode(4096, drive[..each(8192, 4097, 4095)], 8192) fails
+  expect decode(4096, drive[..4096], 8192) == input
 }
 
 fn check_against_plain(input: [u8], page_size: Size, sector_size: Size) {
@@ -170,7 +170,7 @@ test "a page that's filled and decoded in place doesn't depend on what the buffe
   expect compressor.fill(input) == Page { bytes: page, consumed: fill.consumed, used: fill.used }
 
   var output = noise(fill.consumed, junk)
-  decode_into(page, edit output)
+  decode_into(page_size, page, edit output)
   expect output == input[..fill.consumed]
 }
 

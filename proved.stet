@@ -14,7 +14,7 @@ pub fn page_reads_back(
   claim succeeds and result
 
   consumed = compressor.fill_into(input, edit page).consumed
-  fillpage.decode_into(page, edit output[..consumed])
+  fillpage.decode_into(compressor.page_size, page, edit output[..consumed])
   output[..consumed] == input[..consumed]
 }
 

@@ -311,7 +311,7 @@ test "a flush shortens the pages before its last" {
 
   var (volume, drive) = written(Volume.new(4096, 512, 64, block_size: 8), input)
   expect volume.spans() == [(0, 16), (16, 8), (24, 8)]
-  expect decode(drive.pages[0], 8192) == input[..8192]
+  expect decode(4096, drive.pages[0], 8192) == input[..8192]
   for block, number in [0, 0, 1, 2] {
     expect drive.read(volume, 8 * block, 8) == input.chunk(block, 4096)
       and drive.fetched == [number]

@@ -41,13 +41,17 @@ fn run(image: [u8], page_size: Size, sector_size: Size, edit drive: [u8]) -> Dur
   for _ in 0..decode_rounds {
     rng.shuffle(edit extents)
     for extent in extents {
-      fillpage.decode_into(drive.chunk(extent.page, page_size), edit output[..extent.consumed])
+      fillpage.decode_into(
+        page_size,
+        drive.chunk(extent.page, page_size),
+        edit output[..extent.consumed],
+      )
     }
   }
 
   decoding = Clock.monotonic() - decode_start
   for extent in extents {
-    held = fillpage.decode(drive.chunk(extent.page, page_size), extent.consumed)
+    held = fillpage.decode(page_size, drive.chunk(extent.page, page_size), extent.consumed)
     if held != image[extent.start..][..extent.consumed] {
       panic("a page didn't decode to its input")
     }

@@ -23,7 +23,7 @@ fn store(input: [u8]) -> List<StoredPage> {
 fn read_sector(pages: [StoredPage], sector: Size) -> List<u8>? {
   start = sector * sector_size
   page = try pages.first_where(page => start < page.start + page.consumed)
-  held = fillpage.decode(page.bytes, page.consumed)
+  held = fillpage.decode(page_size, page.bytes, page.consumed)
   copy held[start - page.start..][..sector_size]
 }
 

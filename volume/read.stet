@@ -187,7 +187,13 @@ fn Volume.unpack(self, number: Size, page: [u8]) -> List<u8> fails BadPage {
   }
 
   var held = List.filled(entry.count * @sector_size(), u8(0))
-  decode_into(page, edit held) catch damage { fail BadPage { number, reason: :damaged(damage) } }
+  decode_into(@page_size(), page, edit held) catch fault {
+    match fault {
+      Damaged(damage) => fail BadPage { number, reason: :damaged(damage) }
+      WrongPageSize(_) => panic("its size was checked")
+    }
+  }
+
   if not entry.matches(held) { fail BadPage { number, reason: :wrong_checksum } }
   held
 }

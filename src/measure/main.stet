@@ -35,7 +35,11 @@ fn main() -> u8 {
   filled = Clock.monotonic()
   at = 0
   for number, fill in fills {
-    fillpage.decode_into(pages.chunk(number, options.page), edit output[at..at + fill.consumed])
+    fillpage.decode_into(
+      options.page,
+      pages.chunk(number, options.page),
+      edit output[at..at + fill.consumed],
+    )
     at += fill.consumed
   }
 
