@@ -16,13 +16,14 @@
 9. A read never gives me bytes from a page that doesn't match its entry: its CRC-32 and, if the entry is new, its hash too.
 10. Reopening never accepts a new entry that fails its own hash, which covers its other numbers and the page and sector sizes.
 11. A volume's own entries always reopen at its own sizes, and every page and entry that I've already stored still reads exactly.
+12. Decoding never gives me bytes from a buffer that isn't the page size that I gave.
 
 ## Other rules
 - A sector can't be larger than a page, since a sector that didn't compress would fit nowhere.
 - The count of consumed bytes is kept outside the page, and checks of the data only in a volume's entries.
 - Part of a sector is never consumed. Input with no whole sector is refused, so a loop that fills pages can't spin without moving.
 - Input whose whole sectors all fit in one page as they are is stored uncompressed, even if it would compress.
-- The decoder ignores what follows the block, so padding needn't read back as zeros.
+- The decoder ignores the rest of the page after the block, so padding needn't read back as zeros.
 - The decoder reads only what a page can have, which is one block with fixed or dynamic codes. It refuses other DEFLATE streams.
 - A volume's limit can't be below the number of sectors that fit in a page uncompressed.
 - A volume's block size is from 1 sector, which is the default, to the number that fit in a page uncompressed. Blocks are counted from sector 0. The size isn't saved, and old pages are accepted wherever they end.

@@ -15,8 +15,8 @@ fn main() {
   while at < input.size {
     page = compressor.fill(input[at..])
 
-    // Store page.bytes, and keep page.consumed in your page map. Decoding needs just those two.
-    held = fillpage.decode(page.bytes, page.consumed)
+    // Store page.bytes, and keep page.consumed in your page map. Decoding needs no other page.
+    held = fillpage.decode(4096, page.bytes, page.consumed)
     Console.print("a page of {page.bytes.size} bytes holds {held.size}")
     at += page.consumed
   }
@@ -27,8 +27,8 @@ fn main() {
 |-|-|
 | `Compressor.new(page_size, sector_size)` | Any sizes will do, if a sector fits in a page. With sectors of 1 byte, a page may end anywhere. |
 | `compressor.fill(input)` | Returns a whole page as `bytes`, the input that it `consumed`, and how much of the page is `used` before its padding. It fails if the input has no whole sector. |
-| `decode(page, consumed)` | Returns the input that the page holds, or fails with `Damaged`. |
-| `compressor.fill_into(input, edit page)`, `decode_into(page, edit output)` | The same, with your own buffers. |
+| `decode(page_size, page, consumed)` | Returns the input that the page holds. It fails with `WrongPageSize` unless `page` is exactly `page_size` bytes, and then with `Damaged` if it can't be decoded. |
+| `compressor.fill_into(input, edit page)`, `decode_into(page_size, page, edit output)` | The same, with your own buffers. `WrongPageSize` leaves `output` alone, but `Damaged` may not. |
 
 If you stream, and a page takes every sector that you gave it, it may have had room for more. A volume waits for more. No page takes more than `max_ratio` (1032) times its size.
 

@@ -220,6 +220,8 @@ pub fn decode(page_size: Size, page: [u8], consumed: Size) -> List<u8>
     rfc.ratio_is_limited(page, data)
   }
 
+  if page.size != page_size { fail WrongPageSize { buffer_size: page.size, page_size } }
+
   // A wrong number mustn't make this allocate more than any page could hold.
   if consumed.ceil_div(max_ratio) > page.size { fail :wrong_size }
   var output = List.filled(consumed, u8(0))
@@ -245,6 +247,7 @@ pub fn decode_into(page_size: Size, page: [u8], edit output: [u8]) fails WrongPa
     }
   }
 
+  if page.size != page_size { fail WrongPageSize { buffer_size: page.size, page_size } }
   if output.size <= page.size {
     output.copy_from(page[..output.size])
   } else {

@@ -107,12 +107,25 @@ test "a compressed page refuses the wrong size" {
   expect decode(512, page.bytes, wrong) fails :wrong_size
 }
 
-test "a compressed page with more of the drive after it is refused" {
-  input = List.filled(8192, u8('a'))
-  var compressor = Compressor.new(4096, 512)
+test "a page with more of the drive after it, or a byte short, is refused" {
+  input = each(List.filled(8192, u8('a')), noise(4096))
+  var compressor = Compressor.new(4096, 512), output = noise(input.size, 2)
   drive = compressor.fill(input).bytes + List.filled(4096, u8(0))
-  expect decode(4096, drive[..each(8192, 4097, 4095)], 8192) fails
-  expect decode(4096, drive[..4096], 8192) == input
+  for buffer_size in [8192, 4097, 4095, 0] {
+    expected = WrongPageSize { buffer_size, page_size: 4096 }
+    buffer = drive[..buffer_size]
+    expect decode(4096, buffer, input.size) fails WrongPageSize(fault) and fault == expected
+    expect decode_into(4096, buffer, edit output) fails WrongPageSize(fault) and fault == expected
+    expect output == noise(input.size, 2)
+  }
+
+  expect decode(4096, drive[..4096], input.size) == input
+  decode_into(4096, drive[..4096], edit output)
+  expect output == input
+}
+
+test "a buffer's size is checked before the count" {
+  expect decode(4096, noise(4097), each(0, 1 << 55)) fails WrongPageSize { .. }
 }
 
 fn check_against_plain(input: [u8], page_size: Size, sector_size: Size) {
