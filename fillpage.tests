@@ -2,7 +2,7 @@ import ./deflate/model
 import ./deflate/plain
 import ./deflate/samples { copy_of, literal_of, plan_for }
 import ./deflate/token { Distance, Token }
-import ./inputs { Piece, echoes, noise, prose, records, rows, speckled, versions }
+import ./inputs { Piece, echoes, noise, prose, records, repeated, rows, speckled, versions }
 
 test "a sector has to fit in a page" {
   expect Compressor.new(4096, 0) fails BadSizes { page_size: 4096, sector_size: 0 }
@@ -234,4 +234,9 @@ test "a file of any size is found to repeat, whatever it holds and wherever it w
   file =
     each(prose(size), noise(size), rows(size), prose(size / 2) + List.filled(size - size / 2, 0))
   check_finds_repeats(versions(600_000, file, each(0, size / 2000)), size)
+}
+
+test "a MiB of two short runs that take turns fits in one page" {
+  input = repeated(1 << 20, List.filled(16, u8(255)) + List.filled(16, u8(0)))
+  expect check_pages(input, 4096, 512).map(page => page.consumed) == [input.size]
 }

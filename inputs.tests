@@ -102,3 +102,8 @@ pub fn versions(size: Size, first: [u8], changes: Size, seed: Int = 1) -> List<u
   all.truncate(size)
   all
 }
+
+// The unit over and over, and then as much of it as there's room for.
+pub fn repeated(size: Size, unit: [u8]) -> List<u8> {
+  List.filled_by(size, i => unit[i % unit.size])
+}

@@ -3,6 +3,7 @@
 # pages hold about as much as zlib's do when it recompresses from scratch until a page is full.
 import os
 import random
+import struct
 import subprocess
 import tempfile
 import zlib
@@ -22,6 +23,10 @@ def records(size):
         for n in range(size // 8)
     )
     return b"".join(rows)
+
+
+def repeated(size, unit):
+    return (unit * (size // len(unit) + 1))[:size]
 
 
 def count_pages(data, page_size, sector_size):
@@ -75,6 +80,19 @@ text, table = prose(1 << 20), records(1 << 20)
 for data in [text, table]:
     ours, theirs = count_pages(data, 4096, 512), count_zlib_pages(data, 4096, 512)
     assert ours <= theirs * 1.03, (ours, theirs)
+
+# Short runs that take turns, each with twice the pages that zlib needs for 16 MiB of it.
+for pattern, most in [
+    (b"\xff" * 16 + bytes(16), 20),
+    (b"\xff" * 13 + bytes(13), 20),
+    (b"\xff" * 64 + bytes(64), 28),
+    (b" " * 32 + bytes(32), 24),
+    (b" " * 30 + b"0" * 18 + bytes(16), 24),
+    (struct.pack("<h", 16_000) * 24 + struct.pack("<h", -16_000) * 24, 28),
+    (repeated(44, b"abc"), 24),
+]:
+    pages = count_pages(repeated(16 << 20, pattern), 4096, 512)
+    assert pages <= most, (pattern, pages)
 
 kinds = [text, table, rng.randbytes(1 << 20), bytes(1 << 20)]
 mixed = b"".join(
