@@ -2,7 +2,9 @@ import ./deflate/model
 import ./deflate/plain
 import ./deflate/samples { copy_of, literal_of, plan_for }
 import ./deflate/token { Distance, Token }
-import ./inputs { Piece, echoes, noise, prose, records, repeated, rows, speckled, versions }
+import ./inputs {
+  Piece, echoes, noise, prose, records, repeated, rows, short_runs, speckled, versions,
+}
 
 test "a sector has to fit in a page" {
   expect Compressor.new(4096, 0) fails BadSizes { page_size: 4096, sector_size: 0 }
@@ -239,4 +241,20 @@ test "a file of any size is found to repeat, whatever it holds and wherever it w
 test "a MiB of two short runs that take turns fits in one page" {
   input = repeated(1 << 20, List.filled(16, u8(255)) + List.filled(16, u8(0)))
   expect check_pages(input, 4096, 512).map(page => page.consumed) == [input.size]
+}
+
+test "two runs of any short size are found to repeat" {
+  size = each(1..=130)
+  check_finds_repeats(
+    repeated(200_000, List.filled(size, u8(255)) + List.filled(size, u8(0))),
+    2 * size,
+  )
+}
+
+test "any few short runs are found to repeat, wherever in the page they start" {
+  seed = each(0..200)
+  pattern = short_runs(seed)
+  for before in [[], prose(300 + seed, seed), noise(seed, seed)] {
+    check_finds_repeats(before + repeated(400_000, pattern), pattern.size)
+  }
 }

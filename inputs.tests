@@ -107,3 +107,14 @@ pub fn versions(size: Size, first: [u8], changes: Size, seed: Int = 1) -> List<u
 pub fn repeated(size: Size, unit: [u8]) -> List<u8> {
   List.filled_by(size, i => unit[i % unit.size])
 }
+
+// A few short runs, of bytes or of wider samples. They have so few values that many are alike.
+pub fn short_runs(seed: Int) -> List<u8> {
+  var rng = random.new(seed), runs = List<u8>()
+  (width, longest) = ([1, 1, 2, 3, 4, 8][rng.below(6)], 32 << rng.below(3))
+  for _ in 0..2 + rng.below(5) {
+    runs.append(repeated(1 + rng.below(longest), rng.bytes(width).map(byte => byte % 4)))
+  }
+
+  runs
+}

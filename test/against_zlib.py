@@ -94,6 +94,15 @@ for pattern, most in [
     pages = count_pages(repeated(16 << 20, pattern), 4096, 512)
     assert pages <= most, (pattern, pages)
 
+# One stream has one code table and no padding, so zlib would need at least this many pages.
+for _ in range(100):
+    width = rng.choice([1, 1, 2, 3, 4, 8])
+    longest = rng.choice([20, 60, 200]) * width
+    runs = [repeated(rng.randint(1, longest), rng.randbytes(width)) for _ in range(rng.randint(2, 6))]
+    data = repeated(2 << 20, b"".join(runs))
+    ours, theirs = count_pages(data, 512, 512), len(zlib.compress(data, 6)) / 512
+    assert ours <= 2 * theirs, (runs, ours, theirs)
+
 kinds = [text, table, rng.randbytes(1 << 20), bytes(1 << 20)]
 mixed = b"".join(
     rng.choice(kinds)[rng.randrange(1 << 19) :][: 1 << rng.randrange(18)] for _ in range(500)
