@@ -43,6 +43,7 @@ data Cursor {
   at: Size = 0,             // Where the next one starts.
   promised: Size = 0,       // The first position that may yet be skipped.
   misses: Size = 0,         // How many searches have found nothing since the last copy.
+  copies: Size = 0,         // How many copies there have been.
   long_distance: Size = 0,  // How far back the last long repeat was, or 0.
 }
 
@@ -56,6 +57,7 @@ spec fn Cursor.follows(self, input: [u8], tokens: [Token]) -> Bool {
 // Its counters can't run away, and its long distance is within reach.
 spec fn Cursor.is_bounded(self) -> Bool {
   @misses <= @at
+    and @copies <= @at
     and @promised <= @at + good_size + chunk_size
     and @long_distance <= min(@at, max_distance)
 }
@@ -256,8 +258,13 @@ inline fn Cursor.add_copy(
   tokens[@found + 1] = Token.distance(best.distance)
   tokens[@found] = Token.copy_size(best.size)
   proof rfc.add_copy(before, tokens[@found], tokens[@found + 1], input, @at)
-  if resume.is_worth_keeping(best, input, @at) { @long_distance = best.distance }
-  (@found, @at, @misses) = (@found + 2, @at + best.size, 0)
+  if resume.is_worth_keeping(best, input, @at) {
+    @long_distance = best.distance
+  } else if resume.is_search_due(@copies) and resume.search(chains, input, @at) is some(distance) {
+    @long_distance = distance
+  }
+
+  (@found, @at, @misses, @copies) = (@found + 2, @at + best.size, 0, @copies + 1)
 }
 
 // It writes a whole block of them, since that takes no longer, and keeps the first few.

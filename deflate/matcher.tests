@@ -1,4 +1,4 @@
-import ../inputs { Piece, echoes, noise, prose, rows, versions }
+import ../inputs { Piece, echoes, noise, prose, repeated, rows, short_runs, versions }
 import ./model
 import ./plain
 import ./samples { block_of, copy_of, literal_of }
@@ -115,4 +115,17 @@ test "versions of a file give the plain matcher's tokens, wherever they end" (se
   size = 10 + 7 * Int(seed)
   file = if seed % 2 == 0 { prose(size, seed) } else { noise(size, seed) }
   check_against_plain(versions(2 * size + Int(cut) % 4000, file, seed % 5, seed))
+}
+
+type Stretches = List<(u16, u16)> where it.size <= 4
+
+test "patterns of runs give the plain matcher's tokens, wherever they end" (stretches: Stretches) {
+  check_against_plain(stretches.flat_map(((seed, size)) => repeated(size % 4000, short_runs(seed))))
+}
+
+test "a long run of wide samples doesn't make it forget the pattern's distance" {
+  pattern = repeated(400, [1, 0, 0, 0]) + repeated(400, [2, 0, 0, 0])
+  input = repeated(40_000, pattern)
+  expect tokens_of(input).count(each => 0 < each.size() < max_copy) < 30
+  check_against_plain(input)
 }

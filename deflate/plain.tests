@@ -17,6 +17,7 @@ pub data Matcher {
   at: Int = 0,
   linked: Int = 0,
   misses: Int = 0,
+  copies: Int = 0,
   long_distance: Int? = none,
 }
 
@@ -53,13 +54,24 @@ fn Matcher.step(edit self) {
     @add_literals(1)
   }
 
-  if best.size == 258 and @input[@at + 7..@at + 258].chunks_by(byte => byte).size > 1 {
+  if @is_long_repeat(best, @at) {
     @long_distance = best.distance
+  } else if @at >= 3 and (@copies % 61 == 0 or u64(@copies).count_ones() == 1) {
+    if @search(@at - 3, 3, 256) is some(deep) and @is_long_repeat(deep, @at - 3) {
+      @long_distance = deep.distance
+    }
   }
 
   @tokens.push(best)
   @at += best.size
   @misses = 0
+  @copies += 1
+}
+
+fn Matcher.is_long_repeat(self, token: Token, at: Size) -> Bool {
+  token.size == 258
+    and token.distance > 8
+    and @input[at + 7..at + 258].chunks_by(byte => byte).size > 1
 }
 
 fn Matcher.add_literals(edit self, count: Size) {
