@@ -1,8 +1,9 @@
-// Times small writes to a volume against filling and checksumming a whole file at once.
+// Times small writes to a volume against filling, checksumming and hashing a whole file at once.
 import cli
 import crc
 import fillpage { Compressor, Entry, Volume }
 import io
+import xxh
 
 const page_size = 4096
 const sector_size = 512
@@ -21,7 +22,10 @@ fn main() -> u8 {
   input = io.read(options.file.path())
   expected = timed("at once", () => fill_at_once(input, options.limit))
   entries = timed("in writes", () => write_in_pieces(input, options.limit, 1))
-  if entries.map(entry => entry.checksum) != expected { panic("the two ways gave different pages") }
+  if entries.map(entry => (entry.checksum, entry.hashes?.of_data)) != expected {
+    panic("the two ways gave different pages")
+  }
+
   if options.block != 1 {
     aligned = timed("with blocks", () => write_in_pieces(input, options.limit, options.block))
     (before, after) = (split_blocks(entries, options.block), split_blocks(aligned, options.block))
@@ -42,15 +46,17 @@ fn timed<T: Owned, E>(name: Str, run: fn() -> List<T> fails E) -> List<T> {
   pages
 }
 
-fn fill_at_once(input: [u8], limit: Size) -> List<u32> {
-  var compressor = Compressor.new(page_size, sector_size), checksums = List<u32>(), rest = input
+fn fill_at_once(input: [u8], limit: Size) -> List<(u32, u64?)> {
+  var compressor = Compressor.new(page_size, sector_size)
+  var checks = List<(u32, u64?)>()
+  var rest = input
   while rest.size >= sector_size {
     page = compressor.fill(rest[..min(rest.size / sector_size, limit) * sector_size])
-    checksums.push(crc.crc32(0, rest[..page.consumed]))
+    checks.push((crc.crc32(0, rest[..page.consumed]), xxh.xxh64(rest[..page.consumed])))
     rest = rest[page.consumed..]
   }
 
-  checksums
+  checks
 }
 
 fn write_in_pieces(input: [u8], limit: Size, block_size: Size) -> List<Entry> {
