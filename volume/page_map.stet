@@ -54,18 +54,9 @@ fn own_hash(
   checksum: u32,
   of_data: u64,
 ) -> u64 {
+  numbers = [u64(page_size), u64(sector_size), u64(first), u64(count), u64(checksum), of_data]
   var bytes = [u8(0); 48]
-  for i, number in [
-    u64(page_size),
-    u64(sector_size),
-    u64(first),
-    u64(count),
-    u64(checksum),
-    of_data,
-  ] {
-    bytes.store_le64(8 * i, number)
-  }
-
+  for i, number in numbers { bytes.store_le64(8 * i, number) }
   xxh.xxh64(bytes)
 }
 
