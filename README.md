@@ -151,9 +151,13 @@ Writing took about 1.2 times as long for text and logs, and 1.6 to 1.9 times for
 - It was written with another block size. Old pages are read wherever they end.
 
 ## A page
-A page has no header, so data that doesn't compress loses nothing. If `consumed` is at most the page's size, the page has those bytes as they are. Otherwise it has one block of raw DEFLATE (RFC 1951), which zlib can read too. Zeros fill the rest. Only a volume's entries have a checksum, so with `decode` a damaged page, or the wrong `consumed`, may give wrong bytes and not a failure.
+A page has no header, so data that doesn't compress loses nothing. If `consumed` is at most the page's size, the page has those bytes as they are. Otherwise it has one block of raw DEFLATE (RFC 1951), which zlib can read too. Zeros fill the rest. Only a volume's entries have checks, so with `decode` a damaged page, or the wrong `consumed`, may give wrong bytes and not a failure.
 
 The input is matched once, into literals and copies. A count of their symbols gives the block's exact size in bits, code table included, without writing it. The compressor moves the end of the block forward or back from one sector boundary to another, trimming the copy that crosses it, until it has one that fits while the next doesn't. On text with 512-byte sectors, that takes up to about four prices, and only the block that it settles on is written. Input that's already compressed is usually shown not to fit from its statistics, and isn't matched at all.
+
+A repeated pattern of a few short runs, such as stripes, blank records or a square wave, takes about the pages that zlib at level 6 needs. Of some thousands of generated patterns, with samples of up to 16 bytes, none took twice as many. The matcher finds such a pattern by a deeper search, once in 61 copies, which leaves two limits:
+- A pattern that's interrupted, or gives way to another, may have to be found again each time. If that happens every few KiB, it took up to 2.7 times zlib's pages.
+- That search only keeps a repeat of 258 bytes or more. So it doesn't help records whose runs are mixed with bytes that change more often than that, which took up to 2.3 times.
 
 The decoder reads a block at five places at once. A careful reader, which takes one token at a time, then reads the block's end and names any damage.
 
@@ -176,12 +180,12 @@ To time a whole drive, make an image of all those kinds with `bench/make_image.p
 
 A compressor holds about 320 KB for 4 KiB pages, and 410 KB for 16 KiB pages. Input that compresses very well takes more, since its literals and copies can come to 32 times the page's size. Filling also uses up to about 80 KB of stack. `decode_into` uses about 50 KB of stack, and no heap.
 
-A volume also copies each byte as it arrives, and moves it at most once more on average. To time that, build with `stet build bench/volume.stet -o tmp/volume`, and run `tmp/volume FILE --limit 2048`. With the sizes above, writing 512 bytes at a time took this many times as long as filling and checksumming it all at once:
+A volume also copies each byte as it arrives, and moves it at most once more on average. To time that, build with `stet build bench/volume.stet -o tmp/volume`, and run `tmp/volume FILE --limit 2048`. With the sizes above, writing 512 bytes at a time took this many times as long as filling, checksumming and hashing it all at once:
 
 | Limit | JSON logs | Already compressed | Zeros |
 |-|-:|-:|-:|
-| 2048 (1 MiB) | 1.05 | 1.2 | 1.3 |
-| 131,072 (64 MiB), or 2^40 | 1.1 | 1.4 | 2.2 |
+| 2048 (1 MiB) | 1.05 | 1.1 | 1.25 |
+| 131,072 (64 MiB), or 2^40 | 1.05 | 1.2 | 1.85 |
 
 With a large limit, the waiting bytes don't fit in the cache, and they need new memory. When the system was slow to supply that, zeros took 4 times as long. Besides its compressor, a volume holds its entries, and up to twice the limit's worth of bytes, which a flush frees. With a million pages, a read finds its page in about a microsecond.
 
@@ -193,30 +197,32 @@ These hold for every call of `fill` and `fill_into` that returns a page, whateve
 - It holds every sector that plain storage would have held.
 - **It's full:** the input has no further sector, or the page has no room for the next one, compressed as this package does it. How well it compresses is only tested. Now and then a page could hold several more sectors, although it can't hold one more.
 
-Filling fails just when the input has no whole sector. No input can make filling panic or loop forever, and no page, however damaged, can do that to decoding. What `decode` returns has the size that was claimed, and `decode_into` doesn't allocate.
+Filling fails just when the input has no whole sector. No input can make filling panic or loop forever, and no page, however damaged, can do that to decoding. What `decode` returns has the size that was claimed, and `decode_into` doesn't allocate. **Both fail with `WrongPageSize` just when the buffer isn't the page size that you gave,** and your output is then left alone.
 
 These hold for a volume, with any block size:
 - **With its pages intact, a read gives exactly what you wrote,** after any mix of writes, flushes and reopenings. You have to reopen with the same page and sector sizes and all the entries, and what was waiting is lost.
-- **Whatever your fetch supplies,** a read gives bytes from a page only if its data has its entry's size and checksum, and takes them from the right place in that data. Wrong data can still match: see "What a checksum can miss", above.
+- **Whatever your fetch supplies,** a read gives bytes from a page only if its data has its entry's size, its CRC-32 and, with a new entry, its XXH64, and takes them from the right place in that data. Wrong data can still match: see [What you save](#what-you-save).
 - A read fetches only pages that hold some of its sectors, once each and in order. It's refused just when it ends past the last whole sector, and then it fetches nothing.
-- New pages are numbered in order, and hold no more than the limit. A write leaves less than the limit's worth waiting, and a flush less than a sector.
+- New pages are numbered in order, have entries with both hashes, and hold no more than the limit. A write leaves less than the limit's worth waiting, and a flush less than a sector.
 - Every page but a flush's last holds at least as many sectors as fit uncompressed.
 - A page ends where one of your blocks starts, unless it's a flush's last, or ending there would leave it with fewer sectors than fit uncompressed, or with sectors that compress to more than a page. That's proved of the step that makes each page. That a write never treats its page as a flush's last is only tested.
 - A page takes all the whole sectors that are waiting, up to the limit, or is full in the sense above. It may then give up less than a block, to end where one starts.
-- Opening and reopening succeed just when the sizes, the limit and the block size are allowed, and the entries run on from sector 0, with none empty or too large for any page. A volume's own entries always pass. Nothing checks that the sizes are the ones that it was written with.
+- Opening and reopening succeed just when the sizes, the limit and the block size are allowed, and the entries run on from sector 0, with none that's empty, is too large for any page, or fails its own hash. A volume's own entries always pass at its own sizes. What that hash covers is only tested.
 - A write fails only if it would pass 2^56 sectors, and then it changes nothing.
 - No call can panic or loop forever, unless your fetch does.
 
 The proofs suppose that memory doesn't run out, and rely on the claims of Stet's own libraries. `fill_into` checks on each call that your page has the compressor's page size, and panics if it hasn't.
 
-The claims are in fillpage.stet, volume.stet, volume/read.stet and proved.stet, and volume/history.stet has the terms for a volume's. deflate/rfc.stet says what a block of DEFLATE is: the writer is proved to write one, and the decoder to read any. Most of the lemmas are in deflate/proofs/. Proving from scratch takes about a minute on four cores, and so does `stet add`, since it proves that nothing can panic.
+The claims are in fillpage.stet, volume.stet, volume/read.stet and proved.stet, and volume/history.stet and volume/page_map.stet have the terms for a volume's. deflate/rfc.stet says what a block of DEFLATE is: the writer is proved to write one, and the decoder to read any. Most of the lemmas are in deflate/proofs/. Proving from scratch takes about a minute on four cores, and so does `stet add`, since it proves that nothing can panic.
 
 ## What's only tested
 - **Other programs can read a page.** The proofs go by deflate/rfc.stet, which shares the format's constants with the code, so a misreading of the RFC could be in both. Tests decode pages with a slow reader that shares nothing with them, and whole files with zlib.
-- **The compression is good.** A matcher that found no repeats, or codes that were longer than they need be, would still give pages that are full in the sense above. Tests compare code lengths with the textbook's, and the number of pages with zlib's. They also check that tables and repeated files, which are built to a known size, fit in a page that's a tenth larger. A slower matcher could fit more.
+- **The compression is good.** A matcher that found no repeats, or codes that were longer than they need be, would still give pages that are full in the sense above. Tests compare code lengths with the textbook's, and the number of pages with zlib's. They also check that tables, repeated files and patterns of runs, which are built to a known size, fit in a page that's a tenth larger. A slower matcher could fit more.
 - **`used` is just where a compressed page's block ends.** The claims of `fill` and `fill_into` say only that zeros follow it.
 - **The matcher's shortcuts change no page.** Tests compare pages byte for byte with those of a plain compressor, in deflate/plain.tests. A change to what a page holds has to be made there too.
 - **The same input gives the same page,** whatever the compressor did before.
 - **Which damaged pages are refused, and why.** The decoder accepts the same ones as the slow reader, and names the same damage as its careful reader does alone.
 - **A volume's pages are the ones that `fill` makes, or those cut back to a block's start, however you cut your data into writes.** With blocks of 1 they're just `fill`'s, and so is the page that can take a flush's last whole sector. Tests compare them with those of a slow volume, in volume/model.tests, and with those of other cuts.
+- **The hashes tell pages apart, and catch a changed entry or other sizes.** The odds rest on XXH64. Tests swap pages whose sectors cancel generated CRCs, flip bits in each of an entry's numbers, reopen at other sizes, and compare hashes with those of the C library.
+- **Pages and entries from before there were hashes still read.** A test has some of their bytes.
 - **Which page or entry a volume's failure names, and its reason,** and the order in which opening checks its arguments.
