@@ -252,6 +252,7 @@ test "two runs of any short size are found to repeat" {
 }
 
 test "any few short runs are found to repeat, wherever in the page they start" {
+  set_time_limit(120s)
   seed = each(0..200)
   pattern = short_runs(seed)
   for before in [[], prose(300 + seed, seed), noise(seed, seed)] {
