@@ -104,7 +104,7 @@ hashes = fillpage.Hashes { of_data: 0x5ded_cf1a_d67e_bdbc, of_entry: 0xcf62_0e94
 entry = fillpage.Entry { first: 0, count: 20, checksum: 0x271d_de9a, hashes }
 ```
 
-**Old entries,** which have just three numbers, still open and read, and new ones may follow them. Load one with no `hashes`. A new entry that you save or load without its hashes counts as old, with no warning. An old entry misses these:
+**Old entries,** which have just three numbers, still open and read, and may come before or after new ones. Load one with no `hashes`. A new entry that you save or load without its hashes counts as old, with no warning. An old entry misses these:
 - If each of your sectors or blocks ends in its own CRC-32, all pages that hold the same number of whole ones have the same checksum. A read then won't notice if you supply one of those pages in place of another.
 - Reopening can't tell that it was made with other sizes, or that its checksum has changed. If it's the last entry, its count can change unnoticed too, which renumbers every later sector.
 
