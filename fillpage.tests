@@ -3,7 +3,7 @@ import ./deflate/plain
 import ./deflate/samples { copy_of, literal_of, plan_for }
 import ./deflate/token { Distance, Token }
 import ./inputs {
-  Piece, echoes, noise, prose, records, repeated, rows, short_runs, speckled, versions,
+  Piece, echoes, noise, prose, records, repeated, rows, short_runs, speckled, versions, zeros,
 }
 
 test "a sector has to fit in a page" {
@@ -73,14 +73,14 @@ test "every page keeps the rules when it may end at any byte" (
 }
 
 test "the smallest pages" {
-  input = List.filled(600, u8(0)) + prose(200)
+  input = zeros(600) + prose(200)
   for page_size in 1..=12 {
     for sector_size in [1, page_size] { _ = check_pages(input, page_size, sector_size) }
   }
 }
 
 test "a drive's pages, with data of every kind" {
-  input = prose(30_000) + noise(9000) + List.filled(90_000, u8(0)) + prose(9000, 2)
+  input = prose(30_000) + noise(9000) + zeros(90_000) + prose(9000, 2)
   _ = check_pages(input, each(512, 4096, 16_384), each(1, 500, 512))
 }
 
@@ -90,7 +90,7 @@ test "text leaves at most two bytes of padding, and a page holds more than twice
 }
 
 test "zeros come close to the format's limit, with the last copy trimmed to a sector" {
-  pages = check_pages(List.filled(600_000, u8(0)), 512, 512)
+  pages = check_pages(zeros(600_000), 512, 512)
   expect pages[0].consumed > 495 * max_ratio
 }
 
@@ -112,7 +112,7 @@ test "a compressed page refuses the wrong size" {
 test "a page with more of the drive after it, or a byte short, is refused" {
   input = each(List.filled(8192, u8('a')), noise(4096))
   var compressor = Compressor.new(4096, 512), output = noise(input.size, 2)
-  drive = compressor.fill(input).bytes + List.filled(4096, u8(0))
+  drive = compressor.fill(input).bytes + zeros(4096)
   for buffer_size in [8192, 4097, 4095, 0] {
     expected = WrongPageSize { buffer_size, page_size: 4096 }
     buffer = drive[..buffer_size]
@@ -233,22 +233,18 @@ test "many copies of one file fit in one page" {
 
 test "a file of any size is found to repeat, whatever it holds and wherever it was changed" {
   size = each(100, 258, 300, 1000, 3000, 4096, 8192, 20_000, 32_767, 32_768)
-  file =
-    each(prose(size), noise(size), rows(size), prose(size / 2) + List.filled(size - size / 2, 0))
+  file = each(prose(size), noise(size), rows(size), prose(size / 2) + zeros(size - size / 2))
   check_finds_repeats(versions(600_000, file, each(0, size / 2000)), size)
 }
 
 test "a MiB of two short runs that take turns fits in one page" {
-  input = repeated(1 << 20, List.filled(16, u8(255)) + List.filled(16, u8(0)))
+  input = repeated(1 << 20, List.filled(16, u8(255)) + zeros(16))
   expect check_pages(input, 4096, 512).map(page => page.consumed) == [input.size]
 }
 
 test "two runs of any short size are found to repeat" {
   size = each(1..=130)
-  check_finds_repeats(
-    repeated(200_000, List.filled(size, u8(255)) + List.filled(size, u8(0))),
-    2 * size,
-  )
+  check_finds_repeats(repeated(200_000, List.filled(size, u8(255)) + zeros(size)), 2 * size)
 }
 
 test "any few short runs are found to repeat, wherever in the page they start" {

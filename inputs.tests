@@ -2,6 +2,8 @@
 
 import random
 
+pub fn zeros(size: Size) -> List<u8> { List.filled(size, u8(0)) }
+
 pub fn noise(size: Size, seed: Int = 1) -> List<u8> {
   var rng = random.new(seed)
   rng.bytes(size)

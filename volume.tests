@@ -1,7 +1,7 @@
 import codec
 import crc
 import xxh
-import ./inputs { noise, prose }
+import ./inputs { noise, prose, zeros }
 
 fn entry(first: Size, count: Size, checksum: u32 = 0) -> Entry { Entry { first, count, checksum } }
 
@@ -75,8 +75,6 @@ const letter_pages: List<NewPage> = [
   small_page(0, "abcdefghijklmnop", entry(0, 4, 0x943a_c093)),
   small_page(1, "qrstuvwxyzABCDEF", entry(4, 4, 0xdb0f_4900)),
 ]
-
-fn zeros(size: Size) -> List<u8> { List.filled(size, u8(0)) }
 
 fn small_page(number: Size, held: [u8], its_entry: Entry) -> NewPage {
   NewPage { number, entry: its_entry, bytes: concat([held, zeros(16 - held.size)]) }

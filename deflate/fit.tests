@@ -1,4 +1,4 @@
-import ../inputs { Piece, noise, prose }
+import ../inputs { Piece, noise, prose, zeros }
 
 type PageSize = Int where 1 <= it <= 300
 type SectorSize = Int where 1 <= it <= 40
@@ -36,13 +36,12 @@ test "text takes only a few trials" {
 }
 
 test "input that changes its kind partway takes a logarithmic number of trials" {
-  zeros = List.filled(150_000, u8(0))
   input = each(
-    zeros,
-    noise(80) + zeros,
-    prose(100) + zeros,
-    zeros[..20_000].list() + noise(1000),
-    zeros[..20_000].list() + prose(1000),
+    zeros(150_000),
+    noise(80) + zeros(150_000),
+    prose(100) + zeros(150_000),
+    zeros(20_000) + noise(1000),
+    zeros(20_000) + prose(1000),
   )
 
   found = check_is_full(input, 1, 128) else panic("no fit")

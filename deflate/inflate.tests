@@ -1,4 +1,5 @@
 import random
+import ../inputs { zeros }
 import ./bit_writer { BitWriter }
 import ./model
 import ./samples { Sample, Step, block_of, copy_of, literal_of }
@@ -93,7 +94,7 @@ test "a table can't start by repeating a length, or run past its last symbol" {
   header = [(0b101, 3), (0, 5), (0, 5), (0, 4), (1, 3), (0, 3), (1, 3), (0, 3)].list()
   repeat_first = [(0, 1), (0, 2)].list()
   too_many_zeros = [(1, 1), (127, 7), (1, 1), (110, 7)].list()
-  var page = List.filled(16, u8(0)), writer = BitWriter.new()
+  var page = zeros(16), writer = BitWriter.new()
   for (value, bits) in header + each(repeat_first, too_many_zeros) {
     writer.put(edit page, u64(value), bits)
   }
@@ -110,7 +111,7 @@ fn read_carefully(page: [u8], edit output: [u8]) -> Damaged? {
 }
 
 fn check_against_careful(page: [u8], claimed: Size) {
-  var expected = List.filled(claimed, u8(0)), output = List.filled(claimed, u8(0xee))
+  var expected = zeros(claimed), output = List.filled(claimed, u8(0xee))
   damage = read_carefully(page, edit expected)
   inflate(page, edit output) catch e {
     expect damage == e
@@ -138,7 +139,7 @@ test "long blocks read back, whatever their share of copies" {
 test "all but the end of a sound block is read ahead" {
   sample = long_sample(each(200, 20_000), each(0, 3), 1)
   page = block_of(sample.tokens)
-  var codes = Codes.new(), output = List.filled(sample.bytes.size, u8(0))
+  var codes = Codes.new(), output = zeros(sample.bytes.size)
   start = read_header(page, edit codes)
   expect lanes.read_ahead(codes, page, start, edit output).bit > 8 * page.size - 300
 }

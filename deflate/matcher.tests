@@ -1,4 +1,4 @@
-import ../inputs { Piece, echoes, noise, prose, repeated, rows, short_runs, versions }
+import ../inputs { Piece, echoes, noise, prose, repeated, rows, short_runs, versions, zeros }
 import ./model
 import ./plain
 import ./samples { block_of, copy_of, literal_of }
@@ -34,14 +34,14 @@ test "a copy is put off if the next byte starts a longer one" {
 test "a copy reaches back as far as the format allows, and no further" {
   start = noise(40)
   distance = each(32_767, 32_768, 32_769, 65_536, 65_537)
-  input = start + List.filled(distance - 40, u8(0)) + start
+  input = start + zeros(distance - 40) + start
   tokens = tokens_of(input)
   expect model.inflate(block_of(tokens)).output == input
   expect (tokens[tokens.size - 2].size() == 40) == (distance <= 32_768)
 }
 
 test "positions may wrap around, and earlier input leaves no trace" {
-  input = prose(40_000) + List.filled(40_000, u8(0)) + prose(60_000)
+  input = prose(40_000) + zeros(40_000) + prose(60_000)
   var matcher = Matcher.new(4096)
   _ = matcher.all_tokens(prose(70_000, 2))
   tokens = matcher.all_tokens(input)
@@ -51,7 +51,7 @@ test "positions may wrap around, and earlier input leaves no trace" {
 
 test "three bytes are copied only from nearby" {
   distance = each(4, 1024, 1025)
-  tokens = tokens_of(concat(["abc", List.filled(distance - 3, u8(0)), "abc!"]))
+  tokens = tokens_of(concat(["abc", zeros(distance - 3), "abc!"]))
   expect tokens[..tokens.size - 1].ends_with(copy_of(3, distance)) == (distance <= 1024)
 }
 
@@ -83,7 +83,7 @@ test "long input gives the plain matcher's tokens" {
 }
 
 test "input that ends anywhere gives the plain matcher's tokens" {
-  input = each(prose(400), rows(400), List.filled(400, u8(0)), noise(400))
+  input = each(prose(400), rows(400), zeros(400), noise(400))
   for size in 0..input.size { check_against_plain(input[..size]) }
 }
 
@@ -99,7 +99,7 @@ test "a copy can be put off past the positions that are linked" {
 
 test "three bytes are copied from a skipped position, through a link that has wrapped around" {
   start = noise(250)
-  window = start + List.filled(32_768 - 250, u8(0))
+  window = start + zeros(32_768 - 250)
   input = concat([window, window, start, "?", start[160..163], "!", noise(99, 2)])
   expect tokens_of(input).has(Token.distance(91))
   check_against_plain(input)
@@ -107,7 +107,7 @@ test "three bytes are copied from a skipped position, through a link that has wr
 
 test "the zeros of sparse sectors are seldom copied from an earlier sector" {
   var input = List<u8>()
-  for sector in 0..100 { input.append(noise(4, sector) + List.filled(508, u8(0))) }
+  for sector in 0..100 { input.append(noise(4, sector) + zeros(508)) }
   expect tokens_of(input).count(each => each.is_distance() and each.value >= 256) < 30
 }
 

@@ -3,7 +3,7 @@
 import xxh
 import ../deflate/plain
 import ../fillpage { Compressor, Entry, Hashes, NewPage, OutOfRange, Volume }
-import ../inputs { Piece, noise, prose, rows }
+import ../inputs { Piece, noise, prose, rows, zeros }
 
 // It keeps all that was written, of which the first `paged` bytes are in pages.
 data Model {
@@ -179,7 +179,7 @@ test "part of a sector has no effect on the pages of a flush" {
 }
 
 test "a drive's data agrees with the model, with blocks of every size" {
-  input = prose(20_000) + noise(9000) + List.filled(30_000, u8(0)) + rows(20_000)
+  input = prose(20_000) + noise(9000) + zeros(30_000) + rows(20_000)
   (sector_size, limit) = each((128, 9), (128, 20), (128, 100), (130, 30))
   for block_size in 1..=1024 / sector_size {
     var model = Model { page_size: 1024, sector_size, limit, block_size }

@@ -1,3 +1,5 @@
+import ../inputs { zeros }
+
 test "a queue agrees with a plain list, and holds at most twice its bytes after an add" (
   steps: List<(List<u8>, u8)>,
 ) {
@@ -15,7 +17,7 @@ test "a queue agrees with a plain list, and holds at most twice its bytes after 
 }
 
 test "a long queue isn't moved for each few bytes that leave it" {
-  var queue = Queue.of(List.filled(1000, u8(0))), moves = 0
+  var queue = Queue.of(zeros(1000)), moves = 0
   for _ in 0..1000 {
     queue.remove_first(4)
     queue.add("abcd")
