@@ -3,11 +3,19 @@ import crc
 import xxh
 import ./inputs { noise, prose, zeros }
 
-fn entry(first: Size, count: Size, checksum: u32 = 0) -> Entry { Entry { first, count, checksum } }
+// An old entry is one that was saved before there were hashes.
+fn old_entry(first: Size, count: Size, checksum: u32 = 0) -> Entry {
+  Entry { first, count, checksum }
+}
 
-// Most cases give just the numbers that old entries have too. The slow model checks the rest.
-fn three_numbers(whole: Entry) -> Entry { entry(whole.first, whole.count, whole.checksum) }
-fn as_old(entries: [Entry]) -> List<Entry> { entries.map(three_numbers) }
+// An entry's first sector, count and CRC-32, for cases that leave its hashes to the slow model.
+type Summary = (Size, Size, u32)
+
+fn summaries(entries: [Entry]) -> List<Summary> {
+  entries.map(entry => (entry.first, entry.count, entry.checksum))
+}
+
+fn entries_of(pages: [NewPage]) -> List<Entry> { pages.map(page => page.entry) }
 
 test "opening refuses bad sizes, and a limit below what fits uncompressed" {
   expect Volume.new(4096, 512, 7) fails LimitTooLow { limit: 7, least: 8 }
@@ -19,8 +27,8 @@ test "opening refuses bad sizes, and a limit below what fits uncompressed" {
 }
 
 test "reopening checks the sizes and the limit before the entries" {
-  expect Volume.reopen(512, 513, 0, [entry(4, 4)]) fails BadSizes { .. }
-  expect Volume.reopen(4096, 512, 7, [entry(4, 4)]) fails LimitTooLow { .. }
+  expect Volume.reopen(512, 513, 0, [old_entry(4, 4)]) fails BadSizes { .. }
+  expect Volume.reopen(4096, 512, 7, [old_entry(4, 4)]) fails LimitTooLow { .. }
 }
 
 test "a block has from 1 sector to as many as fit in a page uncompressed" {
@@ -40,29 +48,32 @@ test "a block has from 1 sector to as many as fit in a page uncompressed" {
 test "the block size is checked after the limit, and before the entries" {
   expect Volume.new(4096, 512, 7, block_size: 9) fails LimitTooLow { .. }
   expect Volume.reopen(4096, 512, 7, [], block_size: 9) fails LimitTooLow { .. }
-  expect Volume.reopen(4096, 512, 20, [entry(4, 4)], block_size: 9) fails BadBlockSize { .. }
+  expect Volume.reopen(4096, 512, 20, [old_entry(4, 4)], block_size: 9) fails BadBlockSize { .. }
 }
 
 fn reopened(take entries: List<Entry>) -> Volume { Volume.reopen(16, 4, 6, entries) }
 
 test "reopening names the first bad entry" {
-  expect reopened([entry(4, 4)]) fails BadEntry { number: 0, reason: :gap }
-  expect reopened([entry(0, 0)]) fails BadEntry { number: 0, reason: :empty }
-  expect reopened([entry(0, 4129)]) fails BadEntry { number: 0, reason: :too_large }
-  expect reopened([entry(0, 4), entry(3, 4)]) fails BadEntry { number: 1, reason: :overlap }
-  expect reopened([entry(0, 4), entry(5, 4)]) fails BadEntry { number: 1, reason: :gap }
-  expect reopened([entry(0, 4), entry(4, 0), entry(9, 1)]) fails BadEntry { number: 1, .. }
+  expect reopened([old_entry(4, 4)]) fails BadEntry { number: 0, reason: :gap }
+  expect reopened([old_entry(0, 0)]) fails BadEntry { number: 0, reason: :empty }
+  expect reopened([old_entry(0, 4129)]) fails BadEntry { number: 0, reason: :too_large }
+  expect reopened([old_entry(0, 4), old_entry(3, 4)]) fails BadEntry { number: 1, reason: :overlap }
+  expect reopened([old_entry(0, 4), old_entry(5, 4)]) fails BadEntry { number: 1, reason: :gap }
+  expect reopened([old_entry(0, 4), old_entry(4, 0), old_entry(9, 1)]) fails BadEntry {
+    number: 1,
+    ..,
+  }
 }
 
 test "reopening accepts the largest entry, whatever the limit, and an empty map" {
-  expect reopened([entry(0, 4128)]).entries == [entry(0, 4128)]
+  expect reopened([old_entry(0, 4128)]).entries == [old_entry(0, 4128)]
   expect reopened([]).entries.is_empty()
 }
 
 test "an entry's size is judged exactly, however large or uneven the sizes are" {
   (page_size, sector_size, most) = each((4096, 520, 8128), (1 << 56, 1 << 56, 1032))
-  expect Volume.reopen(page_size, sector_size, 8, [entry(0, most)]) succeeds
-  too_large = entry(0, each(most + 1, Size.largest()))
+  expect Volume.reopen(page_size, sector_size, 8, [old_entry(0, most)]) succeeds
+  too_large = old_entry(0, each(most + 1, Size.largest()))
   expect Volume.reopen(page_size, sector_size, 8, [too_large]) fails BadEntry {
     reason: :too_large,
     ..,
@@ -72,66 +83,68 @@ test "an entry's size is judged exactly, however large or uneven the sizes are" 
 const letters = "abcdefghijklmnopqrstuvwxyzABCDEF"
 
 const letter_pages: List<NewPage> = [
-  small_page(0, "abcdefghijklmnop", entry(0, 4, 0x943a_c093)),
-  small_page(1, "qrstuvwxyzABCDEF", entry(4, 4, 0xdb0f_4900)),
+  small_page(0, "abcdefghijklmnop", (0, 4, 0x943a_c093)),
+  small_page(1, "qrstuvwxyzABCDEF", (4, 4, 0xdb0f_4900)),
 ]
 
-fn small_page(number: Size, held: [u8], its_entry: Entry) -> NewPage {
-  NewPage { number, entry: its_entry, bytes: concat([held, zeros(16 - held.size)]) }
-}
+const old_letter_entries: List<Entry> = [old_entry(0, 4, 0x943a_c093), old_entry(4, 4, 0xdb0f_4900)]
 
-fn old_entries_of(pages: [NewPage]) -> List<Entry> { pages.map(page => three_numbers(page.entry)) }
-
-fn with_old_entries(pages: [NewPage]) -> List<NewPage> {
-  pages.map(page => NewPage { ..page, entry: three_numbers(page.entry) })
+// An uncompressed page of 16 bytes, with sectors of 4.
+fn small_page(number: Size, held: [u8], summary: Summary) -> NewPage {
+  (first, count, checksum) = summary
+  of_data = xxh.xxh64(held)
+  numbers = [16, 4, u64(first), u64(count), u64(checksum), of_data]
+  of_entry = xxh.xxh64(numbers.flat_map(each => each.le_bytes().list()))
+  entry = Entry { first, count, checksum, hashes: Hashes { of_data, of_entry } }
+  NewPage { number, entry, bytes: concat([held, zeros(16 - held.size)]) }
 }
 
 test "a flush leaves part of a sector for a later write to complete" {
   var volume = Volume.new(16, 4, 6)
   expect volume.write("abcdefghij").is_empty()
-  expect with_old_entries(volume.flush()) == [small_page(0, "abcdefgh", entry(0, 2, 0xaeef_2a50))]
+  expect volume.flush() == [small_page(0, "abcdefgh", (0, 2, 0xaeef_2a50))]
   expect volume.flush().is_empty()
   expect volume.write("kl").is_empty()
-  expect with_old_entries(volume.flush()) == [small_page(1, "ijkl", entry(2, 1, 0xe027_b67c))]
+  expect volume.flush() == [small_page(1, "ijkl", (2, 1, 0xe027_b67c))]
 }
 
 test "a page comes with the byte that completes the limit's worth" {
   var volume = Volume.new(16, 4, 6)
   for at, byte in letters.bytes {
-    expect with_old_entries(volume.write([byte])) == letter_pages[..if at == 23 { 1 } else { 0 }]
+    expect volume.write([byte]) == letter_pages[..if at == 23 { 1 } else { 0 }]
   }
 
-  expect with_old_entries(volume.flush()) == letter_pages[1..]
-  expect as_old(volume.entries) == old_entries_of(letter_pages)
+  expect volume.flush() == letter_pages[1..]
+  expect volume.entries == entries_of(letter_pages)
 }
 
 test "one write gives the same pages as a byte at a time" {
   var volume = Volume.new(16, 4, 6)
-  expect with_old_entries(volume.write(letters)) == letter_pages[..1]
-  expect with_old_entries(volume.flush()) == letter_pages[1..]
+  expect volume.write(letters) == letter_pages[..1]
+  expect volume.flush() == letter_pages[1..]
 }
 
 test "a page stops at the limit" {
   var volume = Volume.new(4096, 512, 64)
-  expect old_entries_of(volume.write(zeros(150 * 512)))
-    == [entry(0, 64, 0x011f_fca6), entry(64, 64, 0x011f_fca6)]
-  expect old_entries_of(volume.flush()) == [entry(128, 22, 0xe32b_3905)]
+  expect summaries(entries_of(volume.write(zeros(150 * 512))))
+    == [(0, 64, 0x011f_fca6), (64, 64, 0x011f_fca6)]
+  expect summaries(entries_of(volume.flush())) == [(128, 22, 0xe32b_3905)]
 }
 
 test "with a huge limit, only a flush makes a page" {
   var volume = Volume.new(4096, 512, each(1 << 40, Size.largest()))
   expect volume.write(zeros(10 * 512)).is_empty()
-  expect old_entries_of(volume.flush()) == [entry(0, 10, 0x6b3c_ce6a)]
+  expect summaries(entries_of(volume.flush())) == [(0, 10, 0x6b3c_ce6a)]
 }
 
-test "numbering carries on after reopening" {
-  var volume = reopened(old_entries_of(letter_pages))
+test "numbering carries on after reopening, from new entries or old" {
+  var volume = reopened(each(entries_of(letter_pages), old_letter_entries))
   expect volume.write("ijkl").is_empty()
-  expect with_old_entries(volume.flush()) == [small_page(2, "ijkl", entry(8, 1, 0xe027_b67c))]
+  expect volume.flush() == [small_page(2, "ijkl", (8, 1, 0xe027_b67c))]
 }
 
 test "a write that would run out of sector numbers is refused, and changes nothing" {
-  var volume = Volume.reopen(1 << 50, 2, 1 << 50, [entry(0, Size.largest() - 1)])
+  var volume = Volume.reopen(1 << 50, 2, 1 << 50, [old_entry(0, Size.largest() - 1)])
   expect volume.write("abcd") fails TooManySectors {}
   expect volume.write("abc").is_empty()
   expect volume.sector_count() == Size.largest()
@@ -234,10 +247,11 @@ test "no flipped bit gives wrong bytes, in a page of text or of noise" {
   }
 }
 
-test "a reopened volume reads the old pages" {
+test "a reopened volume reads its stored pages, by new entries or old" {
   var drive = Drive {}
   drive.store(letter_pages)
-  expect drive.read(reopened(old_entries_of(letter_pages)), 0, 8) == letters.bytes
+  volume = reopened(each(entries_of(letter_pages), old_letter_entries))
+  expect drive.read(volume, 0, 8) == letters.bytes
 }
 
 test "a reopened volume reads pages that are over its new limit" {
@@ -246,23 +260,23 @@ test "a reopened volume reads pages that are over its new limit" {
 }
 
 test "a map of far more sectors than memory holds fails at its first page" {
-  volume = Volume.reopen(1 << 40, 1, 1 << 40, [entry(0, 1 << 50)])
+  volume = Volume.reopen(1 << 40, 1, 1 << 40, [old_entry(0, 1 << 50)])
   expect volume.read(0, 1 << 50, _ => zeros(16)) fails BadPage { number: 0, reason: :wrong_size }
 }
 
 test "pages end where blocks start, counting from sector 0 after a flush too" {
   var volume = Volume.new(4096, 512, 20, block_size: 8), drive = Drive {}
   drive.store(volume.write(zeros(50 * 512)))
-  expect as_old(volume.entries) == [entry(0, 16, 0xd8f4_9994), entry(16, 16, 0xd8f4_9994)]
+  expect summaries(volume.entries) == [(0, 16, 0xd8f4_9994), (16, 16, 0xd8f4_9994)]
   drive.store(volume.flush())
-  expect as_old(volume.entries[2..]) == [entry(32, 18, 0xcbf8_6111)]
+  expect summaries(volume.entries[2..]) == [(32, 18, 0xcbf8_6111)]
   expect drive.read(volume, 16, 8) == zeros(4096) and drive.fetched == [1]
 
   drive.store(volume.write(zeros(20 * 512)))
-  expect as_old(volume.entries[3..]) == [entry(50, 14, 0x3091_37d4)]
+  expect summaries(volume.entries[3..]) == [(50, 14, 0x3091_37d4)]
   expect drive.read(volume, 64, 6) == zeros(3072) and drive.fetched.is_empty()
   drive.store(volume.flush())
-  expect as_old(volume.entries[4..]) == [entry(64, 6, 0x67e6_c984)]
+  expect summaries(volume.entries[4..]) == [(64, 6, 0x67e6_c984)]
   expect drive.read(volume, 48, 8) == zeros(4096) and drive.fetched == [2, 3]
 }
 
@@ -273,10 +287,11 @@ test "a shortened page still comes with the sector that completes the limit's wo
   }
 }
 
-const unaligned_entries: List<Entry> = [
-  entry(0, 20, 0x271d_de9a),
-  entry(20, 20, 0x271d_de9a),
-  entry(40, 10, 0x6b3c_ce6a),
+// The entries of `fifty_zeros`, as they were saved before there were hashes.
+const old_zero_entries: List<Entry> = [
+  old_entry(0, 20, 0x271d_de9a),
+  old_entry(20, 20, 0x271d_de9a),
+  old_entry(40, 10, 0x6b3c_ce6a),
 ]
 
 test "with blocks of 1, or none given, no page is shortened" {
@@ -285,20 +300,22 @@ test "with blocks of 1, or none given, no page is shortened" {
     Volume.new(4096, 512, 20, block_size: 1),
     Volume.reopen(4096, 512, 20, []),
   )
+  expected: List<Summary> = [(0, 20, 0x271d_de9a), (20, 20, 0x271d_de9a), (40, 10, 0x6b3c_ce6a)]
   var volume = copy empty, drive = Drive {}
   drive.store(volume.write(zeros(50 * 512)))
-  expect as_old(volume.entries) == unaligned_entries[..2]
+  expect summaries(volume.entries) == expected[..2]
   drive.store(volume.flush())
-  expect as_old(volume.entries) == unaligned_entries
+  expect summaries(volume.entries) == expected
   expect drive.read(volume, 16, 8) == zeros(4096) and drive.fetched == [0, 1]
 }
 
-test "a volume can be reopened with another block size" {
-  var (_, drive) = written(Volume.new(4096, 512, 20), zeros(50 * 512))
-  var volume = Volume.reopen(4096, 512, 20, unaligned_entries, block_size: 4)
+test "a volume can be reopened with another block size, from new entries or old" {
+  var (before, drive) = fifty_zeros()
+  saved = each(before.entries, old_zero_entries)
+  var volume = Volume.reopen(4096, 512, 20, saved, block_size: 4)
   expect drive.read(volume, 0, 50) == zeros(50 * 512)
   drive.store(volume.write(zeros(20 * 512)))
-  expect as_old(volume.entries[3..]) == [entry(50, 18, 0xcbf8_6111)]
+  expect summaries(volume.entries[3..]) == [(50, 18, 0xcbf8_6111)]
 }
 
 fn Volume.spans(self) -> List<(Size, Size)> { @entries.map(each => (each.first, each.count)) }
@@ -326,7 +343,8 @@ test "a page that's shortened to what fits uncompressed is stored that way" {
 }
 
 test "no page is shortened to less than it would hold uncompressed" {
-  var volume = Volume.reopen(4096, 512, 20, unaligned_entries, block_size: 8)
+  saved = each(fifty_zeros().0.entries, old_zero_entries)
+  var volume = Volume.reopen(4096, 512, 20, saved, block_size: 8)
   _ = volume.write(noise(16 * 512) + zeros(3 * 512) + noise(8 * 512, 2) + zeros(20 * 512))
   expect volume.spans()[3..] == [(50, 8), (58, 8), (66, 10), (76, 20)]
 
@@ -369,7 +387,7 @@ fn own_crc32(bytes: [u8]) -> List<u8> { crc.crc32(0, bytes).le_bytes().list() }
 test "a read refuses another page, although its blocks end in their own CRC-32" {
   input = accounts(4, 4096, own_crc32)
   var (first, drive) = written(Volume.new(4096, 512, 16, block_size: 8), input)
-  expect as_old(first.entries) == [entry(0, 16, 0xccce_3aa5), entry(16, 16, 0xccce_3aa5)]
+  expect summaries(first.entries) == [(0, 16, 0xccce_3aa5), (16, 16, 0xccce_3aa5)]
 
   volume = each(first, Volume.reopen(4096, 512, 16, first.entries, block_size: 8))
   expect volume.read(0, 8, _ => drive.pages[1]) fails BadPage { number: 0, reason: :wrong_checksum }
@@ -400,7 +418,7 @@ test "uncompressed pages are told apart, although their sectors end in a common 
   (volume, drive) = written(Volume.new(4096, 512, 8), input)
   expect drive.pages == [input[..4096].list(), input[4096..].list()]
   if input == accounts(16, 512, own_crc32) {
-    expect as_old(volume.entries) == [entry(0, 8, 0x3eaa_b82b), entry(8, 8, 0x3eaa_b82b)]
+    expect summaries(volume.entries) == [(0, 8, 0x3eaa_b82b), (8, 8, 0x3eaa_b82b)]
   }
 
   check_pages_are_told_apart(volume, drive, input)
@@ -433,6 +451,7 @@ fn carryless_product(a: [u8], b: [u8]) -> List<u8> {
   product
 }
 
+// Its three pages hold 20, 20 and 10 sectors.
 fn fifty_zeros() -> (Volume, Drive) { written(Volume.new(4096, 512, 20), zeros(50 * 512)) }
 
 test "reopening refuses entries that were made with other sizes" {
@@ -535,11 +554,11 @@ test "old pages and entries still read, and new ones may follow them" {
     drive.pages.push(block + zeros(4096 - block.size))
   }
 
-  var volume = Volume.reopen(4096, 512, 20, unaligned_entries)
+  var volume = Volume.reopen(4096, 512, 20, old_zero_entries)
   expect drive.read(volume, 0, 50) == zeros(50 * 512)
   drive.store(volume.write(zeros(20 * 512)))
-  expect volume.entries[..3] == unaligned_entries
-  expect as_old(volume.entries[3..]) == [entry(50, 20, 0x271d_de9a)]
+  expect volume.entries[..3] == old_zero_entries
+  expect summaries(volume.entries[3..]) == [(50, 20, 0x271d_de9a)]
 
   expect drive.read(Volume.reopen(4096, 512, 20, volume.entries), 0, 70) == zeros(70 * 512)
   expect Volume.reopen(4096, 1024, 20, volume.entries) fails BadEntry {
@@ -550,13 +569,7 @@ test "old pages and entries still read, and new ones may follow them" {
 
 test "a read refuses a page that fails its CRC-32, with an old entry or a right hash" {
   held = letters.bytes[..16]
-  var wrong = entry(0, 4, 0x943a_c092)
-  if each(false, true) {
-    of_data = xxh.xxh64(held)
-    numbers = [16, 4, 0, 4, u64(wrong.checksum), of_data].flat_map(each => each.le_bytes().list())
-    wrong.hashes = Hashes { of_data, of_entry: xxh.xxh64(numbers) }
-  }
-
+  wrong = each(old_entry(0, 4, 0x943a_c092), small_page(0, held, (0, 4, 0x943a_c092)).entry)
   expect reopened([wrong]).read(0, 1, _ => held) fails BadPage {
     number: 0,
     reason: :wrong_checksum,
@@ -568,7 +581,7 @@ test "a page that wasn't stored can be kept and stored later, or made again afte
   var (volume, drive) = written(Volume.new(4096, 512, 8), a)
   saved = copy volume.entries
   unstored = volume.write(b)
-  expect as_old(volume.entries) == [entry(0, 8, 0x9c99_dc73), entry(8, 8, 0x41a6_f66b)]
+  expect summaries(volume.entries) == [(0, 8, 0x9c99_dc73), (8, 8, 0x41a6_f66b)]
 
   drive.store(unstored)
   expect drive.read(volume, 0, 16) == a + b
@@ -577,5 +590,5 @@ test "a page that wasn't stored can be kept and stored later, or made again afte
   expect again.write(b) == unstored
 
   // Without reopening, the same data lands at later sectors.
-  expect old_entries_of(volume.write(b)) == [entry(16, 8, 0x41a6_f66b)]
+  expect summaries(entries_of(volume.write(b))) == [(16, 8, 0x41a6_f66b)]
 }
