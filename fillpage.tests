@@ -35,6 +35,25 @@ test "part of a sector is never consumed" {
   expect compressor.fill("") fails NoWholeSector { input_size: 0, sector_size: 4 }
 }
 
+test "a page is compressed only if it then holds another sector" {
+  input = repeated(4608, "a")
+  var compressor = Compressor.new(4096, 512)
+  expect compressor.fill(input[..each(4096, 4607)])
+    == Page { bytes: copy input[..4096], consumed: 4096, used: 4096 }
+  expect compressor.fill(input) is Page { consumed: 4608, used: 22, .. }
+}
+
+test "the count says whether a page is compressed, and only one last block is read" {
+  var page = concat([[0x4b, 0x4c, 0xc4, 0x04, 0, 0], List.filled(10, each(u8(0), 0xff))])
+  expect decode(16, page, 20) == repeated(20, "a")
+  expect decode(16, page, 16) == page
+  expect decode(16, page, 0).is_empty()
+
+  (not_last, stored): (u8, u8) = (0x4a, 0x49)
+  page[0] = each(not_last, stored)
+  expect decode(16, page, 20) fails :bad_header
+}
+
 type PageSize = Int where 1 <= it <= 300
 type Pieces = List<Piece> where it.size <= 24
 

@@ -91,3 +91,29 @@ test "a read fetches just its pages, in order, and ignores their padding" {
   drive.pages[2][4095] = each(0, 255)
   expect drive.read(volume, 127, 2) == zeros(1024) and drive.fetched == [1, 2]
 }
+
+test "a read's failures are shown in plain words" {
+  var (volume, drive) = fifty_zeros()
+  expect drive.read(volume, 49, 2) fails OutOfRange(fault)
+    and "{fault}" == "a read of 2 sectors from 49 ends past the volume's 50"
+
+  drive.pages[1] = zeros(1)
+  expect drive.read(volume, 0, 50) fails BadPage(fault) and "{fault}" == "page 1 has the wrong size"
+
+  drive.pages[1] = zeros(4096)
+  expect drive.read(volume, 0, 50) fails BadPage(fault)
+    and "{fault}" == "page 1 doesn't decode: the page doesn't start as a compressed page does"
+
+  drive.pages.truncate(1)
+  expect drive.read(volume, 0, 50) fails BadPage(fault) and "{fault}" == "page 1 wasn't supplied"
+}
+
+test "reopening's failures are shown in plain words" {
+  saved = fifty_zeros().0.entries
+  expect Volume.reopen(4096, 1024, 20, saved) fails BadEntry(fault)
+    and "{fault}" == "entry 0 has changed, or was made with another page or sector size"
+  expect Volume.reopen(4096, 512, 7, saved) fails LimitTooLow(fault)
+    and "{fault}" == "a limit of 7 is below the 8 sectors that fit in a page uncompressed"
+  expect Volume.reopen(4096, 512, 20, saved, block_size: 9) fails BadBlockSize(fault)
+    and "{fault}" == "a block of 9 sectors isn't from 1 to the 8 that fit in a page uncompressed"
+}

@@ -72,8 +72,9 @@ test "a read stops at the first page that doesn't decode" {
 }
 
 test "a map of far more sectors than memory holds fails at its first page" {
-  volume = Volume.reopen(1 << 40, 1, 1 << 40, [old_entry(0, 1 << 50)])
-  expect volume.read(0, 1 << 50, _ => zeros(16)) fails BadPage { number: 0, reason: :wrong_size }
+  (page_size, sector_size, count) = each((1 << 40, 1, 1 << 50), (1 << 56, 1 << 56, 1032))
+  volume = Volume.reopen(page_size, sector_size, 1 << 40, [old_entry(0, count)])
+  expect volume.read(0, count, _ => zeros(16)) fails BadPage { number: 0, reason: :wrong_size }
 }
 
 test "no flipped bit gives wrong bytes, in a page of text or of noise" {
@@ -137,4 +138,14 @@ test "pages are told apart, although their sectors cancel CRC-32 and any other C
   (volume, drive) = written(Volume.new(256, 64, if is_compressed { 6 } else { 4 }), input)
   expect volume.entries.all(each => each.checksum == volume.entries[0].checksum)
   check_pages_are_told_apart(volume, drive, input)
+}
+
+test "another volume's page is refused, unless it comes with its own entry" {
+  var (volume, drive) = written(Volume.new(16, 4, 4), letters)
+  (other, other_drive) = written(Volume.new(16, 4, 4), "0123456789abcdef".repeat(2))
+  drive.pages[1] = other_drive.pages[1]
+  expect drive.read(volume, 3, 2) fails BadPage { number: 1, reason: :wrong_checksum }
+
+  mixed = Volume.reopen(16, 4, 4, [volume.entries[0], other.entries[1]])
+  expect drive.read(mixed, 3, 2) == "mnop0123".bytes
 }

@@ -1,9 +1,9 @@
 // Volumes that have old entries, which were saved before there were hashes, among new ones.
 
 import codec
-import ../fillpage { BadEntry, Volume }
+import ../fillpage { BadEntry, BadPage, Volume }
 import ../inputs { zeros }
-import ./samples { Drive, old_zero_entries, summaries }
+import ./samples { Drive, fifty_zeros, old_entry, old_zero_entries, summaries }
 
 test "old pages and entries still read, and new ones may follow them" {
   // These were stored before entries had hashes.
@@ -26,4 +26,20 @@ test "old pages and entries still read, and new ones may follow them" {
     number: 3,
     reason: :wrong_hash,
   }
+}
+
+test "an old entry may lie between two new ones" {
+  var (before, drive) = fifty_zeros()
+  saved = [before.entries[0], old_zero_entries[1], before.entries[2]].list()
+  volume = Volume.reopen(4096, 512, 20, saved)
+  expect drive.read(volume, 0, 50) == zeros(50 * 512) and drive.fetched == [0, 1, 2]
+}
+
+test "an old entry with a changed checksum reopens, and only its own page is refused" {
+  var (before, drive) = fifty_zeros()
+  saved = [before.entries[0], old_entry(20, 20, 0x271d_de9b), before.entries[2]].list()
+  volume = Volume.reopen(4096, 512, 20, saved)
+  expect drive.read(volume, 0, 50) fails BadPage { number: 1, reason: :wrong_checksum }
+  expect drive.fetched == [0, 1]
+  expect drive.read(volume, 40, 10) == zeros(10 * 512) and drive.fetched == [2]
 }

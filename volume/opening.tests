@@ -1,6 +1,8 @@
 // Which arguments and entries a volume opens with, and how it carries on after reopening.
 
-import ../fillpage { BadBlockSize, BadEntry, BadSizes, Entry, EntryFault, LimitTooLow, Volume }
+import ../fillpage {
+  BadBlockSize, BadEntry, BadSizes, Entry, EntryFault, LimitTooLow, OutOfRange, Volume,
+}
 import ../inputs { prose, zeros }
 import ./samples {
   Drive, entries_of, fifty_zeros, letter_pages, letters, old_entry, old_letter_entries,
@@ -152,6 +154,20 @@ test "numbering carries on after reopening, from new entries or old" {
   var volume = reopened(each(entries_of(letter_pages), old_letter_entries))
   expect volume.write("ijkl").is_empty()
   expect volume.flush() == [small_page(2, "ijkl", (8, 1, 0xe027_b67c))]
+}
+
+test "reopening loses the sectors that were waiting, and the next write takes their place" {
+  var volume = Volume.new(16, 4, 6), drive = Drive {}
+  drive.store(volume.write("abcdefghijklmnopqrstuvwxyz"))
+  expect summaries(volume.entries) == [(0, 4, 0x943a_c093)]
+  expect drive.read(volume, 4, 2) == "qrstuvwx".bytes
+
+  volume = reopened(volume.entries)
+  expect drive.read(volume, 4, 1) fails OutOfRange { first: 4, count: 1, sector_count: 4 }
+  drive.store(volume.write("1234"))
+  drive.store(volume.flush())
+  expect summaries(volume.entries[1..]) == [(4, 1, 0x9be3_e0a3)]
+  expect drive.read(volume, 3, 2) == "mnop1234".bytes
 }
 
 test "a reopened volume reads its stored pages, by new entries or old" {
