@@ -15,13 +15,14 @@ part volume, volume/history, volume/proofs, volume/read
 
 import ./deflate/draft { Draft }
 import ./deflate/fit
+import ./deflate/format
 import ./deflate/inflate
 import ./deflate/rfc
 import ./volume/page_map
 import ./volume/queue { Queue }
 
-// No page holds more than this many times its size, since a copy of 258 bytes takes two bits.
-pub const max_ratio = 1032
+// No page holds more than this many (1032) times its size.
+pub const max_ratio = format.max_ratio
 
 // Fills pages of one size. It reuses its memory, but no page depends on an earlier one.
 pub type Compressor { pub readonly page_size: Size, pub readonly sector_size: Size, draft: Draft }
@@ -74,6 +75,13 @@ pub fn Compressor.new(page_size: Size, sector_size: Size) -> Compressor fails Ba
 
   if not (1 <= sector_size <= page_size) { fail BadSizes { page_size, sector_size } }
   Compressor { page_size, sector_size, draft: Draft.new(page_size) }
+}
+
+// How many sectors fit in a page uncompressed.
+fn Compressor.plain_sectors(self) -> Size {
+  claim result * @sector_size <= @page_size < (result + 1) * @sector_size
+
+  @page_size / @sector_size
 }
 
 // Fills a new page with whole sectors from the start of the input, until the next doesn't fit.

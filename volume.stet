@@ -17,8 +17,8 @@ pub type Volume {
   waiting: Queue,                     // What has been written, and is in no page yet.
 }
   claim is_sound_map(@entries, @compressor.page_size, @compressor.sector_size)
-  claim @limit >= @compressor.page_size / @compressor.sector_size
-  claim 1 <= @block_size <= @compressor.page_size / @compressor.sector_size
+  claim @limit >= @compressor.plain_sectors()
+  claim 1 <= @block_size <= @compressor.plain_sectors()
   claim @waiting.size() <= @limit * @compressor.sector_size
   claim @waiting.size() == 0
     or page_map.end_of(@entries) + @waiting.size() / @compressor.sector_size <= Size.largest()
@@ -54,8 +54,7 @@ TooManySectors is Shown {
 // The entries run on from sector 0, each with at least one sector and no more than a page can hold.
 // Each new one has the hash that its numbers and these sizes give.
 pub spec fn is_sound_map(entries: [Entry], page_size: Size, sector_size: Size) -> Bool {
-  sector_size >= 1
-    and page_map.is_sound(entries, page_size, sector_size, page_size * max_ratio / sector_size)
+  sector_size >= 1 and page_map.is_sound(entries, page_size, sector_size)
 }
 
 spec fn Volume.waiting_sectors(self) -> [u8] {
@@ -64,7 +63,7 @@ spec fn Volume.waiting_sectors(self) -> [u8] {
 
 // Each page holds at least as many sectors as fit in it uncompressed.
 pub spec fn Volume.none_below_plain(self, pages: [NewPage]) -> Bool {
-  every page in pages { page.entry.count >= @page_size() / @sector_size() }
+  every page in pages { page.entry.count >= @compressor.plain_sectors() }
 }
 
 // The page that was just made ends where a block starts, unless its sectors before that block are
@@ -73,7 +72,7 @@ spec fn Volume.avoids_splitting(self, input: [u8], entry: Entry) -> Bool {
   before_block = entry.end() / @block_size * @block_size - entry.first
   size = before_block * @sector_size()
   before_block == entry.count
-    or before_block < @page_size() / @sector_size()
+    or before_block < @compressor.plain_sectors()
     or (size > @page_size() and @compressor.draft.overflows(input, size, 8 * @page_size()))
 }
 
@@ -91,13 +90,14 @@ spec fn Volume.is_full_to_a_block(self, input: [u8], entry: Entry) -> Bool {
 pub fn Volume.new(page_size: Size, sector_size: Size, limit: Size, block_size: Size = 1) -> Volume
     fails BadSizes | LimitTooLow | BadBlockSize {
   claim succeeds
-    == (1 <= sector_size <= page_size and 1 <= block_size <= page_size / sector_size <= limit)
+    == (Compressor.new(page_size, sector_size) returns sized
+      and 1 <= block_size <= sized.plain_sectors() <= limit)
   claim if succeeds {
     result.is_opened_with(page_size, sector_size, limit, [], block_size)
   }
 
   compressor = Compressor.new(page_size, sector_size)
-  plain_sectors = page_size / sector_size
+  plain_sectors = compressor.plain_sectors()
   if limit < plain_sectors { fail LimitTooLow { limit, least: plain_sectors } }
   if not (1 <= block_size <= plain_sectors) {
     fail BadBlockSize { block_size, most: plain_sectors }
@@ -123,7 +123,7 @@ pub fn Volume.reopen(
   }
 
   empty = Volume.new(page_size, sector_size, limit, block_size)
-  page_map.validate(entries, page_size, sector_size, i128(page_size) * max_ratio / sector_size)
+  page_map.validate(entries, page_size, sector_size)
   Volume { ..empty, entries }
 }
 
@@ -233,7 +233,7 @@ fn Volume.make_page(edit self, is_flushing: Bool) -> NewPage {
 // before that block, unless the page would then hold less than plain storage does.
 fn Volume.shortened_count(self, count: Size) -> Size? {
   kept = count - (@paged_sectors() + count) % @block_size
-  if @page_size() / @sector_size() <= kept < count { kept } else { none }
+  if @compressor.plain_sectors() <= kept < count { kept } else { none }
 }
 
 fn Volume.paged_sectors(self) -> Int { page_map.end_of(@entries) }

@@ -4,6 +4,9 @@ pub const min_copy = 3
 pub const max_copy = 258
 pub const max_distance = 32_768
 
+// No block stands for more than this many times its size, since a copy of 258 bytes takes two bits.
+pub const max_ratio = 1032
+
 // The first alphabet has the 256 literal bytes, the end of the block, and then the sizes of copies.
 pub const end_of_block = 256
 pub const first_copy_symbol = 257

@@ -4,6 +4,7 @@ must not panic
 
 import crc
 import xxh
+import ../deflate/format { max_ratio }
 
 // What a page holds. The checksum is the CRC-32 (RFC 1952) of those sectors, and not of the page.
 // An old entry has no hashes.
@@ -89,39 +90,40 @@ pub fn end_of(entries: [Entry]) -> Int {
   if entries.is_empty() { 0 } else { entries[entries.size - 1].end() }
 }
 
-// The entries run on from sector 0, and each is intact and has 1 to `max_count` sectors.
-pub spec fn is_sound(entries: [Entry], page_size: Size, sector_size: Size, max_count: Int) -> Bool {
+// The entries run on from sector 0, and each is intact, with at least one sector and no more than a
+// page can hold.
+pub spec fn is_sound(entries: [Entry], page_size: Size, sector_size: Size) -> Bool {
   every number, entry in entries {
     entry.first
         == (if number == 0 { 0 } else { entries[number - 1].first + entries[number - 1].count })
-      and 1 <= entry.count <= max_count
+      and entry.count >= 1
+      and entry.count * sector_size <= max_ratio * page_size
       and entry.is_intact(page_size, sector_size)
   }
 }
 
-pub fn validate(entries: [Entry], page_size: Size, sector_size: Size, max_count: i128)
-    fails BadEntry {
-  claim succeeds == is_sound(entries, page_size, sector_size, max_count)
+pub fn validate(entries: [Entry], page_size: Size, sector_size: Size) fails BadEntry {
+  claim succeeds == is_sound(entries, page_size, sector_size)
   claim if fails BadEntry { number, .. } {
     number < entries.size
-      and is_sound(entries[..number], page_size, sector_size, max_count)
-      and not is_sound(entries[..number + 1], page_size, sector_size, max_count)
+      and is_sound(entries[..number], page_size, sector_size)
+      and not is_sound(entries[..number + 1], page_size, sector_size)
   }
 
   for number, entry in entries {
-    if fault_of(entry, end_of(entries[..number]), max_count) is some(reason) {
+    if fault_of(entry, end_of(entries[..number]), page_size, sector_size) is some(reason) {
       fail BadEntry { number, reason }
     }
-
-    if not entry.is_intact(page_size, sector_size) { fail BadEntry { number, reason: :wrong_hash } }
   }
 }
 
-fn fault_of(entry: Entry, expected_first: Int, max_count: i128) -> EntryFault? {
+// The first reason to refuse the entry. The hash comes last, as it says least about the fault.
+fn fault_of(entry: Entry, expected_first: Int, page_size: Size, sector_size: Size) -> EntryFault? {
   if entry.first > expected_first { return :gap }
   if entry.first < expected_first { return :overlap }
   if entry.count == 0 { return :empty }
-  if entry.count > max_count { return :too_large }
+  if i128(entry.count) * sector_size > i128(page_size) * max_ratio { return :too_large }
+  if not entry.is_intact(page_size, sector_size) { return :wrong_hash }
   none
 }
 
@@ -135,18 +137,10 @@ pub fn page_with(entries: [Entry], sector: Int) -> Size {
 }
 
 // No page ends after a later one does.
-pub proof fn entries_rise(
-  entries: [Entry],
-  page_size: Size,
-  sector_size: Size,
-  max_count: Int,
-  number: Int,
-) {
-  require is_sound(entries, page_size, sector_size, max_count), 0 <= number < entries.size
+pub proof fn entries_rise(entries: [Entry], page_size: Size, sector_size: Size, number: Int) {
+  require is_sound(entries, page_size, sector_size), 0 <= number < entries.size
   claim every later in number..entries.size { entries[number].end() <= entries[later].end() }
   decreases entries.size - number
 
-  if number + 1 < entries.size {
-    entries_rise(entries, page_size, sector_size, max_count, number + 1)
-  }
+  if number + 1 < entries.size { entries_rise(entries, page_size, sector_size, number + 1) }
 }

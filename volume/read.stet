@@ -106,13 +106,7 @@ pub fn Volume.read<E>(
 
     number = page_map.page_with(@entries, at)
     entry = @entries[number]
-    proof page_map.entries_rise(
-      @entries,
-      @page_size(),
-      @sector_size(),
-      @page_size() * max_ratio / @sector_size(),
-      number,
-    )
+    proof page_map.entries_rise(@entries, @page_size(), @sector_size(), number)
     held = @unpack(number, fetch_page(number, fetch))
     stop = min(end, entry.end())
     output.extend(@sectors_of(held, at - entry.first, stop - entry.first))
