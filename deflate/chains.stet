@@ -4,7 +4,7 @@
 // of a position are stored, so an old entry may point at the wrong place. That costs at most a
 // comparison, since no copy is made without comparing its bytes.
 //
-// Most positions start no copy. So linking also flags the ones that might, a block at a time, and
+// Most positions start no copy. So linking also flags the ones that might, a group at a time, and
 // the matcher passes over the rest without a search.
 
 must not panic
@@ -14,7 +14,9 @@ import ./format { max_copy, max_distance, min_copy }
 import ./rfc
 
 pub const hashed_bytes = 4
-pub const block_size = 16
+
+// How many positions are linked and flagged at once.
+pub const group_size = 16
 
 // A copy of three bytes from further back than this seldom costs less than three literals.
 const max_short_distance = 1024
@@ -50,8 +52,8 @@ pub type Chains {
   short_hashes: [ShortHash; recent_size] = [0; recent_size],
   stamps: [u32; recent_size] = [0; recent_size],
 
-  // The flags of each block, with those of the next block above them.
-  flags: [u32; recent_size / block_size] = [0; recent_size / block_size],
+  // The flags of each group, with those of the next group above them.
+  flags: [u32; recent_size / group_size] = [0; recent_size / group_size],
 
   hash_bits: HashBits = 1,
   pub readonly linked: Size = 0,  // The first position that hasn't been linked or skipped.
@@ -84,6 +86,9 @@ pub fn Chains.restart(edit self) {
   @clear_of_skips = 0
 }
 
+// The first position that's too near the end of the input to be hashed.
+pub inline fn hashable_end(input: [u8]) -> Int { input.size - hashed_bytes + 1 }
+
 // How a position is stored. Within the first window, 0 is further back than the start of the input.
 inline fn mark(at: Int) -> u16 { u16.wrap(at) ^ 0x8000 }
 
@@ -99,54 +104,54 @@ inline fn short_hash(scrambled: u32) -> ShortHash {
 // the stamps of the same three bytes differ by just their distance.
 inline fn stamp(scrambled: u32, at: Int) -> u32 { (scrambled <<% 20) +% u32.wrap(at) +% 0x8000 }
 
-// Links the positions up to the last block boundary that isn't past `end`. There can't be more than
+// Links the positions up to the last group boundary that isn't past `end`. There can't be more than
 // `recent_size` of them.
-pub simd fn Chains.link_blocks(edit self, input: [u8], end: Size) {
-  require end + hashed_bytes - 1 <= input.size
+pub simd fn Chains.link_groups(edit self, input: [u8], end: Size) {
+  require end <= hashable_end(input)
   proved require @linked <= input.size
   claim @linked <= input.size
 
-  if @linked % block_size != 0 { @link_singly(input, min(@linked.round_up(block_size), end)) }
+  if @linked % group_size != 0 { @link_singly(input, min(@linked.round_up(group_size), end)) }
   input.prefetch(end + prefetch_distance)
   var start = @linked
-  while start + block_size <= end {
-    @hash_block(input, start)
-    start += block_size
+  while start + group_size <= end {
+    @hash_group(input, start)
+    start += group_size
   }
 
   start = @linked
-  while start + block_size <= end {
-    @link_block(input, start)
-    start += block_size
+  while start + group_size <= end {
+    @link_group(input, start)
+    start += group_size
   }
 
   @linked = start
 }
 
-// Hashing goes first, for all of the blocks, so that it's done in vectors.
-inline fn Chains.hash_block(edit self, input: [u8], start: Size) {
-  var scrambled = [u32(0); block_size]
-  for k in 0..block_size { scrambled[k] = scramble(input.load_le32(start + k)) }
+// Hashing goes first, for all of the groups, so that it's done in vectors.
+inline fn Chains.hash_group(edit self, input: [u8], start: Size) {
+  var scrambled = [u32(0); group_size]
+  for k in 0..group_size { scrambled[k] = scramble(input.load_le32(start + k)) }
 
-  first = start & (recent_size - block_size)
+  first = start & (recent_size - group_size)
   shift = 32 - @hash_bits
-  for k in 0..block_size { @hashes[first + k] = scrambled[k] >> shift }
-  for k in 0..block_size { @short_hashes[first + k] = short_hash(scrambled[k]) }
-  for k in 0..block_size { @stamps[first + k] = stamp(scrambled[k], start + k) }
+  for k in 0..group_size { @hashes[first + k] = scrambled[k] >> shift }
+  for k in 0..group_size { @short_hashes[first + k] = short_hash(scrambled[k]) }
+  for k in 0..group_size { @stamps[first + k] = stamp(scrambled[k], start + k) }
 }
 
-inline fn Chains.link_block(edit self, input: [u8], start: Size) {
-  first = start & (recent_size - block_size)
-  var links = [u16(0); block_size], short_links = [u32(0); block_size]
-  for k in 0..block_size {
+inline fn Chains.link_group(edit self, input: [u8], start: Size) {
+  first = start & (recent_size - group_size)
+  var links = [u16(0); group_size], short_links = [u32(0); group_size]
+  for k in 0..group_size {
     own = @stamps[first + k]
     links[k] = replace(edit @heads[@hashes[first + k]], u16.wrap(own))
     short_links[k] = replace(edit @short_heads[@short_hashes[first + k]], own)
   }
 
-  first_mark = Int(mark(start)) & ~(block_size - 1)
-  for k in 0..block_size { @links[first_mark + k] = links[k] }
-  for k in 0..block_size { @short_links[first + k] = short_links[k] }
+  first_mark = Int(mark(start)) & ~(group_size - 1)
+  for k in 0..group_size { @links[first_mark + k] = links[k] }
+  for k in 0..group_size { @short_links[first + k] = short_links[k] }
   var flags = masks.bitmask_x16(k => mark(start - 1) +% u16(k) -% links[k] < max_distance)
   if max_distance <= start < 2 * max_distance {
     // An empty link looks like the first position of this window. It can only lead to a copy if it
@@ -163,7 +168,7 @@ inline fn Chains.link_block(edit self, input: [u8], start: Size) {
 
 // A skipped position has no stamp, but `short_match` may still come upon it: at the edge of its
 // reach, or through a link that's empty or has wrapped around.
-inline fn flags_near_skips(input: [u8], start: Size, short_links: [u32; block_size]) -> u16 {
+inline fn flags_near_skips(input: [u8], start: Size, short_links: [u32; group_size]) -> u16 {
   var flags = u16(0)
   if start >= max_short_distance {
     edge = start - max_short_distance
@@ -185,7 +190,7 @@ inline fn flags_near_skips(input: [u8], start: Size, short_links: [u32; block_si
 
 // Links all the positions before `end`, and flags them without looking.
 pub fn Chains.link_singly(edit self, input: [u8], end: Size) {
-  require end + hashed_bytes - 1 <= input.size
+  require end <= hashable_end(input)
   claim @linked == max(old @linked, end)
 
   start = @linked
@@ -199,8 +204,8 @@ pub fn Chains.link_singly(edit self, input: [u8], end: Size) {
     @short_links[at % recent_size] = replace(edit @short_heads[short_hash(scrambled)], own)
   }
 
-  for block in start / block_size..=(end - 1) / block_size {
-    @set_flags(block * block_size, 0xffff)
+  for group in start / group_size..=(end - 1) / group_size {
+    @set_flags(group * group_size, 0xffff)
   }
 
   @linked = end
@@ -209,7 +214,7 @@ pub fn Chains.link_singly(edit self, input: [u8], end: Size) {
 // Does the same as `link_singly` if all of those positions start the same four bytes, and otherwise
 // does nothing. The first of them mustn't be searched afterward.
 pub simd fn Chains.link_if_run(edit self, input: [u8], end: Size) {
-  require @linked + row_size <= end, end + hashed_bytes - 1 <= input.size
+  require @linked + row_size <= end, end <= hashable_end(input)
   claim @linked <= end
 
   first = @linked
@@ -226,9 +231,9 @@ pub simd fn Chains.link_if_run(edit self, input: [u8], end: Size) {
   }
 
   scrambled = scramble(input.load_le32(first))
-  for start in (first & ~(block_size - 1))..end by block_size {
-    recent = start & (recent_size - block_size)
-    for k in 0..block_size {
+  for start in (first & ~(group_size - 1))..end by group_size {
+    recent = start & (recent_size - group_size)
+    for k in 0..group_size {
       @short_links[recent + k] = stamp(scrambled, start - 1) +% u32(k)
     }
   }
@@ -257,16 +262,16 @@ pub fn Chains.skip_to(edit self, end: Size) {
 }
 
 inline fn Chains.set_flags(edit self, at: Size, flags: u16) {
-  block = at / block_size
-  edit before = @flags[(block + @flags.size - 1) % @flags.size]
-  before = (before & 0xffff) | (u32(flags) << block_size)
-  @flags[block % @flags.size] = flags
+  group = at / group_size
+  edit before = @flags[(group + @flags.size - 1) % @flags.size]
+  before = (before & 0xffff) | (u32(flags) << group_size)
+  @flags[group % @flags.size] = flags
 }
 
 // Has a bit for this position and the 16 after it, as far as they're linked. No copy starts at one
 // whose bit is clear.
 pub inline fn Chains.flags_from(self, at: Size) -> u32 {
-  @flags[(at / block_size) % @flags.size] >> (at % block_size)
+  @flags[(at / group_size) % @flags.size] >> (at % group_size)
 }
 
 // Looks along a position's chain for its longest copy, and takes the first of any that tie. What it
@@ -322,7 +327,7 @@ simd fn Chains.search_fully(self, input: [u8], at: Size, tries: Int) -> Match {
 
 // Looks for a copy of just three bytes.
 pub inline fn Chains.short_match(self, input: [u8], at: Size) -> Match {
-  require at + hashed_bytes <= input.size
+  require at < hashable_end(input)
   claim result.size == min_copy and (result.distance == 0 or result.is_at(input, at))
 
   // Whether a candidate is near enough is hard to predict, so one that isn't is compared anyway, at

@@ -3,7 +3,7 @@ import ../inputs { prose }
 test "a skipped position has no link from earlier input" {
   input = prose(70_000)
   var chains = Chains.new(4096)
-  chains.value.link_blocks(input, 69_000)
+  chains.value.link_groups(input, 69_000)
   chains.value.restart()
   chains.value.link_singly(input, 100)
   chains.value.skip_to(66_000)

@@ -3,7 +3,7 @@
 
 must not panic
 
-import ./chains { Chains, Match, block_size, hashed_bytes }
+import ./chains { Chains, Match, group_size, hashable_end, hashed_bytes }
 import ./format { max_copy, max_distance, min_copy }
 import ./resume
 import ./rfc
@@ -24,16 +24,16 @@ const max_step = 16
 const golden_fraction: u32 = 0x9e37_79b9
 
 // Positions are promised their links a chunk at a time, before the search is within `good_size` of
-// them. They get them a little later, in whole blocks.
+// them. They get them a little later, in whole groups.
 const chunk_size = 64
 
 // Where a long copy has run past the promised positions, only this many of its last ones are
 // linked.
 const max_catch_up = 16
 
-// The most tokens that one pass writes: a block of literals, and then either a step of them, or a
+// The most tokens that one pass writes: a group of literals, and then either a step of them, or a
 // copy that has been put off for each size below `good_size`.
-const max_tokens_per_pass = block_size + good_size + 2
+const max_tokens_per_pass = group_size + good_size + 2
 
 // A pass that starts further than this from the end of the input never looks for it.
 const end_margin = 64
@@ -69,7 +69,7 @@ spec fn Cursor.extends(self, tokens: [Token], before: Cursor, old_tokens: [Token
     and every i in 0..before.found { tokens[i] == old_tokens[i] }
 }
 
-// Literals are written a block at a time, so the buffer has room to spare after its tokens.
+// Literals are written a group at a time, so the buffer has room to spare after its tokens.
 pub type Matcher { chains: Box<Chains>, buffer: List<Token>, cursor: Cursor }
 
 // Its tokens stand for the start of this input.
@@ -162,17 +162,16 @@ inline fn Cursor.pass(edit self, edit chains: Chains, input: [u8], edit tokens: 
   claim @follows(input, tokens) and @is_bounded() and chains.linked <= input.size
   claim @extends(tokens, old self, old tokens) and @at > old @at
 
-  hashable = input.size - hashed_bytes + 1
-  if @at >= hashable { return @add_literals(input, 1, edit tokens) }
+  if @at >= hashable_end(input) { return @add_literals(input, 1, edit tokens) }
 
-  if chains.linked < @at + block_size + 2 { @catch_up(edit chains, input) }
+  if chains.linked < @at + group_size + 2 { @catch_up(edit chains, input) }
   @renew_promise()
 
   // While the step is one byte, go straight to the next position that may start a copy.
   var flags = chains.flags_from(@at)
   if @long_distance != 0 { flags |= resume.flags_from(input, @at, @long_distance) }
-  if @misses < misses_per_step and @at + block_size < hashable {
-    run = (flags | (u32(1) << min(misses_per_step - @misses, block_size))).trailing_zeros()
+  if @misses < misses_per_step and @at + group_size < hashable_end(input) {
+    run = (flags | (u32(1) << min(misses_per_step - @misses, group_size))).trailing_zeros()
     @add_literals(input, run, edit tokens)
     flags >>= run
     @misses += run
@@ -205,10 +204,9 @@ inline fn Cursor.renew_promise(edit self) {
 
 // Links what has been promised, after skipping most of a long copy.
 inline fn Cursor.catch_up(edit self, edit chains: Chains, input: [u8]) {
-  proved require @at + hashed_bytes <= input.size and @is_bounded() and chains.linked <= input.size
+  proved require @at < hashable_end(input) and @is_bounded() and chains.linked <= input.size
   claim @is_bounded() and chains.linked <= input.size
 
-  hashable = input.size - hashed_bytes + 1
   skipped_to = @at - max_catch_up
   is_skipping = skipped_to > @promised
   if is_skipping {
@@ -220,9 +218,9 @@ inline fn Cursor.catch_up(edit self, edit chains: Chains, input: [u8]) {
   }
 
   @renew_promise()
-  if is_skipping and @promised <= hashable { chains.link_if_run(input, @promised) }
-  chains.link_blocks(input, min(@promised, hashable))
-  if @promised > hashable { chains.link_singly(input, hashable) }
+  if is_skipping and @promised <= hashable_end(input) { chains.link_if_run(input, @promised) }
+  chains.link_groups(input, min(@promised, hashable_end(input)))
+  if @promised > hashable_end(input) { chains.link_singly(input, hashable_end(input)) }
 }
 
 // Puts the copy off for as long as the next byte starts a longer one.
@@ -240,7 +238,7 @@ inline fn Cursor.add_copy(
   claim @extends(tokens, old self, old tokens) and @at > old @at
 
   var best = first
-  while best.size < good_size and @at + hashed_bytes < input.size {
+  while best.size < good_size and @at + 1 < hashable_end(input) {
     // Each literal makes the copy longer, which is why the buffer has room for them all.
     invariant min_copy <= best.size and @found - old @found <= min(best.size, good_size) - min_copy
     decreases input.size - @at
@@ -251,7 +249,7 @@ inline fn Cursor.add_copy(
     tokens[@found] = Token.literal(input[@at])
     proof rfc.add_literals(before, tokens[..@found + 1], input, @at)
     (@found, @at, best) = (@found + 1, @at + 1, next)
-    if chains.linked <= @at + 1 { chains.link_singly(input, min(@at + 2, input.size - 3)) }
+    if chains.linked <= @at + 1 { chains.link_singly(input, min(@at + 2, hashable_end(input))) }
   }
 
   spec before = tokens[..@found]
@@ -267,16 +265,16 @@ inline fn Cursor.add_copy(
   (@found, @at, @misses, @copies) = (@found + 2, @at + best.size, 0, @copies + 1)
 }
 
-// It writes a whole block of them, since that takes no longer, and keeps the first few.
+// It writes a whole group of them, since that takes no longer, and keeps the first few.
 inline fn Cursor.add_literals(edit self, input: [u8], count: Size, edit tokens: [Token]) {
-  proved require @follows(input, tokens) and @found + block_size <= tokens.size
-  proved require count <= min(block_size, input.size - @at)
+  proved require @follows(input, tokens) and @found + group_size <= tokens.size
+  proved require count <= min(group_size, input.size - @at)
   claim @follows(input, tokens) and @extends(tokens, old self, old tokens)
   claim @found == old @found + count and @at == old @at + count
 
-  edit row = tokens[@found..@found + block_size]
-  if @at + block_size <= input.size {
-    for k in 0..block_size { row[k] = Token.literal(input[@at + k]) }
+  edit row = tokens[@found..@found + group_size]
+  if @at + group_size <= input.size {
+    for k in 0..group_size { row[k] = Token.literal(input[@at + k]) }
   } else {
     for k, byte in input[@at..] { row[k] = Token.literal(byte) }
   }
