@@ -4,8 +4,8 @@
 must not panic
 
 import ./chains { Chains, Match, group_size, hashable_end, hashed_bytes }
-import ./format { max_copy, max_distance, min_copy }
-import ./resume
+import ./format { max_copy, min_copy }
+import ./resume { LongRepeat }
 import ./rfc
 import ./token { Token }
 
@@ -39,12 +39,11 @@ const max_tokens_per_pass = group_size + good_size + 2
 const end_margin = 64
 
 data Cursor {
-  found: Size = 0,          // How many tokens there are.
-  at: Size = 0,             // Where the next one starts.
-  promised: Size = 0,       // The first position that may yet be skipped.
-  misses: Size = 0,         // How many searches have found nothing since the last copy.
-  copies: Size = 0,         // How many copies there have been.
-  long_distance: Size = 0,  // How far back the last long repeat was, or 0.
+  found: Size = 0,     // How many tokens there are.
+  at: Size = 0,        // Where the next one starts.
+  promised: Size = 0,  // The first position that may yet be skipped.
+  misses: Size = 0,    // How many searches have found nothing since the last copy.
+  repeat: LongRepeat = LongRepeat.new(),
 }
 
 // The tokens that it has found stand for the input that it has passed.
@@ -56,10 +55,7 @@ spec fn Cursor.follows(self, input: [u8], tokens: [Token]) -> Bool {
 
 // Its counters can't run away, and its long distance is within reach.
 spec fn Cursor.is_bounded(self) -> Bool {
-  @misses <= @at
-    and @copies <= @at
-    and @promised <= @at + good_size + chunk_size
-    and @long_distance <= min(@at, max_distance)
+  @misses <= @at and @promised <= @at + good_size + chunk_size and @repeat.is_bounded(@at)
 }
 
 // It has kept the tokens that it had, and added no more than one for each byte.
@@ -168,21 +164,24 @@ inline fn Cursor.pass(edit self, edit chains: Chains, input: [u8], edit tokens: 
   @renew_promise()
 
   // While the step is one byte, go straight to the next position that may start a copy.
-  var flags = chains.flags_from(@at)
-  if @long_distance != 0 { flags |= resume.flags_from(input, @at, @long_distance) }
+  var flags = chains.flags_from(@at) | @repeat.flags_from(input, @at)
   if @misses < misses_per_step and @at + group_size < hashable_end(input) {
     run = (flags | (u32(1) << min(misses_per_step - @misses, group_size))).trailing_zeros()
     @add_literals(input, run, edit tokens)
     flags >>= run
     @misses += run
-    @promised = if @promised <= @at + good_size { @promised + chunk_size } else { @promised }
+    @renew_passed_promise()
   }
 
   if flags & 1 != 0 {
     var best = chains.search(input, @at, max_tries)
     if best.size < hashed_bytes { best = chains.short_match(input, @at) }
-    if @long_distance != 0 { best = resume.better_of(best, input, @at, @long_distance) }
-    if best.distance != 0 { return @add_copy(best, edit chains, input, edit tokens) }
+    best = @repeat.better_of(best, input, @at)
+    if best.distance != 0 {
+      best = @put_off(best, edit chains, input, edit tokens)
+      @repeat.note_copy(best, chains, input, @at)
+      return @add_copy(best, input, edit tokens)
+    }
   }
 
   @add_literals(input, min(step_after(@misses), input.size - @at), edit tokens)
@@ -198,8 +197,17 @@ inline fn step_after(misses: Size) -> Int {
   min(1 + misses / misses_per_step, max_step - Int(is_short))
 }
 
+inline fn Cursor.is_promise_due(self) -> Bool { @promised <= @at + good_size }
+
 inline fn Cursor.renew_promise(edit self) {
-  @promised = if @promised <= @at + good_size { @at + good_size + chunk_size } else { @promised }
+  @promised = if @is_promise_due() { @at + good_size + chunk_size } else { @promised }
+}
+
+// Renews a promise that fell due among literals that were passed over at once. It counts from the
+// byte where that happened, and not from `at`, so that the same positions are linked as if each
+// byte had been searched.
+inline fn Cursor.renew_passed_promise(edit self) {
+  @promised = if @is_promise_due() { @promised + chunk_size } else { @promised }
 }
 
 // Links what has been promised, after skipping most of a long copy.
@@ -223,19 +231,21 @@ inline fn Cursor.catch_up(edit self, edit chains: Chains, input: [u8]) {
   if @promised > hashable_end(input) { chains.link_singly(input, hashable_end(input)) }
 }
 
-// Puts the copy off for as long as the next byte starts a longer one.
-inline fn Cursor.add_copy(
+// Puts a copy off, by a literal at a time, for as long as the next byte starts a longer one.
+// Returns the copy that starts where it stops.
+inline fn Cursor.put_off(
   edit self,
   first: Match,
   edit chains: Chains,
   input: [u8],
   edit tokens: [Token],
-) {
+) -> Match {
   proved require @follows(input, tokens) and @is_bounded() and chains.linked <= input.size
   proved require first.size >= min_copy and first.is_at(input, @at)
   proved require @found + good_size + 2 <= tokens.size
   claim @follows(input, tokens) and @is_bounded() and chains.linked <= input.size
-  claim @extends(tokens, old self, old tokens) and @at > old @at
+  claim @extends(tokens, old self, old tokens) and @found + 2 <= tokens.size
+  claim result.size >= min_copy and result.is_at(input, @at)
 
   var best = first
   while best.size < good_size and @at + 1 < hashable_end(input) {
@@ -252,17 +262,21 @@ inline fn Cursor.add_copy(
     if chains.linked <= @at + 1 { chains.link_singly(input, min(@at + 2, hashable_end(input))) }
   }
 
-  spec before = tokens[..@found]
-  tokens[@found + 1] = Token.distance(best.distance)
-  tokens[@found] = Token.copy_size(best.size)
-  proof rfc.add_copy(before, tokens[@found], tokens[@found + 1], input, @at)
-  if resume.is_worth_keeping(best, input, @at) {
-    @long_distance = best.distance
-  } else if resume.is_search_due(@copies) and resume.search(chains, input, @at) is some(distance) {
-    @long_distance = distance
-  }
+  best
+}
 
-  (@found, @at, @misses, @copies) = (@found + 2, @at + best.size, 0, @copies + 1)
+// A copy is two tokens: its size, and then its distance.
+inline fn Cursor.add_copy(edit self, taken: Match, input: [u8], edit tokens: [Token]) {
+  proved require @follows(input, tokens) and @found + 2 <= tokens.size
+  proved require taken.size >= min_copy and taken.is_at(input, @at)
+  claim @follows(input, tokens) and @extends(tokens, old self, old tokens)
+  claim @at == old @at + taken.size and @misses == 0
+
+  spec before = tokens[..@found]
+  tokens[@found + 1] = Token.distance(taken.distance)
+  tokens[@found] = Token.copy_size(taken.size)
+  proof rfc.add_copy(before, tokens[@found], tokens[@found + 1], input, @at)
+  (@found, @at, @misses) = (@found + 2, @at + taken.size, 0)
 }
 
 // It writes a whole group of them, since that takes no longer, and keeps the first few.

@@ -10,7 +10,8 @@ must not panic
 
 import masks
 import ./chains { Chains, Match, common_size, hashed_bytes, row_size }
-import ./format { max_copy, max_distance, min_copy }
+import ./format { max_copy, min_copy }
+import ./token { Distance }
 
 // A repeat is only resumed where a whole word is the same.
 const min_size = 8
@@ -26,9 +27,40 @@ const always_found = 8
 const deep_tries = 256
 const copies_per_search = 61
 
+// What the matcher remembers of the last long repeat.
+pub type LongRepeat {
+  distance: Distance?,  // How far back it was, if there has been one.
+  copies: Size,         // How many copies there have been, which says when to search deeply.
+}
+
+pub inline fn LongRepeat.new() -> LongRepeat { LongRepeat { distance: none, copies: 0 } }
+
+// Its distance doesn't lead back past the start of the input. Methods that read there have this as
+// a plain `require`, since that one test is faster than a guard on each read.
+pub inline fn LongRepeat.is_in_reach(self, at: Size) -> Bool {
+  if @distance is some(distance) { distance <= at } else { true }
+}
+
+pub spec fn LongRepeat.is_bounded(self, at: Size) -> Bool { @copies <= at and @is_in_reach(at) }
+
+// Counts the copy that's being taken at `at`, and keeps its distance if it's a long repeat. If it
+// isn't, this may search deeply for one.
+pub inline fn LongRepeat.note_copy(edit self, taken: Match, chains: Chains, input: [u8], at: Size) {
+  proved require @is_bounded(at) and taken.size >= min_copy and taken.is_at(input, at)
+  claim @is_bounded(at + taken.size)
+
+  if is_worth_keeping(taken, input, at) {
+    @distance = taken.distance
+  } else if is_search_due(@copies) and search(chains, input, at) is some(distance) {
+    @distance = distance
+  }
+
+  @copies += 1
+}
+
 // A copy of the largest size may have more to come. But a run isn't kept, since it costs less to
 // copy from nearby.
-pub inline fn is_worth_keeping(taken: Match, input: [u8], at: Size) -> Bool {
+inline fn is_worth_keeping(taken: Match, input: [u8], at: Size) -> Bool {
   require at + taken.size <= input.size
 
   if taken.size < max_copy or taken.distance <= always_found { return false }
@@ -37,15 +69,15 @@ pub inline fn is_worth_keeping(taken: Match, input: [u8], at: Size) -> Bool {
 }
 
 // Searches come more often at first, since a small page has room for only a few copies.
-pub inline fn is_search_due(copies: Size) -> Bool {
+inline fn is_search_due(copies: Size) -> Bool {
   copies % copies_per_search == 0 or copies & (copies - 1) == 0
 }
 
 // Searches deeply for a long repeat that takes in the copy at `at`, and returns its distance. It
 // starts just before the copy, as the bytes where two runs meet are rarer than those within one.
-pub simd fn search(chains: Chains, input: [u8], at: Size) -> Size? {
+simd fn search(chains: Chains, input: [u8], at: Size) -> Distance? {
   proved require at < input.size
-  claim if result is some(distance) { 1 <= distance <= min(at, max_distance) }
+  claim if result is some(distance) { distance <= at }
 
   start = try Size.of(at - hashed_bytes + 1)
   found = chains.search(input, start, deep_tries)
@@ -53,9 +85,10 @@ pub simd fn search(chains: Chains, input: [u8], at: Size) -> Size? {
 }
 
 // Has a bit for this position and the 16 after it. None whose bit is clear resumes the repeat.
-pub inline fn flags_from(input: [u8], at: Size, distance: Size) -> u32 {
-  require distance <= at
+pub inline fn LongRepeat.flags_from(self, input: [u8], at: Size) -> u32 {
+  require @is_in_reach(at)
 
+  distance = @distance else return 0
   if at + row_size > input.size { return u32.max_value() }
 
   // Each bit comes to stand for two bytes in a row, then four, and then eight.
@@ -65,11 +98,13 @@ pub inline fn flags_from(input: [u8], at: Size, distance: Size) -> u32 {
   same & (same >> 4)
 }
 
-// Returns the copy from this far back if it's longer than what was found, or as long and nearer.
-pub inline fn better_of(found: Match, input: [u8], at: Size, distance: Size) -> Match {
-  require 1 <= distance <= min(at, max_distance)
+// Returns the copy that resumes the repeat if it's longer than what was found, or as long and
+// nearer.
+pub inline fn LongRepeat.better_of(self, found: Match, input: [u8], at: Size) -> Match {
+  require @is_in_reach(at)
   claim result == found or (result.size >= min_copy and result.is_at(input, at))
 
+  distance = @distance else return found
   if at + min_size > input.size or input.load_le64(at) != input.load_le64(at - distance) {
     return found
   }
