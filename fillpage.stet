@@ -256,6 +256,16 @@ pub fn decode_into(page_size: Size, page: [u8], edit output: [u8]) fails WrongPa
   }
 
   if page.size != page_size { fail WrongPageSize { buffer_size: page.size, page_size } }
+  read_page(page, edit output)
+}
+
+// Decodes a buffer that's known to be exactly one page.
+fn read_page(page: [u8], edit output: [u8]) fails Damaged {
+  claim if output.size <= page.size { succeeds and output == page[..output.size] }
+  claim every data: List<u8> {
+    if data.size == output.size and holds(page, data) { succeeds and output == data }
+  }
+
   if output.size <= page.size {
     output.copy_from(page[..output.size])
   } else {

@@ -1,4 +1,4 @@
-// How each change to a volume continues its history.
+// How each change to a volume continues its history, and what that history says of a page.
 
 part of fillpage
 
@@ -58,4 +58,19 @@ proof fn adding_continues(
   claim after.continues(first, bytes + more_bytes, made)
 
   waiting_continues(before, after, more_bytes)
+}
+
+proof fn stored_page_is_sound(volume: Volume, number: Size, page: [u8]) {
+  require number < volume.entries.size
+
+  spec entry = volume.entries[number]
+  spec start = entry.first * volume.sector_size()
+  spec end = entry.end() * volume.sector_size()
+  claim every history: History {
+    if volume.has_history(history) and page == history.pages[number] {
+      end <= history.written.size
+        and holds(page, history.written[start..end])
+        and entry.describes(history.written[start..end])
+    }
+  }
 }

@@ -46,14 +46,17 @@ pub fn Volume.read<E>(
   claim if succeeds { result.size == size }
   claim (fails OutOfRange) == not is_in_range
 
-  // With its pages intact, it gives just what was written.
+  // It gives just what was written if the fetches that it made supplied the pages intact. This
+  // covers any fetch, such as one that reads a disk. But it's about calls that only this function
+  // sees, so a caller's proof can't use it.
   claim every history: History {
     if is_in_range and @has_history(history) and was_supplied_from(history.pages) {
       succeeds and result == history.written[start..start + size]
     }
   }
 
-  // The same again, in terms that a caller's proof can use.
+  // It also does if the fetch would supply every page intact. A caller can prove that before it
+  // reads, as proved.stet does, but only of a fetch that has no effects.
   claim every history: History {
     if is_in_range and @has_history(history) and @is_served_from(history.pages, fetch) {
       succeeds and result == history.written[start..start + size]
@@ -85,24 +88,12 @@ pub fn Volume.read<E>(
   var output = List<u8>(), at: Int = first
   paged = @paged_sectors()
   while at < min(end, paged) {
+    // These are the claims above, for the sectors before `at`.
     invariant first <= at <= end and output.size == (at - first) * @sector_size()
-    invariant fetch_page never failed
-    invariant every history: History {
-      if @has_history(history) and @is_served_from(history.pages, fetch) {
-        appears_at(history.written, output, start)
-      }
-    }
-
-    invariant every fetch_page(earlier, _) returned _ {
-      earlier < @entries.size and min(end, @entries[earlier].end()) <= at
-    }
-
+    invariant @is_right_if_supplied(output, start)
+    invariant @is_right_if_served(output, start, fetch)
     invariant every i, byte in output { @was_checked(start + i, byte) }
-    invariant every history: History {
-      if @has_history(history) and was_supplied_from(history.pages) {
-        appears_at(history.written, output, start)
-      }
-    }
+    invariant fetch_page never failed and @is_past_fetched_pages(at, end)
 
     number = page_map.page_with(@entries, at)
     entry = @entries[number]
@@ -113,37 +104,12 @@ pub fn Volume.read<E>(
     at = stop
   }
 
+  // The rest of the range is still waiting for a page.
   if at < end {
     output.extend(@sectors_of(@waiting.bytes(), at - paged, end - paged))
   }
 
   output
-}
-
-// Each fetch so far has given the page that it was asked for.
-spec fn was_supplied_from(pages: [List<u8>]) -> Bool {
-  fetch_page never failed
-    and every fetch_page(number, _) returned page { number < pages.size and page == pages[number] }
-}
-
-// The fetch would give each of these pages. This only describes a fetch that has no effects.
-pub spec fn Volume.is_served_from<E>(
-  self,
-  pages: [List<u8>],
-  fetch: fn(Size) -> List<u8> fails E,
-) -> Bool {
-  pages.size == @entries.size
-    and every number, page in pages { fetch(number) returns supplied and supplied == page }
-}
-
-// This byte was found at this offset of the volume, in data that matches its entry.
-spec fn Volume.was_checked(self, offset: Int, byte: u8) -> Bool {
-  any Volume.unpack(_, number, _) returned held {
-    @entries.get(number) is some(entry)
-      and held.size == entry.count * @sector_size()
-      and entry.describes(held)
-      and held.get(offset - entry.first * @sector_size()) == byte
-  }
 }
 
 // Claims can't name a closure's calls, so every fetch has to go through this.
@@ -167,27 +133,14 @@ fn Volume.unpack(self, number: Size, page: [u8]) -> List<u8> fails BadPage {
     }
   }
 
-  entry = @entries[number]
+  // This has to come before the allocation. Sizes and entries can be made up, and only a real page
+  // of that size limits what's allocated to `max_ratio` times the bytes that were supplied.
   if page.size != @page_size() { fail BadPage { number, reason: :wrong_size } }
 
-  spec start = entry.first * @sector_size()
-  spec end = entry.end() * @sector_size()
-  prove every history: History {
-    if @has_history(history) and page == history.pages[number] {
-      end <= history.written.size
-        and holds(page, history.written[start..end])
-        and entry.describes(history.written[start..end])
-    }
-  }
-
+  proof stored_page_is_sound(self, number, page)
+  entry = @entries[number]
   var held = List.filled(entry.count * @sector_size(), u8(0))
-  decode_into(@page_size(), page, edit held) catch fault {
-    match fault {
-      Damaged(damage) => fail BadPage { number, reason: :damaged(damage) }
-      WrongPageSize(_) => panic("its size was checked")
-    }
-  }
-
+  read_page(page, edit held) catch damage { fail BadPage { number, reason: :damaged(damage) } }
   if not entry.matches(held) { fail BadPage { number, reason: :wrong_checksum } }
   held
 }
@@ -196,4 +149,61 @@ fn Volume.sectors_of(self, bytes: [u8], first: Int, end: Int) -> [u8] {
   proved require 0 <= first <= end and end * @sector_size() <= bytes.size
 
   bytes[first * @sector_size()..end * @sector_size()]
+}
+
+// Each fetch so far has given the page that it was asked for.
+spec fn was_supplied_from(pages: [List<u8>]) -> Bool {
+  fetch_page never failed
+    and every fetch_page(number, _) returned page { number < pages.size and page == pages[number] }
+}
+
+// The fetch would give each of these pages. This only describes a fetch that has no effects.
+pub spec fn Volume.is_served_from<E>(
+  self,
+  pages: [List<u8>],
+  fetch: fn(Size) -> List<u8> fails E,
+) -> Bool {
+  pages.size == @entries.size
+    and every number, page in pages { fetch(number) returns supplied and supplied == page }
+}
+
+// If the fetches so far gave intact pages, these are the bytes that were written at this offset.
+spec fn Volume.is_right_if_supplied(self, bytes: [u8], offset: Int) -> Bool {
+  every history: History {
+    if @has_history(history) and was_supplied_from(history.pages) {
+      appears_at(history.written, bytes, offset)
+    }
+  }
+}
+
+// They are too if the fetch would give intact pages. This can't be merged with the one above, since
+// a caller can only use a claim whose proof doesn't mention calls.
+spec fn Volume.is_right_if_served<E>(
+  self,
+  bytes: [u8],
+  offset: Int,
+  fetch: fn(Size) -> List<u8> fails E,
+) -> Bool {
+  every history: History {
+    if @has_history(history) and @is_served_from(history.pages, fetch) {
+      appears_at(history.written, bytes, offset)
+    }
+  }
+}
+
+// This byte was found at this offset of the volume, in data that matches its entry.
+spec fn Volume.was_checked(self, offset: Int, byte: u8) -> Bool {
+  any Volume.unpack(_, number, _) returned held {
+    @entries.get(number) is some(entry)
+      and held.size == entry.count * @sector_size()
+      and entry.describes(held)
+      and held.get(offset - entry.first * @sector_size()) == byte
+  }
+}
+
+// No page that has been fetched holds any of the sectors from `at` to `end`.
+spec fn Volume.is_past_fetched_pages(self, at: Int, end: Int) -> Bool {
+  every fetch_page(number, _) returned _ {
+    number < @entries.size and min(end, @entries[number].end()) <= at
+  }
 }
