@@ -131,45 +131,44 @@ pub fn Compressor.fill_into(edit self, input: [u8], edit page: [u8]) -> Fill fai
   }
 
   // A page is compressed only if it then holds more, which is how `decode` tells the two apart.
-  plain_sectors = min(input.size, @page_size) / @sector_size
-  if fit.fit(edit @draft, input, @sector_size, @page_size, plain_sectors) is some(found) {
+  plain_count = min(input.size, @page_size) / @sector_size
+  if fit.fit(edit @draft, input, @sector_size, @page_size, plain_count) is some(found) {
     consumed = found.sectors * @sector_size
     return Fill { consumed, used: @draft.write(input, consumed, found.plan, edit page) }
   }
 
-  plain_size = plain_sectors * @sector_size
-  page[..plain_size].copy_from(input[..plain_size])
-  page[plain_size..].fill(0)
-  Fill { consumed: plain_size, used: plain_size }
+  write_plain(input[..plain_count * @sector_size], edit page)
 }
 
 // Cuts the page that was just filled from this input down to its first `size` bytes, without
-// matching them again. Fewer bytes can take more bits, and if they don't fit, it's left as it is.
-fn Compressor.shorten(edit self, input: [u8], size: Size, edit page: Page) {
-  proved require page.bytes.size == @page_size and size < page.consumed <= input.size
-  proved require @can_shorten(input, page.consumed)
+// matching them again. Fewer bytes can take more bits, and if they don't fit, it returns none and
+// leaves the page as it is.
+fn Compressor.shorten(edit self, input: [u8], size: Size, edit page: [u8]) -> Fill? {
+  proved require page.size == @page_size and size < input.size and @can_shorten(input, size)
   claim @page_size == old @page_size and @sector_size == old @sector_size
   claim @draft.keeps_plans(old @draft, input)
-  claim if page.consumed == size {
-    page.bytes.size == @page_size
-      and holds(page.bytes, input[..size])
-      and page.used <= @page_size
-      and every i in page.used..@page_size { page.bytes[i] == 0 }
+  claim if result is some(fill) {
+    fill.consumed == size
+      and holds(page, input[..size])
+      and fill.used <= @page_size
+      and every i in fill.used..@page_size { page[i] == 0 }
   } else {
     page == old page and size > @page_size and @draft.overflows(input, size, 8 * @page_size)
   }
 
-  if size <= @page_size {
-    page.bytes[..size].copy_from(input[..size])
-    page.bytes[size..].fill(0)
-    page.used = size
-  } else {
-    plan = @draft.plan(input, size)
-    if plan.bits > 8 * @page_size { return }
-    page.used = @draft.write(input, size, plan, edit page.bytes)
-  }
+  if size <= @page_size { return write_plain(input[..size], edit page) }
+  plan = @draft.plan(input, size)
+  if plan.bits > 8 * @page_size { return none }
+  Fill { consumed: size, used: @draft.write(input, size, plan, edit page) }
+}
 
-  page.consumed = size
+// Writes an uncompressed page.
+fn write_plain(data: [u8], edit page: [u8]) -> Fill {
+  require data.size <= page.size
+
+  page[..data.size].copy_from(data)
+  page[data.size..].fill(0)
+  Fill { consumed: data.size, used: data.size }
 }
 
 // What's proved of every page.

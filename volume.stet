@@ -66,21 +66,21 @@ pub spec fn Volume.none_below_plain(self, pages: [NewPage]) -> Bool {
   every page in pages { page.entry.count >= @compressor.plain_sectors() }
 }
 
-// The page that was just made ends where a block starts, unless its sectors before that block are
+// The page that was just filled ends where a block starts, unless its sectors before that block are
 // fewer than plain storage holds, or were priced and are too large for a page.
-spec fn Volume.avoids_splitting(self, input: [u8], entry: Entry) -> Bool {
-  before_block = entry.end() / @block_size * @block_size - entry.first
+spec fn Volume.avoids_splitting(self, input: [u8], first: Int, count: Int) -> Bool {
+  before_block = (first + count) / @block_size * @block_size - first
   size = before_block * @sector_size()
-  before_block == entry.count
+  before_block == count
     or before_block < @compressor.plain_sectors()
     or (size > @page_size() and @compressor.draft.overflows(input, size, 8 * @page_size()))
 }
 
-// The page that was just made is full, or it ends where a block starts, and would be full with less
-// than a block more.
-spec fn Volume.is_full_to_a_block(self, input: [u8], entry: Entry) -> Bool {
-  any full_count in entry.count..entry.count + @block_size {
-    (full_count == entry.count or entry.end() % @block_size == 0)
+// The page that was just filled is full, or it ends where a block starts, and would be full with
+// less than a block more.
+spec fn Volume.is_full_to_a_block(self, input: [u8], first: Int, count: Int) -> Bool {
+  any full_count in count..count + @block_size {
+    (full_count == count or (first + count) % @block_size == 0)
       and fit.is_full(@compressor.draft, input, (full_count + 1) * @sector_size(), @page_size())
   }
 }
@@ -204,24 +204,55 @@ fn Volume.make_page(edit self, is_flushing: Bool) -> NewPage {
   claim @waiting.size() == old @waiting.size() - result.entry.count * @sector_size()
   spec offered = (old self).waiting_sectors()
   claim (is_flushing and @waiting.size() < @sector_size())
-    or (@none_below_plain([result]) and @avoids_splitting(offered, result.entry))
-  claim @is_full_to_a_block(offered, result.entry)
+    or (@none_below_plain([result])
+      and @avoids_splitting(offered, result.entry.first, result.entry.count))
+  claim @is_full_to_a_block(offered, result.entry.first, result.entry.count)
+
+  @add_page(@fill_page(is_flushing))
+}
+
+// Fills a page from the waiting sectors, and ends it at the start of a block where it can.
+fn Volume.fill_page(edit self, is_flushing: Bool) -> Page {
+  require @waiting.size() >= @sector_size()
+  spec offered = (old self).waiting_sectors()
+  spec count = result.consumed / (old @sector_size())
+
+  claim @has_sizes_of(old self)
+  claim count >= 1 and result.consumed == count * @sector_size()
+  claim result.consumed <= min(offered.size, max_ratio * @page_size())
+  claim result.bytes.size == @page_size() and holds(result.bytes, offered[..result.consumed])
+  claim result.consumed == offered.size or count >= @compressor.plain_sectors()
+  claim (is_flushing and result.consumed == offered.size)
+    or @avoids_splitting(offered, @paged_sectors(), count)
+  claim @is_full_to_a_block(offered, @paged_sectors(), count)
 
   // Filling mustn't see part of a sector, since that could change which copies it finds.
   input = @waiting.bytes()[..@waiting.size() / @sector_size() * @sector_size()]
-  var filled = @compressor.fill(input) catch _ { panic("a whole sector is waiting") }
-  full_count = filled.consumed / @sector_size()
-  ends_flush = is_flushing and filled.consumed == input.size
-  if not ends_flush and @shortened_count(full_count) is some(count) {
-    @compressor.shorten(input, count * @sector_size(), edit filled)
-  }
+  var page = @compressor.fill(input) catch _ { panic("a whole sector is waiting") }
+  if is_flushing and page.consumed == input.size { return page }
 
-  entry =
-    page_map.entry_for(@paged_sectors(), input[..filled.consumed], @page_size(), @sector_size())
+  full_count = page.consumed / @sector_size()
+  kept = @shortened_count(full_count) else return page
+  shorter = @compressor.shorten(input, kept * @sector_size(), edit page.bytes) else return page
   prove fit.is_full(@compressor.draft, input, (full_count + 1) * @sector_size(), @page_size())
-  prove entry.count == full_count or entry.end() % @block_size == 0
-  prove @is_full_to_a_block(input, entry)
+  prove @is_full_to_a_block(input, @paged_sectors(), kept)
+  Page { bytes: page.bytes, consumed: shorter.consumed, used: shorter.used }
+}
 
+// Gives a page of the oldest waiting sectors its number and its entry. They then wait no longer.
+fn Volume.add_page(edit self, take filled: Page) -> NewPage {
+  require @sector_size() <= filled.consumed <= @waiting.size()
+  proved require filled.consumed % @sector_size() == 0
+    and filled.consumed <= max_ratio * @page_size()
+  proved require filled.bytes.size == @page_size()
+    and holds(filled.bytes, @waiting.bytes()[..filled.consumed])
+  claim @continues(old self, [], [result])
+  claim result.entry.first == (old self).paged_sectors()
+    and result.entry.count == filled.consumed / @sector_size()
+  claim @waiting.size() == old @waiting.size() - filled.consumed
+
+  sectors = @waiting.bytes()[..filled.consumed]
+  entry = page_map.entry_for(@paged_sectors(), sectors, @page_size(), @sector_size())
   page = NewPage { number: @entries.size, entry, bytes: filled.bytes }
   @entries.push(entry)
   @waiting.remove_first(filled.consumed)
