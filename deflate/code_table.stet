@@ -9,7 +9,10 @@ import masks
 import ./bit_writer { BitWriter }
 import ./bits
 import ./code
-import ./format { Length, Lengths, table_extra_bits, table_order, table_symbol_count }
+import ./format {
+  Length, Lengths, longest_run, min_run, own_length_bits, shortest_run, table_extra_bits,
+  table_order, table_symbol_count,
+}
 import ./huffman
 import ./rfc { DistanceCount, OwnCount, SymbolCount, Word }
 import ./token { slot_count }
@@ -24,8 +27,7 @@ pub type CodeTable {
 }
 
 // The sizes of the fields that say how many symbols of each alphabet are listed.
-const count_bits = 5 + 5 + 4
-const own_length_bits = 3
+const count_bits = format.symbol_count_bits + format.distance_count_bits + format.own_count_bits
 
 pub spec fn CodeTable.table(self) -> rfc.Table {
   rfc.Table {
@@ -62,7 +64,7 @@ pub simd fn CodeTable.of(lengths: Lengths) -> CodeTable {
   huffman.choose_lengths(counts, format.max_table_length, edit own_lengths)
 
   var own_count = table_symbol_count
-  while own_count > 4 and own_lengths[table_order[own_count - 1]] == 0 {
+  while own_count > format.min_own_count and own_lengths[table_order[own_count - 1]] == 0 {
     invariant every i in own_count..table_symbol_count { own_lengths[table_order[i]] == 0 }
 
     own_count -= 1
@@ -131,9 +133,13 @@ pub simd fn CodeTable.write(self, edit writer: BitWriter, edit page: [u8]) {
   claim writer.is_on(page)
     and writer.written(page) == (old writer).written(old page) + @table().bits()
 
-  writer.put(edit page, u64(@listing.symbols - format.first_copy_symbol), 5)
-  writer.put(edit page, u64(@listing.distances - 1), 5)
-  writer.put(edit page, u64(@own_count - 4), 4)
+  writer.put(edit page, u64(@listing.symbols - format.first_copy_symbol), format.symbol_count_bits)
+  writer.put(
+    edit page,
+    u64(@listing.distances - format.min_distance_count),
+    format.distance_count_bits,
+  )
+  writer.put(edit page, u64(@own_count - format.min_own_count), format.own_count_bits)
   spec sizes = writer.written(page)
   for i in 0..@own_count {
     invariant writer.is_on(page) and writer.written(page) == sizes + rfc.own_bits(@own_lengths, i)
@@ -177,7 +183,7 @@ inline fn CodeTable.write_words(self, take writer: BitWriter, edit page: [u8]) -
     proof next_run(self, number)
     run = runs[number]
     length = Int(@own_lengths[run.symbol])
-    extra = run.size - if run.symbol == format.many_zeros { 11 } else { 3 }
+    extra = run.size - shortest_run(run.symbol)
     spelling = u64(codes[run.symbol]) | (u64(extra) <<% length)
     writer.put(edit page, spelling, length + Int(table_extra_bits[run.symbol]))
     at += Int(run.size)
@@ -211,7 +217,9 @@ inline fn Listing.of(lengths: Lengths) -> Listing {
 
   var symbols = format.symbol_count, distances = format.distance_symbol_count
   while symbols > format.first_copy_symbol and lengths.symbols[symbols - 1] == 0 { symbols -= 1 }
-  while distances > 1 and lengths.distances[distances - 1] == 0 { distances -= 1 }
+  while distances > format.min_distance_count and lengths.distances[distances - 1] == 0 {
+    distances -= 1
+  }
 
   var listed: [Listed; slot_count + row_size] = [unlisted; slot_count + row_size]
   for i, length in lengths.symbols { listed[i] = length }
@@ -237,8 +245,9 @@ inline fn Listing.count(self, length: u8) -> Int {
   count
 }
 
-// A run has at least three lengths.
-const max_runs = max_listed / 3
+const max_repeats = longest_run(format.repeat_previous)
+const max_zeros = longest_run(format.many_zeros)
+const max_runs = max_listed / min_run
 
 type RunCount = Int where 0 <= it <= max_runs
 
@@ -256,7 +265,7 @@ inline fn Listing.runs(self) -> Runs {
 
   var runs = Runs {}, at = 0
   while at < @size() {
-    invariant 3 * runs.count <= min(at, @size()) and at <= @size() + row_size
+    invariant min_run * runs.count <= min(at, @size()) and at <= @size() + row_size
     decreases @size() + row_size - at
 
     // It takes three zeros to make a run, or four of any other length.
@@ -276,12 +285,17 @@ inline fn Listing.runs(self) -> Runs {
     // Any length but zero is written once before it's repeated.
     spec first = at
     at += Int(length != 0)
-    while end - at >= 3 {
-      invariant first + Int(length != 0) <= at <= end and 3 * runs.count <= at
+    while end - at >= min_run {
+      invariant first + Int(length != 0) <= at <= end and min_run * runs.count <= at
       invariant are_runs(self, runs.list(), at)
 
-      size = min(end - at, if length == 0 { 138 } else { 6 })
-      zeros = if size >= 11 { format.many_zeros } else { format.few_zeros }
+      size = min(end - at, if length == 0 { max_zeros } else { max_repeats })
+      zeros = if size >= shortest_run(format.many_zeros) {
+        format.many_zeros
+      } else {
+        format.few_zeros
+      }
+
       symbol = if length == 0 { zeros } else { format.repeat_previous }
       run = Word { start: u16(at), size: u8(size), symbol: u8(symbol) }
       runs.words[runs.count] = run

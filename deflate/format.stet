@@ -51,11 +51,35 @@ pub const many_zeros = 18       // 11 to 138
 pub const table_symbol_count = 19
 pub const max_table_length = 7
 
+// The table starts by saying how many symbols of each alphabet it lists. Each count is written in
+// so many bits, less the fewest that it can be. For the first alphabet, that's `first_copy_symbol`.
+pub const symbol_count_bits = 5
+pub const distance_count_bits = 5
+pub const own_count_bits = 4
+pub const min_distance_count = 1
+pub const min_own_count = 4
+
+// The third alphabet's own lengths come next, in this many bits each.
+pub const own_length_bits = 3
+
+// A run's extra bits say how much longer it is than the shortest of its kind.
 pub const table_extra_bits: [u8; table_symbol_count] = [
   0, 0, 0, 0, 0, 0, 0, 0, 0, 0, 0, 0, 0, 0, 0, 0, 2, 3, 7,
 ]
 
-// The order in which that alphabet's own lengths are written.
+pub const min_run = 3
+
+pub inline fn shortest_run(symbol: Int) -> u8 {
+  if symbol == many_zeros { 11 } else { min_run }
+}
+
+pub inline fn longest_run(symbol: Int) -> Int {
+  require repeat_previous <= symbol <= many_zeros
+
+  Int(shortest_run(symbol)) + (1 << Int(table_extra_bits[symbol])) - 1
+}
+
+// The order in which the third alphabet's own lengths are written.
 pub const table_order: [u8; table_symbol_count] = [
   16, 17, 18, 0, 8, 7, 9, 6, 10, 5, 11, 4, 12, 3, 13, 2, 14, 1, 15,
 ]

@@ -7,7 +7,9 @@ part proofs/inflate
 import ./bit_reader { BitReader }
 import ./bits { has_bits, low_bits, number_at, window }
 import ./code
-import ./format { Length, Lengths, distance_slots, symbol_slots, table_symbol_count }
+import ./format {
+  Length, Lengths, distance_slots, own_length_bits, symbol_slots, table_symbol_count,
+}
 import ./lanes { Place }
 import ./lookup { Entry, Lookup }
 import ./rfc { Word }
@@ -131,9 +133,9 @@ simd fn read_code_table(page: [u8], edit reader: BitReader) -> Lengths fails Dam
   }
 
   reader.refill(page)
-  symbols = format.first_copy_symbol + Int(reader.number(5))
-  distances = 1 + Int(reader.number(5))
-  own_count = 4 + Int(reader.number(4))
+  symbols = format.first_copy_symbol + Int(reader.number(format.symbol_count_bits))
+  distances = format.min_distance_count + Int(reader.number(format.distance_count_bits))
+  own_count = format.min_own_count + Int(reader.number(format.own_count_bits))
   prove every table: rfc.Table {
     every lengths: Lengths {
       if is_table(page, start, table, lengths) {
@@ -184,13 +186,15 @@ inline fn read_own_lengths(
   require 0 <= count <= table_symbol_count
   spec start = (old reader).bits_read()
   proved require reader.is_on(page)
-  claim reader.is_at(page, start + 3 * count)
-  claim start + 3 * count > 8 * page.size or are_own_lengths(result, page, start, count)
+  claim reader.is_at(page, start + own_length_bits * count)
+  claim start + own_length_bits * count > 8 * page.size
+    or are_own_lengths(result, page, start, count)
 
   var own_lengths: [Length; table_symbol_count] = [0; table_symbol_count]
   for i in 0..count {
-    invariant reader.is_at(page, start + 3 * i)
-    invariant start + 3 * i > 8 * page.size or are_own_lengths(own_lengths, page, start, i)
+    invariant reader.is_at(page, start + own_length_bits * i)
+    invariant start + own_length_bits * i > 8 * page.size
+      or are_own_lengths(own_lengths, page, start, i)
 
     reader.refill(page)
     prove every other in 0..table_symbol_count {
@@ -199,7 +203,7 @@ inline fn read_own_lengths(
       cases other
     }
 
-    own_lengths[format.table_order[i]] = u8(reader.number(3))
+    own_lengths[format.table_order[i]] = u8(reader.number(own_length_bits))
   }
 
   own_lengths
@@ -258,11 +262,11 @@ inline fn read_listed(
 
     if entry.value == format.repeat_previous and at == 0 { fail :bad_table }
     (length, run) = if entry.value == format.repeat_previous {
-      (listed[at - 1], 3 + Int(reader.number(2)))
+      (listed[at - 1], read_run(edit reader, format.repeat_previous))
     } else if entry.value == format.few_zeros {
-      (u8(0), 3 + Int(reader.number(3)))
+      (u8(0), read_run(edit reader, format.few_zeros))
     } else {
-      (u8(0), 11 + Int(reader.number(7)))
+      (u8(0), read_run(edit reader, format.many_zeros))
     }
 
     if at + run > size { fail :bad_table }
@@ -277,6 +281,13 @@ inline fn read_listed(
   }
 
   listed
+}
+
+// Reads the extra bits after a run's symbol, and returns how many lengths it stands for.
+inline fn read_run(edit reader: BitReader, symbol: Int) -> Int {
+  require 0 <= symbol < table_symbol_count, format.table_extra_bits[symbol] <= reader.count
+
+  Int(format.shortest_run(symbol)) + Int(reader.number(format.table_extra_bits[symbol]))
 }
 
 // The careful reader, which takes a token at a time. Each pass writes at least a byte, so the
