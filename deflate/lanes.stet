@@ -5,7 +5,7 @@
 
 must not panic
 
-import ./step { Codes, Tables, Trail, bit_of, read_margin, step_size }
+import ./step { Codes, Tables, Trail, bit_of, read_margin, step_size, width_byte }
 import ./track { Source, Spot }
 
 const lane_count = 5
@@ -278,7 +278,7 @@ simd fn Lane.follow(
 
     if bit < place.bit {
       if next + step_size > @steps.size { return true }
-      bit += Int(@steps[next])
+      bit += Int(@steps[next + width_byte])
       next += step_size
     } else {
       if (place.bit >> 3) + read_margin > page.size { return false }
@@ -303,7 +303,7 @@ simd fn Lane.follow(
   while next < done {
     invariant 0 <= next <= done and next % step_size == 0 and bit == bit_of(@steps, @start, next)
 
-    bit += Int(@steps[next])
+    bit += Int(@steps[next + width_byte])
     next += step_size
   }
 

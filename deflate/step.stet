@@ -14,19 +14,24 @@ import ./track { Source, Spot, start_alike }
 // A step reads no further than this past the byte that it starts in.
 pub const read_margin = 11
 
-// A step is the sum of its parts' entries, each of which fills some of these bytes:
-//
-//   0     how many bits it takes
-//   1     how many literals it has
-//   2-4   the literals. In a copy of 255 bytes or more, byte 4 has the rest of its size
-//   5     the size of its copy, or 0
-//   6-7   the distance of its copy
 pub const step_size = 8
 
-const one_literal: u64 = 1 << 8
-const literals_shift = 16
-const size_shift = 40
-const distance_shift = 48
+// A step is the sum of its parts' entries, each of which fills some of these bytes.
+pub const width_byte = 0  // How many bits it takes.
+const count_byte = 1      // How many literals it has.
+const literals_byte = 2   // The first of three for those literals.
+const long_size_byte = 4  // The rest of a copy's size above 255, in place of the third literal.
+const size_byte = 5       // The size of its copy up to 255, or 0.
+const distance_byte = 6   // The first of two for the distance of its copy.
+
+const count_shift = 8 * count_byte
+const literals_shift = 8 * literals_byte
+const long_size_shift = 8 * long_size_byte
+const size_shift = 8 * size_byte
+const distance_shift = 8 * distance_byte
+
+const one_literal: u64 = 1 << count_shift
+const count_mask = 3
 const max_short_size = 255
 
 // An entry for a code that's too long for its table, or isn't a literal or a copy. Two can be
@@ -165,7 +170,7 @@ inline fn size_part(size: u64) -> u64 {
   claim result % (1 << 32) == 0 and result < 1 << 50
 
   short_size = min(size, max_short_size)
-  ((size - short_size) << 32) | (short_size << size_shift)
+  ((size - short_size) << long_size_shift) | (short_size << size_shift)
 }
 
 // Reads the step that starts at this bit.
@@ -300,7 +305,7 @@ simd fn Codes.finish_step(self, page: [u8], start: Int, literals: u64) -> u64 {
       last_literal(literals, entry)
     }
 
-    place = literals_shift + 8 * Int((literals >> 8) & 3)
+    place = literals_shift + 8 * Int((literals >> count_shift) & count_mask)
     return literals
       +% (u64(entry.length) | one_literal | (u64(entry.value & 0xff) << place) | no_copy)
   }
@@ -390,18 +395,19 @@ inline fn carry_out_at(steps: [u8], next: Size, edit output: [u8], at: Size) -> 
     end <= output.size and is_carried_out(steps.load_le64(next), output, at, end)
   }
 
+  // The literals are written as four bytes, and a copy as at least a row.
   if at > output.size - 4 - row_size { return none }
-  output.store_le32(at, steps.load_le32(next + 2))
-  to = at + Int(steps[next + 1] & 3)
-  size = Int(steps[next + 5])
-  distance = Int(steps.load_le16(next + 6))
+  output.store_le32(at, steps.load_le32(next + literals_byte))
+  to = at + Int(steps[next + count_byte] & count_mask)
+  size = Int(steps[next + size_byte])
+  distance = Int(steps.load_le16(next + distance_byte))
   if size <= row_size and size <= distance and distance <= to {
     output.copy32(to - distance, to)
     return to + size
   }
 
   if size == 0 { return to }
-  end = to + size + Int(steps[next + 4])
+  end = to + size + Int(steps[next + long_size_byte])
   if distance == 0 or distance > to or end + row_size > output.size { return none }
   copy_long(edit output, to, distance, end)
   end
