@@ -166,9 +166,7 @@ pub fn Volume.write(edit self, bytes: [u8]) -> List<NewPage> fails TooManySector
     pages.push(page)
   }
 
-  spec before = self
   @waiting.add(rest)
-  proof adding_continues(old self, before, self, done, pages, rest)
   pages
 }
 
@@ -256,7 +254,6 @@ fn Volume.add_page(edit self, take filled: Page) -> NewPage {
   page = NewPage { number: @entries.size, entry, bytes: filled.bytes }
   @entries.push(entry)
   @waiting.remove_first(filled.consumed)
-  proof page_continues(old self, self, page, entry.count * @sector_size())
   page
 }
 

@@ -2,30 +2,6 @@
 
 part of fillpage
 
-proof fn waiting_continues(before: Volume, after: Volume, bytes: [u8]) {
-  require after.has_sizes_of(before), after.entries == before.entries
-  require after.waiting.bytes() == before.waiting.bytes() + bytes
-  claim after.continues(before, bytes, [])
-
-  prove every history: History {
-    if before.has_history(history) { after.has_history(history.then(bytes, [])) }
-  }
-}
-
-proof fn page_continues(before: Volume, after: Volume, page: NewPage, consumed: Int) {
-  require after.has_sizes_of(before), after.entries == before.entries + [page.entry]
-  require page.number == before.entries.size, page.bytes.size == before.page_size()
-  require consumed == page.entry.count * before.sector_size(),
-    0 <= consumed <= before.waiting.size()
-  require after.waiting.bytes() == before.waiting.bytes()[consumed..]
-  require holds(page.bytes, before.waiting.bytes()[..consumed])
-  require page.entry.hashes is not none, page.entry.describes(before.waiting.bytes()[..consumed])
-  claim after.continues(before, [], [page])
-
-  start = before.paged_sectors() * before.sector_size()
-  prove after.paged_sectors() * before.sector_size() == start + consumed
-}
-
 proof fn changes_join(
   first: Volume,
   middle: Volume,
@@ -42,22 +18,6 @@ proof fn changes_join(
     history.then(bytes, made).then(more_bytes, more_made)
       == history.then(bytes + more_bytes, made + more_made)
   }
-}
-
-proof fn adding_continues(
-  first: Volume,
-  before: Volume,
-  after: Volume,
-  bytes: [u8],
-  made: [NewPage],
-  more_bytes: [u8],
-) {
-  require before.continues(first, bytes, made)
-  require after.has_sizes_of(before), after.entries == before.entries
-  require after.waiting.bytes() == before.waiting.bytes() + more_bytes
-  claim after.continues(first, bytes + more_bytes, made)
-
-  waiting_continues(before, after, more_bytes)
 }
 
 proof fn stored_page_is_sound(volume: Volume, number: Size, page: [u8]) {
